@@ -1,0 +1,25 @@
+// A map as a designer uploads it: a grid on which both teams can start, and its objectives.
+import ./grid { Cell, Grid, Team }
+import ./refusal { Refusal }
+
+pub const max_objectives = 64
+
+pub type Name = Text where 1 <= it.size <= 128
+
+pub type Arena { pub readonly grid: Grid, pub readonly objectives: Map<Name, Cell> }
+
+pub fn Arena.new(take grid: Grid, take objectives: Map<Name, Cell>) -> Arena fails Refusal {
+  for team in Team.all {
+    if not grid.rows.any(row => row.has(team.start)) {
+      fail Refusal(:bad_map, "team {team.name} has no starting area")
+    }
+  }
+
+  if objectives.size > max_objectives {
+    fail Refusal(:bad_map, "a map has at most {max_objectives} objectives")
+  }
+
+  for _, cell in objectives { grid.check_has(cell) }
+
+  Arena { grid, objectives }
+}

@@ -1,0 +1,79 @@
+// A rectangle of tiles. Cell (0, 0) is in the north-west corner, and y grows southward.
+import ./refusal { Refusal }
+
+pub const max_side = 256
+
+pub type Side = Int where 1 <= it <= max_side
+pub type Coordinate = Int where 0 <= it < max_side
+
+pub data Cell { x: Coordinate, y: Coordinate }
+
+pub fn Cell.new(x: Coordinate, y: Coordinate) -> Cell { Cell { x, y } }
+
+pub Cell is Shown {
+  fn text(self) -> Text { "[{@x},{@y}]" }
+}
+
+// A cell is sent as [x, y].
+pub Cell is StandIn {
+  fn stand_in(self) -> (Coordinate, Coordinate) { (@x, @y) }
+  fn from_stand_in(take pair: (Coordinate, Coordinate)) -> Cell? { Cell(pair.0, pair.1) }
+}
+
+pub table Tile | symbol: Char {
+  floor        | '.'
+  wall         | '#'
+  low_cover    | '='
+  drop_north   | '^'
+  drop_south   | 'v'
+  drop_west    | '<'
+  drop_east    | '>'
+  start_a      | 'A'
+  start_b      | 'B'
+}
+
+fn Tile.from_symbol(symbol: Char) -> Tile? { Tile.all.first_where(tile => tile.symbol == symbol) }
+
+pub table Team | start: Tile {
+  a            | :start_a
+  b            | :start_b
+}
+
+pub type Grid {
+  pub readonly width: Side,
+  pub readonly height: Side,
+  pub readonly rows: List<List<Tile>>,
+}
+  claim @rows.size == @height
+  claim every row in @rows { row.size == @width }
+
+// Reads a grid that has one text for each row, and one symbol for each tile.
+pub fn Grid.parse(lines: [Text]) -> Grid fails Refusal {
+  height = Side.of(lines.size) else fail Refusal(:bad_map, "a map has 1 to {max_side} rows")
+  width =
+    Side.of(lines[0].char_count()) else fail Refusal(:bad_map, "a map has 1 to {max_side} columns")
+
+  var rows = List<List<Tile>>()
+  for y, line in lines {
+    var row = List<Tile>()
+    for symbol in line.chars {
+      tile = Tile.from_symbol(symbol)
+        else fail Refusal(:bad_map, "the symbol at [{row.size},{y}] isn't a tile")
+      row.push(tile)
+    }
+
+    if row.size != width { fail Refusal(:bad_map, "row {y} isn't as long as row 0") }
+    rows.push(row)
+  }
+
+  Grid { width, height, rows }
+}
+
+pub fn Grid.has(self, cell: Cell) -> Bool { cell.x < @width and cell.y < @height }
+
+// Refuses a cell that a client named, unless it's on the grid.
+pub fn Grid.check_has(self, cell: Cell) fails Refusal {
+  claim succeeds == @has(cell)
+
+  if not @has(cell) { fail Refusal(:bad_request, "{cell} is outside the map") }
+}

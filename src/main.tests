@@ -1,0 +1,105 @@
+// These tests run the real main on a simulated network and clock, so a wait takes no time and a
+// race can be repeated.
+import json
+import tasks
+import server/scenarios { checkpoint, send_sigterm, write_bytes }
+
+with scenarios
+
+fn with_server(scenario: fn()) {
+  scenarios.run(main, settings: ["--listen", "127.0.0.1:8090"], scenario)
+}
+
+// Sends lines on the named connection, which stays open, and returns the lines that arrive.
+fn send_all(connection: Str, requests: [Str]) -> List<Text> {
+  text = requests.map(request => "{request}\n").join("")
+  write_bytes(connection, text, 1s).bytes().utf8_lossy().lines().map(line => "{line}")
+}
+
+fn send(connection: Str, request: Str) -> List<Text> { send_all(connection, [request]) }
+
+fn receive(connection: Str) -> List<Text> { send_all(connection, []) }
+
+fn upload_request(name: Str, rows: [Str], objectives: Str = `{}`) -> Text {
+  quoted = rows.map(row => json.quote(row)).join(",")
+  `{"id":0,"op":"upload","map":`
+    + "{json.quote(name)},\"rows\":[{quoted}],\"objectives\":{objectives}}"
+}
+
+// Returns the code and the message of the error that a request gets.
+fn refusal_of(request: Str) -> Text {
+  [reply] = send("editor", request) else panic("expected one reply")
+  fields = json.parse(reply)
+  "{fields.at("code").text()}: {fields.at("message").text()}"
+}
+
+test "an upload is answered with its version" {
+  with_server(() => {
+    expect send("editor", upload_request("yard", ["A.#=", "^v<>", "...B"], `{"flag":[1,2]}`))
+      == [`{"type":"stored","id":0,"version":1}`]
+  })
+}
+
+test "a bad map is refused, with the reason" {
+  with_server(() => {
+    expect refusal_of(upload_request("m", [])) == "bad_map: a map has 1 to 256 rows"
+    expect refusal_of(upload_request("m", List<Str>.filled(257, "AB")))
+      == "bad_map: a map has 1 to 256 rows"
+    expect refusal_of(upload_request("m", [""])) == "bad_map: a map has 1 to 256 columns"
+    expect refusal_of(upload_request("m", [".".repeat(257)]))
+      == "bad_map: a map has 1 to 256 columns"
+    expect refusal_of(upload_request("m", ["AB", "."])) == "bad_map: row 1 isn't as long as row 0"
+    expect refusal_of(upload_request("m", ["AB", ".é"]))
+      == "bad_map: the symbol at [1,1] isn't a tile"
+    expect refusal_of(upload_request("m", ["A."])) == "bad_map: team b has no starting area"
+    expect refusal_of(upload_request("m", ["AB"], `{"flag":[2,0]}`))
+      == "bad_request: [2,0] is outside the map"
+  })
+}
+
+test "a bad request is refused under its id, and the connection carries on" {
+  with_server(() => {
+    for request in [
+      `{"id":1,"op":"dance"}`,
+      `{"id":1,"op":"upload","rows":["AB"]}`,
+      `{"id":1,"op":"upload","map":"","rows":["AB"]}`,
+      `{"id":1,"op":"upload","map":"m","rows":["AB"],"objective":{}}`,
+      `{"id":1,"op":"upload","map":"m","rows":["AB"],"objectives":{"flag":[-1,0]}}`,
+    ] {
+      [reply] = send("editor", request) else panic("expected one reply")
+      expect reply.starts_with(`{"type":"error","id":1,"code":"bad_request",`)
+    }
+  })
+}
+
+test "a line with no id closes the connection" {
+  with_server(() => {
+    line = each("hello", `{"op":"list"}`, `{"id":"one"}`)
+    reply = write_bytes("editor", "{line}\n{upload_request("m", ["AB"])}\n", 1s)
+    expect reply.bytes().starts_with(`{"type":"error","code":"bad_request",`)
+    expect reply.bytes().lines().size == 1
+    expect reply.is_closed()
+  })
+}
+
+test "editors that upload at once each get a different version" {
+  with_server(() => {
+    replies = simulate(only: [], () => {
+      tasks.map_index(3, i => send("editor-{i}", upload_request("m", ["A{".".repeat(i)}B"])))
+    })
+
+    expect replies.map(lines => json.parse(lines[0]).at("version").int()).sorted() == [1, 2, 3]
+  })
+}
+
+test "a shutdown tells an idle editor, and doesn't wait for it" {
+  with_server(() => {
+    _ = send("editor", upload_request("m", ["AB"]))
+    since = checkpoint()
+    send_sigterm()
+    expect since.exit_codes() == [0]
+    expect checkpoint().at - since.at < 1000
+    expect receive("editor")
+      == [`{"type":"error","code":"shutting_down","message":"the server is shutting down"}`]
+  })
+}

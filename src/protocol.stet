@@ -1,0 +1,48 @@
+// What clients and the server say to each other. Each line is one JSON object.
+import format { Flat }
+import json { Json }
+import ./arena { Name }
+import ./grid { Cell }
+import ./refusal { Refusal }
+
+// The client chooses a request's id, and every message that answers the request carries it.
+pub type RequestId = Int
+
+// No two maps, or states of one map, have the same version while the server runs.
+pub type Version = Int
+
+data Request is Json { id: RequestId, command: Flat<Command> }
+
+pub type Command = | upload(Upload)
+pub Command is Json { tag = :member("op") }
+
+pub data Upload { map: Name, rows: List<Text>, objectives: Map<Name, Cell> = Map() }
+
+pub data Message is Json { id: RequestId? = none, version: Version? = none, body: Flat<Body> }
+
+pub type Body = stored | error(Refusal)
+pub Body is Json { tag = :member("type") }
+
+pub fn Message.new(id: RequestId?, version: Version?, take body: Body) -> Message {
+  Message { id, version, body: Flat(body) }
+}
+
+pub fn Message.error(id: RequestId?, take refusal: Refusal) -> Message {
+  Message(id, none, :error(refusal))
+}
+
+pub fn Message.line(self) -> Text { "{json.encode(self)}\n" }
+
+// Reads just a request's id, so that a mistake in the rest of it can be answered under that id.
+pub fn read_id(line: [u8]) -> RequestId fails Refusal {
+  json.parse(line).at("id").int() catch e { fail Refusal(:bad_request, e.public_message()) }
+}
+
+// An unknown field is refused, or a misspelled option would silently take its default.
+pub fn read_command(line: [u8]) -> Command fails Refusal {
+  request = json.decode_strict<Request>(line) catch e {
+    fail Refusal(:bad_request, e.public_message())
+  }
+
+  request.command.value
+}

@@ -1,0 +1,6 @@
+// Why the server turned a request down. The code is for the editor, and the message for its user.
+pub data Refusal { code: Code, message: Text }
+
+pub type Code = bad_request | bad_map | too_large | full | idle | shutting_down
+
+pub fn Refusal.new(code: Code, take message: Text) -> Refusal { Refusal { code, message } }

@@ -1,0 +1,38 @@
+// Checks the built server for what a simulation can't show: real sockets, speed and memory.
+// The program's path is in PROGRAM, and a free port is in PORT.
+import exec
+import json
+import net
+import settings
+import unix
+
+fn main() {
+  program = Env.get("PROGRAM") else panic("PROGRAM isn't set")
+  port = settings.port("PORT") else panic("PORT isn't set")
+  command = exec.any_program(program, ["--listen", "127.0.0.1:{port}"])
+  :started(server) = exec.start(command, exec.Start { output: :pipe, error: :inherit })
+    else panic("the server didn't start")
+  if Exec.stream(server, :output)?.next() is none { panic("the server didn't start") }
+
+  check_many_editors(port)
+
+  // On Windows, :term is a kill.
+  stopped = exec.stop(server, :term, 10s)
+  if stopped is not :exited(0) and Process.system() is not :windows {
+    panic("the server didn't stop cleanly")
+  }
+}
+
+fn check_many_editors(port: net.Port) {
+  var editors = List<net.Conn>(), versions = Set<Int>()
+  for _ in 0..50 { editors.push(net.connect("127.0.0.1", port)) }
+  for i, editor in editors {
+    editor.add(`{"id":1,"op":"upload","rows":["AB"],"map":` + "\"map {i}\"}\n")
+  }
+
+  for editor in editors {
+    versions.add(json.parse(editor.next() else panic("no reply")).at("version").int())
+  }
+
+  if versions.size != editors.size { panic("two maps have the same version") }
+}
