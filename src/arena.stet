@@ -1,5 +1,5 @@
 // A map as a designer uploads it: a grid on which both teams can start, and its objectives.
-import ./grid { Cell, Grid, Team }
+import ./grid { Cell, Grid, Team, Tile }
 import ./refusal { Refusal }
 
 pub const max_objectives = 64
@@ -22,4 +22,13 @@ pub fn Arena.new(take grid: Grid, take objectives: Map<Name, Cell>) -> Arena fai
   for _, cell in objectives { grid.check_has(cell) }
 
   Arena { grid, objectives }
+}
+
+pub data Placement { at: Cell, tile: Tile }
+
+// Returns the map with all of the tiles placed, in order.
+pub fn Arena.edited(self, placements: [Placement]) -> Arena fails Refusal {
+  var grid = @grid
+  for placement in placements { grid.set(placement.at, placement.tile) }
+  Arena(grid, @objectives)
 }

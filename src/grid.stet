@@ -34,6 +34,15 @@ pub table Tile | symbol: Char {
 
 fn Tile.from_symbol(symbol: Char) -> Tile? { Tile.all.first_where(tile => tile.symbol == symbol) }
 
+pub Tile is Shown, FromText {
+  fn text(self) -> Text { "{@symbol}" }
+
+  fn read(text: Str) -> Tile? {
+    [symbol] = text.char_list() else return none
+    Tile.from_symbol(symbol)
+  }
+}
+
 pub table Team | start: Tile {
   a            | :start_a
   b            | :start_b
@@ -69,6 +78,8 @@ pub fn Grid.parse(lines: [Text]) -> Grid fails Refusal {
   Grid { width, height, rows }
 }
 
+pub fn Grid.lines(self) -> List<Text> { @rows.map(row => row.map(tile => tile.text()).join("")) }
+
 pub fn Grid.has(self, cell: Cell) -> Bool { cell.x < @width and cell.y < @height }
 
 // Refuses a cell that a client named, unless it's on the grid.
@@ -76,4 +87,13 @@ pub fn Grid.check_has(self, cell: Cell) fails Refusal {
   claim succeeds == @has(cell)
 
   if not @has(cell) { fail Refusal(:bad_request, "{cell} is outside the map") }
+}
+
+pub fn Grid.get(self, cell: Cell) -> Tile? {
+  if @has(cell) { @rows[cell.y][cell.x] } else { none }
+}
+
+pub fn Grid.set(edit self, cell: Cell, tile: Tile) fails Refusal {
+  @check_has(cell)
+  @rows[cell.y][cell.x] = tile
 }

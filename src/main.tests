@@ -33,10 +33,63 @@ fn refusal_of(request: Str) -> Text {
   "{fields.at("code").text()}: {fields.at("message").text()}"
 }
 
-test "an upload is answered with its version" {
+fn downloaded_rows() -> Text {
+  json.parse(send("editor", `{"id":0,"op":"download","map":"m"}`)[0]).at("rows").json()
+}
+
+test "a map can be uploaded, listed, downloaded and deleted" {
   with_server(() => {
     expect send("editor", upload_request("yard", ["A.#=", "^v<>", "...B"], `{"flag":[1,2]}`))
-      == [`{"type":"stored","id":0,"version":1}`]
+      == [`{"type":"stored","id":0,"version":1,"changed":{"from":[0,0],"to":[3,2]}}`]
+    expect send("other", `{"id":1,"op":"list"}`) == [`{"type":"maps","id":1,"names":["yard"]}`]
+    expect send("other", `{"id":2,"op":"download","map":"yard"}`) == [
+      `{"type":"map","id":2,"version":1,"rows":["A.#=","^v<>","...B"],"objectives":{"flag":[1,2]}}`,
+    ]
+
+    expect send("other", `{"id":3,"op":"delete","map":"yard"}`) == [`{"type":"deleted","id":3}`]
+    expect refusal_of(`{"id":4,"op":"download","map":"yard"}`)
+      == "no_such_map: no map is named yard"
+
+    // A version isn't used again.
+    expect send("editor", upload_request("yard", ["AB"]))[0].contains(`"version":2`)
+  })
+}
+
+const move_wall =
+  `{"id":9,"op":"place","map":"m","tiles":[{"at":[1,0],"tile":"."},{"at":[2,1],"tile":"#"}]}`
+
+test "moving a wall names the region that changed, and doing it again changes nothing" {
+  with_server(() => {
+    _ = send("editor", upload_request("m", ["A#..", "...B"]))
+    expect send("editor", move_wall)
+      == [`{"type":"stored","id":9,"version":2,"changed":{"from":[1,0],"to":[2,1]}}`]
+    expect send("editor", move_wall) == [`{"type":"stored","id":9,"version":2}`]
+    expect downloaded_rows() == `["A...","..#B"]`
+  })
+}
+
+test "a refused edit places none of its tiles" {
+  with_server(() => {
+    _ = send("editor", upload_request("m", ["A..B"]))
+    start = `{"id":1,"op":"place","map":"m","tiles":[{"at":[1,0],"tile":"#"}`
+    expect refusal_of(start + `,{"at":[0,1],"tile":"#"}]}`)
+      == "bad_request: [0,1] is outside the map"
+    expect refusal_of(start + `,{"at":[0,0],"tile":"#"}]}`)
+      == "bad_map: team a has no starting area"
+    expect refusal_of(start + `,{"at":[2,0],"tile":"##"}]}`).starts_with("bad_request: ")
+    expect refusal_of(start + `],"version":7}`) == "stale_version: the map is now at version 1"
+    expect downloaded_rows() == `["A..B"]`
+  })
+}
+
+test "editors that place tiles at once don't undo each other's work" {
+  with_server(() => {
+    _ = send("editor", upload_request("m", ["...AB"]))
+    _ = simulate(only: [], () => tasks.map_index(3, x => {
+      send("editor-{x}", `{"id":1,"op":"place","map":"m","tiles":[{"tile":"=","at":` + "[{x},0]}]}")
+    }))
+
+    expect downloaded_rows() == `["===AB"]`
   })
 }
 

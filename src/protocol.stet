@@ -1,9 +1,10 @@
 // What clients and the server say to each other. Each line is one JSON object.
 import format { Flat }
 import json { Json }
-import ./arena { Name }
+import ./arena { Name, Placement }
 import ./grid { Cell }
 import ./refusal { Refusal }
+import ./region { Region }
 
 // The client chooses a request's id, and every message that answers the request carries it.
 pub type RequestId = Int
@@ -13,15 +14,23 @@ pub type Version = Int
 
 data Request is Json { id: RequestId, command: Flat<Command> }
 
-pub type Command = | upload(Upload)
+pub type Command = upload(Upload) | place(Place) | download(Target) | delete(Target) | list
 pub Command is Json { tag = :member("op") }
 
 pub data Upload { map: Name, rows: List<Text>, objectives: Map<Name, Cell> = Map() }
 
+// A request that names a version is refused unless that's the current one.
+pub data Target { map: Name, version: Version? = none }
+pub data Place { map: Name, version: Version? = none, tiles: List<Placement> }
+
 pub data Message is Json { id: RequestId? = none, version: Version? = none, body: Flat<Body> }
 
-pub type Body = stored | error(Refusal)
+pub type Body = stored(Stored) | map(Contents) | deleted | maps(Names) | error(Refusal)
 pub Body is Json { tag = :member("type") }
+
+pub data Stored { changed: Region? }
+pub data Contents { rows: List<Text>, objectives: Map<Name, Cell> }
+pub data Names { names: List<Name> }
 
 pub fn Message.new(id: RequestId?, version: Version?, take body: Body) -> Message {
   Message { id, version, body: Flat(body) }

@@ -6,9 +6,9 @@ import server/config
 import server/listener
 import ./arena { Arena }
 import ./grid { Grid }
-import ./protocol { Command, Message, RequestId }
+import ./protocol { Command, Contents, Message, Names, RequestId, Stored }
 import ./refusal { Refusal }
-import ./state { Shared }
+import ./state { Shared, Snapshot }
 
 const max_line_size = 4 << 20
 
@@ -44,9 +44,31 @@ fn run_command(id: RequestId, command: Command) -> Message fails Refusal {
     :upload(upload) => {
       if not config.has_memory_for_growth() { fail Refusal(:full, "the server is low on memory") }
       uploaded = Frozen.of(Arena(Grid.parse(upload.rows), upload.objectives))
-      version = shared_state.change(Shared, (state, _) => state.store(upload.map, uploaded))
-      Message(id, version, :stored)
+      revision = shared_state.change(Shared, (state, _) => state.store(upload.map, uploaded))
+      Message(id, revision.version, :stored(Stored { changed: revision.changed }))
     }
+    :place(place) => {
+      revision = shared_state.change(
+        Shared,
+        (state, _) => state.place(place.map, place.version, place.tiles),
+      )
+      Message(id, revision.version, :stored(Stored { changed: revision.changed }))
+    }
+    :download(target) => {
+      Snapshot { version, arena } =
+        shared_state.read(Shared, state => state.snapshot(target.map, target.version))
+      Message(id, version, :map(Contents {
+        rows: arena.grid.lines(),
+        objectives: arena.objectives,
+      }))
+    }
+    :delete(target) => {
+      shared_state.change(Shared, (state, _) => state.delete(target.map, target.version))
+      Message(id, none, :deleted)
+    }
+    :list => Message(id, none, :maps(Names {
+      names: shared_state.read(Shared, state => state.map_names()),
+    }))
   }
 }
 
