@@ -97,3 +97,5 @@ pub fn Grid.set(edit self, cell: Cell, tile: Tile) fails Refusal {
   @check_has(cell)
   @rows[cell.y][cell.x] = tile
 }
+
+pub fn Grid.is_wall(self, cell: Cell) -> Bool { @get(cell) == :wall }

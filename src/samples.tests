@@ -1,4 +1,5 @@
 // Maps for the tests of every module.
+import random
 import ./arena { Arena, Name }
 import ./grid { Cell, Grid }
 
@@ -8,4 +9,18 @@ pub fn arena_of(rows: [Str], objectives: [(Str, Cell)] = []) -> Arena {
   var named = Map<Name, Cell>()
   for (name, cell) in objectives { named[name] = cell }
   Arena(grid_of(rows), named)
+}
+
+pub fn arena_of_texts(rows: [Text]) -> Arena { Arena(Grid.parse(rows), Map()) }
+
+// Returns a map of up to `max_side` rows and columns, from nearly empty to very cluttered.
+pub fn random_rows(seed: u64, max_side: Int) -> List<Text> {
+  var rng = random.new(seed)
+  (width, height) = (2 + rng.below(max_side - 1), 1 + rng.below(max_side))
+  symbols = "#########===^v<>" + ".".repeat(10 + rng.below(80))
+  var tiles = List.filled_by(width * height - 2, _ => symbols[rng.below(symbols.size)])
+  for at in 0..min(rng.below(3), tiles.size) { tiles[at] = "AB"[rng.below(2)] }
+  tiles.extend("AB")
+  rng.shuffle(edit tiles)
+  tiles.chunks(width).map(row => row.utf8_lossy())
 }

@@ -1,0 +1,156 @@
+// What a standing player can see. `can_see` is the rule, and `Sight.view` applies it to a whole
+// grid at once, by following beams of light away from the player a row at a time.
+import ./grid { Cell, Coordinate, Grid, max_side }
+
+// Whether the straight line between two cells' centers touches `cell`, even at just a corner.
+pub fn line_touches(from: Cell, to: Cell, cell: Cell) -> Bool {
+  (dx, dy) = (to.x - from.x, to.y - from.y)
+  offset = dx * (cell.y - from.y) - dy * (cell.x - from.x)
+  min(from.x, to.x) <= cell.x <= max(from.x, to.x)
+    and min(from.y, to.y) <= cell.y <= max(from.y, to.y)
+    and 2 * offset.abs() <= dx.abs() + dy.abs()
+}
+
+pub spec fn can_see(grid: Grid, from: Cell, to: Cell) -> Bool {
+  grid.has(from)
+    and grid.has(to)
+    and every cell: Cell { not (grid.is_wall(cell) and line_touches(from, to, cell)) }
+}
+
+pub proof fn the_rule_is_mutual(grid: Grid, one: Cell, other: Cell) {
+  claim can_see(grid, one, other) == can_see(grid, other, one)
+}
+
+// The cells of row `y` from column `first` to column `last`, inclusive.
+pub data Span { y: Coordinate, first: Coordinate, last: Coordinate }
+
+// A span is sent as [y, first, last].
+pub Span is StandIn {
+  fn stand_in(self) -> (Coordinate, Coordinate, Coordinate) { (@y, @first, @last) }
+
+  fn from_stand_in(take parts: (Coordinate, Coordinate, Coordinate)) -> Span? {
+    Span { y: parts.0, first: parts.1, last: parts.2 }
+  }
+}
+
+// The direction of a ray that goes `across` columns east for every `along` rows away from the
+// viewer. It's an exact fraction, since rounding would make sight one-sided.
+data Slope { across: Across, along: Along }
+
+type Across = Int where -2 * max_side <= it <= 2 * max_side
+type Along = Int where 1 <= it <= 2 * max_side
+
+// How many rows away from the viewer another row is.
+type Depth = Int where 1 <= it < max_side
+
+fn Slope.is_west_of(self, other: Slope) -> Bool { @across * other.along < other.across * @along }
+
+// The column in which the ray enters the row at `depth`, counted from the viewer's.
+fn Slope.entry_column(self, depth: Depth) -> Int {
+  (@across * (2 * depth - 1) + @along).floor_div(2 * @along)
+}
+
+// The rays that lie strictly between two slopes.
+data Beam { west: Slope, east: Slope }
+
+fn Beam.is_empty(self) -> Bool { not @west.is_west_of(@east) }
+
+fn Beam.overlap(self, other: Beam) -> Beam {
+  Beam {
+    west: if @west.is_west_of(other.west) { other.west } else { @west },
+    east: if @east.is_west_of(other.east) { @east } else { other.east },
+  }
+}
+
+// The first and last columns whose centers are in the beam at `depth`, counted from the viewer's.
+fn Beam.columns(self, depth: Depth) -> (Int, Int) {
+  (
+    (@west.across * depth).floor_div(@west.along) + 1,
+    (@east.across * depth - 1).floor_div(@east.along),
+  )
+}
+
+// A stretch of a row that has no wall, and ends at a wall or the grid's edge on both sides.
+data Gap { first: Coordinate, last: Coordinate }
+
+// The rays that pass between a gap's ends, at `half_rows` halves of a row from the viewer.
+fn Gap.opening(self, viewer: Cell, half_rows: Along) -> Beam {
+  Beam {
+    west: Slope { across: 2 * (@first - viewer.x) - 1, along: half_rows },
+    east: Slope { across: 2 * (@last - viewer.x) + 1, along: half_rows },
+  }
+}
+
+// Returns the gap that each cell of a row is in, or none for a wall.
+fn row_gaps(grid: Grid, y: Coordinate) -> List<Gap?> {
+  var gaps = List<Gap?>()
+  while gaps.size < grid.width {
+    first = gaps.size
+    var end = first
+    while end < grid.width and not grid.is_wall(Cell(end, y)) { end += 1 }
+    if end == first { gaps.push(none) } else { gaps.grow_to(end, Gap { first, last: end - 1 }) }
+  }
+
+  gaps
+}
+
+// A grid with an index of its gaps, so that a view's cost doesn't depend on how wide its beams are.
+pub type Sight { pub readonly grid: Grid, gaps: List<List<Gap?>> }
+
+pub fn Sight.new(grid: Grid) -> Sight {
+  Sight { grid, gaps: List.filled_by(grid.height, y => row_gaps(grid, y)) }
+}
+
+// Returns the cells that can be seen from `viewer`, each in one span, in no particular order.
+pub fn Sight.view(self, viewer: Cell) -> List<Span> {
+  require @grid.has(viewer)
+
+  gap = @gaps[viewer.y][viewer.x] else return []
+  var spans: List<Span> = [Span { y: viewer.y, first: gap.first, last: gap.last }]
+  @sweep(viewer, :north, gap.opening(viewer, 1), edit spans)
+  @sweep(viewer, :south, gap.opening(viewer, 1), edit spans)
+  spans
+}
+
+type Heading = north | south
+
+// Adds what's lit by the beam that leaves the viewer's row on one side.
+fn Sight.sweep(self, viewer: Cell, heading: Heading, first_beam: Beam, edit spans: List<Span>) {
+  row_count = if heading is :north { viewer.y } else { @grid.height - 1 - viewer.y }
+  var beams: List<Beam> = [first_beam], next_beams = List<Beam>()
+  for depth in 1..row_count + 1 {
+    if beams.is_empty() { break }
+    y = if heading is :north { viewer.y - depth } else { viewer.y + depth }
+    row = Row { viewer, y, depth, gaps: @gaps[y] }
+    next_beams.clear()
+    for beam in beams { row.cross(beam, edit spans, edit next_beams) }
+    swap(edit beams, edit next_beams)
+  }
+}
+
+// One row of the grid, as a viewer in another row sees it.
+type Row { viewer: Cell, y: Coordinate, depth: Depth, gaps: [Gap?] }
+
+// Adds the cells of this row that a beam lights, and the parts of it that reach the next row.
+fn Row.cross(self, beam: Beam, edit spans: List<Span>, edit next_beams: List<Beam>) {
+  var x = max(@viewer.x + beam.west.entry_column(@depth), 0)
+  last = min(@viewer.x + beam.east.entry_column(@depth), @gaps.size - 1)
+  while x <= last {
+    if @gaps[x] is some(gap) {
+      entering = beam.overlap(gap.opening(@viewer, 2 * @depth - 1))
+      if @lit_span(entering, gap) is some(span) { spans.push(span) }
+      leaving = entering.overlap(gap.opening(@viewer, 2 * @depth + 1))
+      if not leaving.is_empty() { next_beams.push(leaving) }
+      x = gap.last
+    }
+
+    x += 1
+  }
+}
+
+fn Row.lit_span(self, beam: Beam, gap: Gap) -> Span? {
+  (west, east) = beam.columns(@depth)
+  first = max(@viewer.x + west, gap.first)
+  last = min(@viewer.x + east, gap.last)
+  if first <= last { Span { y: @y, first, last } } else { none }
+}
