@@ -93,6 +93,20 @@ test "editors that place tiles at once don't undo each other's work" {
   })
 }
 
+test "the cursor's view has what's in sight, and where a player could duck" {
+  with_server(() => {
+    _ = send("editor", upload_request("m", ["A.=..", ".#...", "....B"]))
+    expect send("editor", `{"id":1,"op":"visible","map":"m","from":[0,0]}`) == [
+      `{"type":"view","id":1,"version":1,"spans":[[0,0,4],[1,0,0],[1,4,4],[2,0,0]],`
+        + `"covered":[[3,0]]}`,
+    ]
+    expect refusal_of(`{"id":2,"op":"visible","map":"m","from":[5,0]}`)
+      == "bad_request: [5,0] is outside the map"
+    expect refusal_of(`{"id":3,"op":"visible","map":"m","from":[0,0],"version":2}`)
+      == "stale_version: the map is now at version 1"
+  })
+}
+
 test "a bad map is refused, with the reason" {
   with_server(() => {
     expect refusal_of(upload_request("m", [])) == "bad_map: a map has 1 to 256 rows"

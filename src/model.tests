@@ -26,3 +26,10 @@ fn cells_on_line(from: Cell, to: Cell) -> List<Cell> {
 pub fn sees(rows: [Text], from: Cell, to: Cell) -> Bool {
   cells_on_line(from, to).all(cell => rows[cell.y][cell.x] != '#')
 }
+
+pub fn has_cover(rows: [Text], player: Cell, threat: Cell) -> Bool {
+  rows[player.y][player.x] != '=' and cells_on_line(player, threat).any(cell => {
+    is_beside = max((cell.x - player.x).abs(), (cell.y - player.y).abs()) == 1
+    is_beside and cell != threat and rows[cell.y][cell.x] == '='
+  })
+}

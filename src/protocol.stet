@@ -5,6 +5,7 @@ import ./arena { Name, Placement }
 import ./grid { Cell }
 import ./refusal { Refusal }
 import ./region { Region }
+import ./sight { Span }
 
 // The client chooses a request's id, and every message that answers the request carries it.
 pub type RequestId = Int
@@ -14,7 +15,14 @@ pub type Version = Int
 
 data Request is Json { id: RequestId, command: Flat<Command> }
 
-pub type Command = upload(Upload) | place(Place) | download(Target) | delete(Target) | list
+pub type Command =
+  | upload(Upload)
+  | place(Place)
+  | download(Target)
+  | delete(Target)
+  | list
+  | visible(Cursor)
+
 pub Command is Json { tag = :member("op") }
 
 pub data Upload { map: Name, rows: List<Text>, objectives: Map<Name, Cell> = Map() }
@@ -22,15 +30,17 @@ pub data Upload { map: Name, rows: List<Text>, objectives: Map<Name, Cell> = Map
 // A request that names a version is refused unless that's the current one.
 pub data Target { map: Name, version: Version? = none }
 pub data Place { map: Name, version: Version? = none, tiles: List<Placement> }
+pub data Cursor { map: Name, version: Version? = none, from: Cell }
 
 pub data Message is Json { id: RequestId? = none, version: Version? = none, body: Flat<Body> }
 
-pub type Body = stored(Stored) | map(Contents) | deleted | maps(Names) | error(Refusal)
+pub type Body = stored(Stored) | map(Contents) | deleted | maps(Names) | view(View) | error(Refusal)
 pub Body is Json { tag = :member("type") }
 
 pub data Stored { changed: Region? }
 pub data Contents { rows: List<Text>, objectives: Map<Name, Cell> }
 pub data Names { names: List<Name> }
+pub data View { spans: List<Span>, covered: List<Cell> }
 
 pub fn Message.new(id: RequestId?, version: Version?, take body: Body) -> Message {
   Message { id, version, body: Flat(body) }

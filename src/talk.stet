@@ -1,14 +1,10 @@
 // Handles one connection: it reads each request, runs it, and sends the reply.
 import net
-import shared_state
 import tasks
-import server/config
 import server/listener
-import ./arena { Arena }
-import ./grid { Grid }
-import ./protocol { Command, Contents, Message, Names, RequestId, Stored }
+import ./commands
+import ./protocol { Message }
 import ./refusal { Refusal }
-import ./state { Shared, Snapshot }
 
 const max_line_size = 4 << 20
 
@@ -31,44 +27,11 @@ pub fn handle_connection(edit connection: listener.Connection) {
       return connection.send(Message.error(none, refusal).line())
     }
 
-    reply = run_command(id, protocol.read_command(line)) catch refusal {
+    reply = commands.run(id, protocol.read_command(line)) catch refusal {
       Message.error(id, refusal)
     }
 
     connection.send(reply.line())
-  }
-}
-
-fn run_command(id: RequestId, command: Command) -> Message fails Refusal {
-  match command {
-    :upload(upload) => {
-      if not config.has_memory_for_growth() { fail Refusal(:full, "the server is low on memory") }
-      uploaded = Frozen.of(Arena(Grid.parse(upload.rows), upload.objectives))
-      revision = shared_state.change(Shared, (state, _) => state.store(upload.map, uploaded))
-      Message(id, revision.version, :stored(Stored { changed: revision.changed }))
-    }
-    :place(place) => {
-      revision = shared_state.change(
-        Shared,
-        (state, _) => state.place(place.map, place.version, place.tiles),
-      )
-      Message(id, revision.version, :stored(Stored { changed: revision.changed }))
-    }
-    :download(target) => {
-      Snapshot { version, arena } =
-        shared_state.read(Shared, state => state.snapshot(target.map, target.version))
-      Message(id, version, :map(Contents {
-        rows: arena.grid.lines(),
-        objectives: arena.objectives,
-      }))
-    }
-    :delete(target) => {
-      shared_state.change(Shared, (state, _) => state.delete(target.map, target.version))
-      Message(id, none, :deleted)
-    }
-    :list => Message(id, none, :maps(Names {
-      names: shared_state.read(Shared, state => state.map_names()),
-    }))
   }
 }
 

@@ -1,0 +1,65 @@
+// Carries out each kind of request.
+import shared_state
+import server/config
+import ./arena { Arena }
+import ./cover
+import ./grid { Grid }
+import ./protocol {
+  Command, Contents, Cursor, Message, Names, Place, RequestId, Stored, Target, Upload, View,
+}
+import ./refusal { Refusal }
+import ./sight { Sight }
+import ./state { Shared, Snapshot }
+
+pub fn run(id: RequestId, command: Command) -> Message fails Refusal {
+  match command {
+    :upload(request) => upload(id, request)
+    :place(request) => place(id, request)
+    :download(target) => download(id, target)
+    :delete(target) => delete(id, target)
+    :list => list(id)
+    :visible(cursor) => visible(id, cursor)
+  }
+}
+
+fn upload(id: RequestId, request: Upload) -> Message {
+  if not config.has_memory_for_growth() { fail Refusal(:full, "the server is low on memory") }
+  uploaded = Frozen.of(Arena(Grid.parse(request.rows), request.objectives))
+  revision = shared_state.change(Shared, (state, _) => state.store(request.map, uploaded))
+  Message(id, revision.version, :stored(Stored { changed: revision.changed }))
+}
+
+fn place(id: RequestId, request: Place) -> Message {
+  revision = shared_state.change(Shared, (state, _) => {
+    state.place(request.map, request.version, request.tiles)
+  })
+
+  Message(id, revision.version, :stored(Stored { changed: revision.changed }))
+}
+
+fn download(id: RequestId, target: Target) -> Message {
+  Snapshot { version, arena } = snapshot(target)
+  Message(id, version, :map(Contents { rows: arena.grid.lines(), objectives: arena.objectives }))
+}
+
+fn delete(id: RequestId, target: Target) -> Message {
+  shared_state.change(Shared, (state, _) => state.delete(target.map, target.version))
+  Message(id, none, :deleted)
+}
+
+fn list(id: RequestId) -> Message {
+  names = shared_state.read(Shared, state => state.map_names())
+  Message(id, none, :maps(Names { names }))
+}
+
+fn visible(id: RequestId, cursor: Cursor) -> Message {
+  Snapshot { version, arena } = snapshot(Target { map: cursor.map, version: cursor.version })
+  arena.grid.check_has(cursor.from)
+  spans = Sight(arena.grid).view(cursor.from).sorted_by(span => (span.y, span.first))
+  covered = cover.covered_cells(arena.grid, cursor.from, spans)
+  Message(id, version, :view(View { spans, covered }))
+}
+
+fn snapshot(target: Target) -> Snapshot {
+  shared_state.read(Shared, state => state.snapshot(target.map, target.version))
+}

@@ -1,0 +1,26 @@
+// Low cover doesn't block a standing player's sight, but one who is right behind it can duck.
+import ./grid { Cell, Grid }
+import ./sight { Span, line_touches }
+
+// Whether the line to `threat` touches low cover beside `player`. Cover that the threat stands on
+// doesn't count, and a player who stands on cover has none.
+pub fn protects(grid: Grid, player: Cell, threat: Cell) -> Bool {
+  if grid.get(player) == :low_cover { return false }
+  x = player.x + (threat.x - player.x).sign()
+  y = player.y + (threat.y - player.y).sign()
+  [Cell(x, player.y), Cell(player.x, y), Cell(x, y)].any(beside => {
+    grid.get(beside) == :low_cover and beside != threat and line_touches(player, threat, beside)
+  })
+}
+
+// Returns the cells of a view in which a player has cover from the viewer.
+pub fn covered_cells(grid: Grid, viewer: Cell, view: [Span]) -> List<Cell> {
+  var covered = List<Cell>()
+  for span in view {
+    for x in span.first..=span.last {
+      if protects(grid, Cell(x, span.y), viewer) { covered.push(Cell(x, span.y)) }
+    }
+  }
+
+  covered
+}
