@@ -99,3 +99,21 @@ pub fn Grid.set(edit self, cell: Cell, tile: Tile) fails Refusal {
 }
 
 pub fn Grid.is_wall(self, cell: Cell) -> Bool { @get(cell) == :wall }
+
+pub fn Grid.cell_count(self) -> Size { @width * @height }
+
+// Cells are numbered in reading order.
+pub fn Grid.index_of(self, cell: Cell) -> Size { cell.y * @width + cell.x }
+
+pub fn Grid.cell_at(self, index: Size) -> Cell { Cell(index % @width, index / @width) }
+
+pub fn Grid.cells(self) -> List<Cell> { List.filled_by(@cell_count(), index => @cell_at(index)) }
+
+// Visits the cells that share an edge or a corner with `cell`.
+pub fn Grid.each_neighbor(self, cell: Cell, visit: fn(Cell)) {
+  for y in max(cell.y - 1, 0)..min(cell.y + 2, @height) {
+    for x in max(cell.x - 1, 0)..min(cell.x + 2, @width) {
+      if Cell(x, y) != cell { visit(Cell(x, y)) }
+    }
+  }
+}

@@ -1,0 +1,93 @@
+// The steps that a player may take, and how long they take.
+import ./grid { Cell, Grid, Team, Tile }
+
+const straight_ticks = 10
+const diagonal_ticks = 14
+const climb_ticks = 20
+
+pub type Ticks = Int
+
+// Whether a player may enter or leave a tile by a straight step of `dx` columns and `dy` rows.
+fn allows(tile: Tile, dx: Int, dy: Int) -> Bool {
+  match tile {
+    :floor | :start_a | :start_b | :low_cover => true
+    :wall => false
+    :drop_north => dy == -1
+    :drop_south => dy == 1
+    :drop_west => dx == -1
+    :drop_east => dx == 1
+  }
+}
+
+fn is_flat(grid: Grid, cell: Cell) -> Bool { grid.get(cell) is some(:floor | :start_a | :start_b) }
+
+// Returns how long a step takes, or none if it isn't legal.
+pub fn step_ticks(grid: Grid, from: Cell, to: Cell) -> Ticks? {
+  // A step takes time, and never jumps, leaves the map, enters a wall or cuts a wall's corner.
+  claim if result is some(ticks) {
+    ticks > 0
+      and (to.x - from.x).abs() <= 1
+      and (to.y - from.y).abs() <= 1
+      and grid.has(to)
+      and every cell in [from, to, Cell(from.x, to.y), Cell(to.x, from.y)] {
+        not grid.is_wall(cell)
+      }
+  }
+
+  // Nobody gets onto or off a drop except by going the way that it points.
+  claim if result is not none {
+    every cell in [from, to] {
+      match grid.get(cell) {
+        some(:drop_north) => to.x == from.x and to.y < from.y
+        some(:drop_south) => to.x == from.x and to.y > from.y
+        some(:drop_west) => to.y == from.y and to.x < from.x
+        some(:drop_east) => to.y == from.y and to.x > from.x
+        else => true
+      }
+    }
+  }
+
+  (dx, dy) = (to.x - from.x, to.y - from.y)
+  (left, entered) = (try grid.get(from), try grid.get(to))
+  if dx.abs() == 1 and dy.abs() == 1 {
+    square = [from, to, Cell(from.x, to.y), Cell(to.x, from.y)]
+    if square.all(cell => is_flat(grid, cell)) { diagonal_ticks } else { none }
+  } else if dx.abs() + dy.abs() == 1 and allows(left, dx, dy) and allows(entered, dx, dy) {
+    if entered is :low_cover { straight_ticks + climb_ticks } else { straight_ticks }
+  } else {
+    none
+  }
+}
+
+// An arrival time, and the cells that a player runs through to make it.
+pub data Route { ticks: Ticks, path: List<Cell> }
+
+// The time that a path takes, or none if one of its steps isn't legal.
+spec fn path_ticks(grid: Grid, path: [Cell]) -> Int? {
+  if path.size <= 1 { return 0 }
+  last = path.size - 1
+  (try path_ticks(grid, path[..last])) + (try step_ticks(grid, path[last - 1], path[last]))
+}
+
+// Whether the route leads from the team's starting area to `goal` in exactly its ticks.
+pub spec fn Route.is_legal(self, grid: Grid, team: Team, goal: Cell) -> Bool {
+  @path.size > 0
+    and grid.get(@path[0]) == team.start
+    and @path[@path.size - 1] == goal
+    and path_ticks(grid, @path) == @ticks
+}
+
+// Walks a path and times it. Returns none unless it leads from the team's starting area to `goal`.
+pub fn walk(grid: Grid, team: Team, path: [Cell], goal: Cell) -> Route? {
+  claim if result is some(route) { route.is_legal(grid, team, goal) }
+
+  if grid.get(try path.first()) != team.start or path.last() != goal { return none }
+  var ticks = 0
+  for at in 1..path.size {
+    invariant path_ticks(grid, path[..at]) == ticks
+
+    ticks += try step_ticks(grid, path[at - 1], path[at])
+  }
+
+  Route { ticks, path: copy path }
+}
