@@ -12,6 +12,8 @@ pub fn Race.new(grid: Grid) -> Race {
 fn fastest_paths(grid: Grid, team: Team) -> graph.ShortestPaths {
   var search = graph.Search.new(grid.cell_count())
   starts = grid.cells().filter(cell => grid.get(cell) == team.start)
+
+  // allow(slow-guard): the starts are checked once for each search.
   search.start(starts.map(cell => graph.Step { to: grid.index_of(cell), cost: 0 }))
   while search.next() is some((index, _)) {
     from = grid.cell_at(index)

@@ -1,0 +1,31 @@
+// Which side a result favors, and which side all of a call's results favor.
+import ./grid { Team }
+import ./movement { Ticks }
+
+pub type Favored = a | b | even
+
+// `lead` is how much sooner the favored side arrives. It's none if that side wins outright,
+// whatever the times.
+pub data Edge { favored: Favored, lead: Ticks? }
+
+pub fn by_time(a: Ticks, b: Ticks) -> Edge {
+  Edge { favored: if a < b { :a } else if b < a { :b } else { :even }, lead: (a - b).abs() }
+}
+
+pub fn outright(team: Team) -> Edge {
+  Edge { favored: if team is :a { :a } else { :b }, lead: none }
+}
+
+// The results that favor one side. Scores are compared by their fields, in this order.
+pub data Score { results: Int = 0, outright: Int = 0, lead: Ticks = 0 }
+Score is Ordered
+
+pub data Verdict { favored: Favored = :even, a: Score = Score {}, b: Score = Score {} }
+
+pub fn Verdict.add(edit self, edge: Edge) {
+  if edge.favored is :even { return }
+  edit score = if edge.favored is :a { @a } else { @b }
+  score.results += 1
+  if edge.lead is some(lead) { score.lead += lead } else { score.outright += 1 }
+  @favored = if @b < @a { :a } else if @a < @b { :b } else { :even }
+}
