@@ -1,9 +1,11 @@
 // Carries out each kind of request.
 import shared_state
 import server/config
+import ./analysis { Query }
 import ./arena { Arena }
 import ./cover
 import ./grid { Grid }
+import ./outboxes { ClientId }
 import ./protocol {
   Command, Contents, Cursor, Message, Names, Place, RequestId, Stored, Target, Upload, View,
 }
@@ -11,15 +13,25 @@ import ./refusal { Refusal }
 import ./sight { Sight }
 import ./state { Shared, Snapshot }
 
-pub fn run(id: RequestId, command: Command) -> Message fails Refusal {
+// Puts the answer to a quick call in the client's outbox, or opens a background call.
+pub fn run(client: ClientId, id: RequestId, command: Command) fails Refusal {
   match command {
-    :upload(request) => upload(id, request)
-    :place(request) => place(id, request)
-    :download(target) => download(id, target)
-    :delete(target) => delete(id, target)
-    :list => list(id)
-    :visible(cursor) => visible(id, cursor)
+    :upload(request) => reply(client, upload(id, request))
+    :place(request) => reply(client, place(id, request))
+    :download(target) => reply(client, download(id, target))
+    :delete(target) => reply(client, delete(id, target))
+    :list => reply(client, list(id))
+    :visible(cursor) => reply(client, visible(id, cursor))
+    :arrivals(target) => open(client, id, target, :arrivals)
   }
+}
+
+pub fn reply(client: ClientId, message: Message) {
+  shared_state.change(Shared, (state, tx) => state.reply(edit tx, client, message))
+}
+
+fn open(client: ClientId, id: RequestId, target: Target, query: Query) {
+  shared_state.change(Shared, (state, tx) => state.open(edit tx, client, id, target, query))
 }
 
 fn upload(id: RequestId, request: Upload) -> Message {

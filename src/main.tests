@@ -2,7 +2,7 @@
 // race can be repeated.
 import json
 import tasks
-import server/scenarios { checkpoint, send_sigterm, write_bytes }
+import server/scenarios { checkpoint, send_sigterm, write_bytes, write_bytes_until }
 
 with scenarios
 
@@ -168,5 +168,70 @@ test "a shutdown tells an idle editor, and doesn't wait for it" {
     expect checkpoint().at - since.at < 1000
     expect receive("editor")
       == [`{"type":"error","code":"shutting_down","message":"the server is shutting down"}`]
+  })
+}
+
+// Background calls
+
+const arrivals = `{"id":1,"op":"arrivals","map":"m"}`
+
+// Uploads a map whose arrivals are far more than a socket holds, so that a call stays open until
+// its client reads them.
+fn upload_long_map() {
+  objectives = List.filled_by(64, x => "\"{x}\":[{x},2]").join(",")
+  rows = ["AB{".".repeat(254)}", "{"#".repeat(255)}.", ".".repeat(256)]
+  _ = send("editor", upload_request("m", rows.map(row => row[..]), "\{{objectives}}"))
+}
+
+// Sends requests, and reads no further than the first bytes of the answer.
+fn send_and_stall(connection: Str, requests: [Str]) -> Text {
+  text = requests.map(request => "{request}\n").join("")
+  write_bytes_until(connection, text, 1s, _ => true).bytes().utf8_lossy()
+}
+
+// Returns the whole of an answer that `send_and_stall` began to read.
+fn resume(connection: Str, first_bytes: Str) -> List<Text> {
+  (first_bytes + write_bytes(connection, "", 1s).bytes().utf8_lossy()).lines().map(line => "{line}")
+}
+
+fn types_of(lines: [Text]) -> List<Text> { lines.map(line => json.parse(line).at("type").text()) }
+
+test "arrivals are streamed, and end with a verdict" {
+  with_server(() => {
+    _ = send("editor", upload_request("m", ["A..B"], `{"flag":[1,0],"home":[3,0]}`))
+    expect send("editor", arrivals) == [
+      `{"type":"started","id":1,"version":1}`,
+      `{"type":"arrival","id":1,"version":1,"objective":"flag","at":[1,0],"favored":"a","lead":10,`
+        + `"a":{"ticks":10,"path":[[0,0],[1,0]]},"b":{"ticks":20,"path":[[3,0],[2,0],[1,0]]}}`,
+      `{"type":"arrival","id":1,"version":1,"objective":"home","at":[3,0],"favored":"b","lead":30,`
+        + `"a":{"ticks":30,"path":[[0,0],[1,0],[2,0],[3,0]]},"b":{"ticks":0,"path":[[3,0]]}}`,
+      `{"type":"done","id":1,"version":1,"count":2,"verdict":{"favored":"b",`
+        + `"a":{"results":1,"outright":0,"lead":10},"b":{"results":1,"outright":0,"lead":30}}}`,
+    ]
+    expect refusal_of(`{"id":1,"op":"arrivals","map":"n"}`) == "no_such_map: no map is named n"
+  })
+}
+
+test "a client that doesn't read holds up nobody else, and loses nothing" {
+  with_server(() => {
+    upload_long_map()
+    first_bytes = send_and_stall("slow", [arrivals])
+    answer = send("editor", arrivals)
+    expect answer.size == 66
+    expect resume("slow", first_bytes) == answer
+  })
+}
+
+test "an open call's id can't be used, and a connection has at most 8 open calls" {
+  with_server(() => {
+    upload_long_map()
+    requests = [1, 1, 2, 3, 4, 5, 6, 7, 8, 9].map(id => arrivals.replace("1", "{id}"))
+    lines = send_all("editor", requests.map(request => request[..]))
+    expect lines.filter(line => line.contains(`"error"`)) == [
+      `{"type":"error","code":"id_in_use","message":"call 1 is still open"}`,
+      `{"type":"error","id":9,"code":"too_many_calls",`
+        + `"message":"a connection has at most 8 open calls"}`,
+    ]
+    expect types_of(lines).count(kind => kind == "done") == 8
   })
 }

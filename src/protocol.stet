@@ -2,6 +2,8 @@
 import format { Flat }
 import json { Json }
 import ./arena { Name, Placement }
+import ./arrivals { Arrival }
+import ./favor { Verdict }
 import ./grid { Cell }
 import ./refusal { Refusal }
 import ./region { Region }
@@ -22,6 +24,7 @@ pub type Command =
   | delete(Target)
   | list
   | visible(Cursor)
+  | arrivals(Target)
 
 pub Command is Json { tag = :member("op") }
 
@@ -34,13 +37,32 @@ pub data Cursor { map: Name, version: Version? = none, from: Cell }
 
 pub data Message is Json { id: RequestId? = none, version: Version? = none, body: Flat<Body> }
 
-pub type Body = stored(Stored) | map(Contents) | deleted | maps(Names) | view(View) | error(Refusal)
+pub type Body =
+  | stored(Stored)
+  | map(Contents)
+  | deleted
+  | maps(Names)
+  | view(View)
+  | started
+  | arrival(Arrival)
+  | done(Summary)
+  | error(Refusal)
+
 pub Body is Json { tag = :member("type") }
 
 pub data Stored { changed: Region? }
 pub data Contents { rows: List<Text>, objectives: Map<Name, Cell> }
 pub data Names { names: List<Name> }
 pub data View { spans: List<Span>, covered: List<Cell> }
+pub data Summary { count: Size, verdict: Verdict }
+
+// Whether this is the last message under its id.
+pub fn Body.ends_call(self) -> Bool {
+  match self {
+    :started | :arrival(_) => false
+    :stored(_) | :map(_) | :deleted | :maps(_) | :view(_) | :done(_) | :error(_) => true
+  }
+}
 
 pub fn Message.new(id: RequestId?, version: Version?, take body: Body) -> Message {
   Message { id, version, body: Flat(body) }

@@ -6,6 +6,9 @@ pub type Code =
   | bad_map
   | no_such_map
   | stale_version
+  | id_in_use
+  | too_many_calls
+  | stopped
   | too_large
   | full
   | idle

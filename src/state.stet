@@ -1,23 +1,61 @@
 // The state that all connections share, and its rules. A change runs on a draft, so if it fails or
 // panics, the state stays as it was and the other connections carry on.
-import shared_state { SharedState, Table, Visitor }
+import shared_state { SharedState, KeyQueue, Table, Tx, Visitor }
+import tasks
+import ./analysis { Query }
 import ./arena { Arena, Name, Placement }
-import ./protocol { Version }
+import ./outboxes { ClientId, Outboxes }
+import ./protocol { Body, Message, RequestId, Target, Version }
 import ./refusal { Refusal }
 import ./region { Region }
 
 const max_maps = 1024
+const max_calls_per_client = 8
+
+pub const call_added: tasks.Notify = tasks.Notify.new()
+const any_call_ended = tasks.Notify.new()
+
+pub fn call_ended(ticket: Ticket) -> tasks.Notify { any_call_ended.derive(Int(ticket)) }
 
 pub shared port Shared = SharedState<State>
 
 // One version of a map. It never changes, so whatever is worked out from it belongs together.
 pub data Snapshot { version: Version, arena: Frozen<Arena> }
 
-pub type State { maps: Table<Name, Snapshot> = Table(), last_version: Version = 0 }
+// The server's own name for a call. A client may use an id again while the work for an ended call
+// is still winding down, but a ticket is never used again.
+pub type Ticket = distinct Int
 
-fn State.visit_tables(edit self, edit visitor: Visitor) { @maps.visit(edit visitor) }
+// A background call that hasn't ended.
+pub data Call {
+  ticket: Ticket,
+  client: ClientId,
+  id: RequestId,
+  map: Name,
+  snapshot: Snapshot,
+  query: Query,
+}
+
+pub type State {
+  maps: Table<Name, Snapshot> = Table(),
+  calls: Table<Ticket, Call> = Table(),
+  unstarted: KeyQueue<Ticket> = KeyQueue(),
+  pub readonly outboxes: Outboxes = Outboxes(),
+  last_version: Version = 0,
+  last_ticket: Int = 0,
+  last_client: Int = 0,
+}
+
+fn State.visit_tables(edit self, edit visitor: Visitor) {
+  @maps.visit(edit visitor)
+  @calls.visit(edit visitor)
+  @unstarted.visit(edit visitor)
+  @outboxes.visit_tables(edit visitor)
+}
 
 pub fn new() -> SharedState<State> { shared_state.new(State {}, State.visit_tables) }
+
+// Maps
 
 pub fn State.map_names(self) -> List<Name> { @maps.keys().sorted() }
 
@@ -59,4 +97,75 @@ pub fn State.place(edit self, name: Name, expected: Version?, tiles: [Placement]
 pub fn State.delete(edit self, name: Name, expected: Version?) fails Refusal {
   _ = @snapshot(name, expected)
   @maps.remove(name)
+}
+
+// Clients
+
+pub fn State.join(edit self) -> ClientId {
+  @last_client += 1
+  ClientId(@last_client)
+}
+
+pub fn State.leave(edit self, edit tx: Tx, client: ClientId) {
+  for ticket in @calls.keys_where((_, call) => call.client == client) { @close(edit tx, ticket) }
+  _ = @take_messages(edit tx, client)
+}
+
+// Adds the first answer to a request. It queues behind any results that were found before it.
+pub fn State.reply(edit self, edit tx: Tx, client: ClientId, message: Message) {
+  @outboxes.post(edit tx, client, message)
+}
+
+pub fn State.take_messages(edit self, edit tx: Tx, client: ClientId) -> List<Frozen<Message>> {
+  @outboxes.take_all(edit tx, client)
+}
+
+// Background calls
+
+pub fn State.is_open(self, ticket: Ticket) -> Bool { @calls.has(ticket) }
+
+pub fn State.call_count(self, client: ClientId) -> Int {
+  @calls.count((_, call) => call.client == client)
+}
+
+pub fn State.find_call(self, client: ClientId, id: RequestId) -> Ticket? {
+  @calls.keys_where((_, call) => call.client == client and call.id == id).first()
+}
+
+// Opens a call on a map's current version, and tells the client that it has started.
+pub fn State.open(
+  edit self,
+  edit tx: Tx,
+  client: ClientId,
+  id: RequestId,
+  target: Target,
+  query: Query,
+) fails Refusal {
+  snapshot = @snapshot(target.map, target.version)
+  if @call_count(client) >= max_calls_per_client {
+    fail Refusal(:too_many_calls, "a connection has at most {max_calls_per_client} open calls")
+  }
+
+  @last_ticket += 1
+  ticket = Ticket(@last_ticket)
+  @calls.put(ticket, Call { ticket, client, id, map: target.map, snapshot, query })
+  @unstarted.push_back(ticket)
+  @report(edit tx, ticket, :started)
+  tx.wake_all(call_added)
+}
+
+// Hands the oldest call that has no worker to the caller.
+pub fn State.next_call(edit self) -> Call? { @calls.at(try @unstarted.pop_front()) }
+
+// Sends a message as part of a call's answer, unless the call has ended.
+pub fn State.report(edit self, edit tx: Tx, ticket: Ticket, body: Body) {
+  call = @calls.get(ticket) else return
+  @outboxes.post(edit tx, call.client, Message(call.id, call.snapshot.version, body))
+  if body.ends_call() { @close(edit tx, ticket) }
+}
+
+fn State.close(edit self, edit tx: Tx, ticket: Ticket) {
+  @calls.remove(ticket)
+  @unstarted.remove(ticket)
+  tx.wake_all(call_ended(ticket))
 }

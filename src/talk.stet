@@ -1,10 +1,13 @@
-// Handles one connection: it reads each request, runs it, and sends the reply.
+// Handles one connection: it runs each request, and sends whatever reaches the client's outbox.
 import net
+import shared_state
 import tasks
 import server/listener
 import ./commands
-import ./protocol { Message }
+import ./outboxes { ClientId }
+import ./protocol { Message, RequestId }
 import ./refusal { Refusal }
+import ./state { Shared }
 
 const max_line_size = 4 << 20
 
@@ -17,22 +20,73 @@ pub const options: listener.Options = listener.Options {
   limits: tasks.Limits { cpu: :per_slice(10s), memory: 32 * max_line_size },
 }
 
+// However a connection ends, its calls end with it.
+unique type Session { client: ClientId } cleanup leave(client)
+
+fn leave(client: ClientId) {
+  shared_state.change(Shared, (state, tx) => state.leave(edit tx, client))
+}
+
 pub fn handle_connection(edit connection: listener.Connection) {
+  session = Session { client: shared_state.change(Shared, (state, _) => state.join()) }
+  client = session.client
   loop {
-    connection.mark_idle()  // A shutdown doesn't wait for a connection that is between requests.
-    line = connection.read_line(max_line_size)
+    send_messages(edit connection, client)
+    input = connection.read_line_or(
+      max_line_size,
+      outboxes.changed(client),
+      () => has_messages(client),
+    ) catch :closed {
+      return finish_calls(edit connection, client)
+    }
+
+    line = input else continue
 
     // A line with no id closes the connection, since the client may be speaking another protocol.
     id = protocol.read_id(line) catch refusal {
       return connection.send(Message.error(none, refusal).line())
     }
 
-    reply = commands.run(id, protocol.read_command(line)) catch refusal {
-      Message.error(id, refusal)
+    handle_request(client, id, line)
+  }
+}
+
+fn handle_request(client: ClientId, id: RequestId, line: [u8]) {
+  if shared_state.read(Shared, state => state.find_call(client, id)) is not none {
+    // This error has no id, or it would look like the end of the open call.
+    return commands.reply(
+      client,
+      Message.error(none, Refusal(:id_in_use, "call {id} is still open")),
+    )
+  }
+
+  commands.run(client, id, protocol.read_command(line)) catch refusal {
+    commands.reply(client, Message.error(id, refusal))
+  }
+}
+
+// A client that has closed only its sending side, as a shell pipeline does, still gets its results.
+fn finish_calls(edit connection: listener.Connection, client: ClientId) {
+  while has_messages(client) or shared_state.read(Shared, state => state.call_count(client)) > 0 {
+    if not outboxes.changed(client).wait_until(() => has_messages(client)) {
+      fail listener.EndReason.draining  // Only a shutdown cancels the wait.
     }
 
-    connection.send(reply.line())
+    send_messages(edit connection, client)
+    connection.flush()
   }
+}
+
+fn has_messages(client: ClientId) -> Bool {
+  shared_state.read(Shared, state => not state.outboxes.waiting(client).is_empty())
+}
+
+fn send_messages(edit connection: listener.Connection, client: ClientId) {
+  for message in shared_state.change(Shared, (state, tx) => state.take_messages(edit tx, client)) {
+    connection.send(message.line())
+  }
+
+  connection.mark_idle()  // A shutdown doesn't wait for a connection that is between messages.
 }
 
 // The listener calls this whenever a connection ends, unless handle_connection returned normally.
