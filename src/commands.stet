@@ -7,7 +7,8 @@ import ./cover
 import ./grid { Grid }
 import ./outboxes { ClientId }
 import ./protocol {
-  Command, Contents, Cursor, Message, Names, Place, RequestId, Stored, Target, Upload, View,
+  CancelResult, Command, Contents, Cursor, Message, Names, Place, RequestId, Stored, Target, Upload,
+  View,
 }
 import ./refusal { Refusal }
 import ./sight { Sight }
@@ -23,6 +24,7 @@ pub fn run(client: ClientId, id: RequestId, command: Command) fails Refusal {
     :list => reply(client, list(id))
     :visible(cursor) => reply(client, visible(id, cursor))
     :arrivals(target) => open(client, id, target, :arrivals)
+    :cancel(request) => reply(client, cancel(client, id, request.call))
   }
 }
 
@@ -37,13 +39,13 @@ fn open(client: ClientId, id: RequestId, target: Target, query: Query) {
 fn upload(id: RequestId, request: Upload) -> Message {
   if not config.has_memory_for_growth() { fail Refusal(:full, "the server is low on memory") }
   uploaded = Frozen.of(Arena(Grid.parse(request.rows), request.objectives))
-  revision = shared_state.change(Shared, (state, _) => state.store(request.map, uploaded))
+  revision = shared_state.change(Shared, (state, tx) => state.store(edit tx, request.map, uploaded))
   Message(id, revision.version, :stored(Stored { changed: revision.changed }))
 }
 
 fn place(id: RequestId, request: Place) -> Message {
-  revision = shared_state.change(Shared, (state, _) => {
-    state.place(request.map, request.version, request.tiles)
+  revision = shared_state.change(Shared, (state, tx) => {
+    state.place(edit tx, request.map, request.version, request.tiles)
   })
 
   Message(id, revision.version, :stored(Stored { changed: revision.changed }))
@@ -55,7 +57,7 @@ fn download(id: RequestId, target: Target) -> Message {
 }
 
 fn delete(id: RequestId, target: Target) -> Message {
-  shared_state.change(Shared, (state, _) => state.delete(target.map, target.version))
+  shared_state.change(Shared, (state, tx) => state.delete(edit tx, target.map, target.version))
   Message(id, none, :deleted)
 }
 
@@ -70,6 +72,11 @@ fn visible(id: RequestId, cursor: Cursor) -> Message {
   spans = Sight(arena.grid).view(cursor.from).sorted_by(span => (span.y, span.first))
   covered = cover.covered_cells(arena.grid, cursor.from, spans)
   Message(id, version, :view(View { spans, covered }))
+}
+
+fn cancel(client: ClientId, id: RequestId, call: RequestId) -> Message {
+  was_open = shared_state.change(Shared, (state, tx) => state.cancel(edit tx, client, call))
+  Message(id, none, :cancel_result(CancelResult { was_open }))
 }
 
 fn snapshot(target: Target) -> Snapshot {

@@ -2,7 +2,7 @@
 // race can be repeated.
 import json
 import tasks
-import server/scenarios { checkpoint, send_sigterm, write_bytes, write_bytes_until }
+import server/scenarios { checkpoint, close, send_sigterm, write_bytes, write_bytes_until }
 
 with scenarios
 
@@ -186,7 +186,7 @@ fn upload_long_map() {
 // Sends requests, and reads no further than the first bytes of the answer.
 fn send_and_stall(connection: Str, requests: [Str]) -> Text {
   text = requests.map(request => "{request}\n").join("")
-  write_bytes_until(connection, text, 1s, _ => true).bytes().utf8_lossy()
+  write_bytes_until(connection, text, 0s, _ => true).bytes().utf8_lossy()
 }
 
 // Returns the whole of an answer that `send_and_stall` began to read.
@@ -233,5 +233,90 @@ test "an open call's id can't be used, and a connection has at most 8 open calls
         + `"message":"a connection has at most 8 open calls"}`,
     ]
     expect types_of(lines).count(kind => kind == "done") == 8
+  })
+}
+
+const block_the_way = `{"id":7,"op":"place","map":"m","tiles":[{"at":[255,1],"tile":"#"}]}`
+
+test "another editor's change ends an open call, and names the region" {
+  with_server(() => {
+    (change, notice) = each(
+      ("{block_the_way}", `"new_version":2,"changed":{"from":[255,1],"to":[255,1]}}`),
+      (upload_request("m", ["BA"]), `"new_version":2,"changed":{"from":[0,0],"to":[255,2]}}`),
+      (`{"id":7,"op":"delete","map":"m"}`, `"changed":{"from":[0,0],"to":[255,2]}}`),
+    )
+    upload_long_map()
+    first_bytes = send_and_stall("slow", [arrivals])
+    _ = send("editor", change)
+
+    lines = resume("slow", first_bytes)
+    expect lines.last() == `{"type":"outdated","id":1,"version":1,` + notice
+    expect lines[1..lines.size - 1].all(
+      line => line.starts_with(`{"type":"arrival","id":1,"version":1,`)
+    )
+  })
+}
+
+test "a call outlasts edits that are refused, change nothing or are to another map" {
+  with_server(() => {
+    upload_long_map()
+    first_bytes = send_and_stall("slow", [arrivals])
+    upload_long_map()
+    _ = send("editor", block_the_way.replace("255,1", "0,0"))
+    _ = send("editor", block_the_way.replace("255,1", "0,1"))
+    _ = send("editor", upload_request("other", ["AB"]))
+    expect types_of(resume("slow", first_bytes)).last() == "done"
+  })
+}
+
+test "a client can cancel its own call, and nobody else's" {
+  with_server(() => {
+    upload_long_map()
+    cancel = `{"id":2,"op":"cancel","call":1}`
+    first_bytes = send_and_stall("slow", [arrivals])
+    expect send_all("editor", [arrivals, cancel]).last_items(2) == [
+      `{"type":"canceled","id":1,"version":1}`,
+      `{"type":"cancel_result","id":2,"was_open":true}`,
+    ]
+    expect send("editor", cancel) == [`{"type":"cancel_result","id":2,"was_open":false}`]
+    expect types_of(resume("slow", first_bytes)).last() == "done"
+  })
+}
+
+test "a new connection gets nothing from the calls of one that closed" {
+  with_server(() => {
+    upload_long_map()
+    _ = send_and_stall("slow", [arrivals])
+    close("slow")
+    expect types_of(send("slow", block_the_way)) == ["stored"]
+  })
+}
+
+// Each editor adds low cover, so an arrival's time shows which version it was worked out from.
+test "answers aren't mixed when editors change a map and use an id again, all at once" {
+  with_server(() => {
+    _ = send("editor", upload_request("m", ["A...B"], `{"flag":[4,0],"hill":[4,0]}`))
+    answers = simulate(only: [], () => tasks.map_index(3, i => {
+      add_cover = `{"id":2,"op":"place","map":"m","tiles":[{"tile":"=","at":` + "[{i + 1},0]}]}"
+      first_bytes = send_and_stall("editor-{i}", [arrivals])
+      resume("editor-{i}", first_bytes + send_and_stall("editor-{i}", [add_cover, arrivals]))
+    }))
+
+    for lines in answers {
+      expect types_of(lines).count(kind => kind == "started") == 2
+      var open_version: Int? = none
+      for line in lines {
+        message = json.parse(line)
+        (kind, version) = (message.at("type").text(), message.at("version").int())
+        expect open_version == if kind == "started" or kind == "stored" { none } else { version }
+        if kind == "arrival" {
+          expect message.at("a").at("ticks").int() == 20 + 20 * version
+        }
+
+        open_version = if kind == "started" or kind == "arrival" { version } else { none }
+      }
+
+      expect open_version is none
+    }
   })
 }

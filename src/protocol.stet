@@ -25,6 +25,7 @@ pub type Command =
   | list
   | visible(Cursor)
   | arrivals(Target)
+  | cancel(Cancel)
 
 pub Command is Json { tag = :member("op") }
 
@@ -34,6 +35,7 @@ pub data Upload { map: Name, rows: List<Text>, objectives: Map<Name, Cell> = Map
 pub data Target { map: Name, version: Version? = none }
 pub data Place { map: Name, version: Version? = none, tiles: List<Placement> }
 pub data Cursor { map: Name, version: Version? = none, from: Cell }
+pub data Cancel { call: RequestId }
 
 pub data Message is Json { id: RequestId? = none, version: Version? = none, body: Flat<Body> }
 
@@ -46,6 +48,9 @@ pub type Body =
   | started
   | arrival(Arrival)
   | done(Summary)
+  | outdated(Outdated)
+  | canceled
+  | cancel_result(CancelResult)
   | error(Refusal)
 
 pub Body is Json { tag = :member("type") }
@@ -55,12 +60,17 @@ pub data Contents { rows: List<Text>, objectives: Map<Name, Cell> }
 pub data Names { names: List<Name> }
 pub data View { spans: List<Span>, covered: List<Cell> }
 pub data Summary { count: Size, verdict: Verdict }
+pub data CancelResult { was_open: Bool }
+
+// A map that was deleted has no new version.
+pub data Outdated { new_version: Version?, changed: Region }
 
 // Whether this is the last message under its id.
 pub fn Body.ends_call(self) -> Bool {
   match self {
     :started | :arrival(_) => false
-    :stored(_) | :map(_) | :deleted | :maps(_) | :view(_) | :done(_) | :error(_) => true
+    :stored(_) | :map(_) | :deleted | :maps(_) | :view(_) | :cancel_result(_) => true
+    :done(_) | :outdated(_) | :canceled | :error(_) => true
   }
 }
 

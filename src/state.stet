@@ -4,8 +4,9 @@ import shared_state { SharedState, KeyQueue, Table, Tx, Visitor }
 import tasks
 import ./analysis { Query }
 import ./arena { Arena, Name, Placement }
+import ./grid { Cell }
 import ./outboxes { ClientId, Outboxes }
-import ./protocol { Body, Message, RequestId, Target, Version }
+import ./protocol { Body, Message, Outdated, RequestId, Target, Version }
 import ./refusal { Refusal }
 import ./region { Region }
 
@@ -45,6 +46,18 @@ pub type State {
   last_ticket: Int = 0,
   last_client: Int = 0,
 }
+  // Every open call is working on the current version of its map.
+  claim every ticket: Ticket {
+    if @calls.get(ticket) is some(call) { identical(@maps.get(call.map), some(call.snapshot)) }
+  }
+
+  // The next ticket and the next version are new ones.
+  claim every ticket: Ticket {
+    if @calls.get(ticket) is some(call) { call.ticket == ticket and Int(ticket) <= @last_ticket }
+  }
+  claim every name: Name {
+    if @maps.get(name) is some(map) { map.version <= @last_version }
+  }
 
 fn State.visit_tables(edit self, edit visitor: Visitor) {
   @maps.visit(edit visitor)
@@ -75,7 +88,20 @@ pub fn State.snapshot(self, name: Name, expected: Version?) -> Snapshot fails Re
 pub data Revision { version: Version, changed: Region? }
 
 // Makes `arena` the current version of the named map. If nothing differs, the version stays.
-pub fn State.store(edit self, name: Name, arena: Frozen<Arena>) -> Revision fails Refusal {
+pub fn State.store(edit self, edit tx: Tx, name: Name, arena: Frozen<Arena>) -> Revision
+    fails Refusal {
+  // A changed tile is inside the region that's named, and gives the map a new version.
+  claim if succeeds and (old self).maps.get(name) is some(before) {
+    every cell: Cell {
+      before.arena.grid.get(cell) == arena.grid.get(cell) or region.holds(result.changed, cell)
+    }
+  }
+
+  claim if succeeds and result.changed is not none {
+    result.version > old @last_version
+      and identical(@maps.get(name), some(Snapshot { version: result.version, arena }))
+  }
+
   changed = match @maps.get(name) {
     some(current) => region.changed(current.arena.value, arena.value)
       else return Revision { version: current.version, changed: none }
@@ -85,18 +111,39 @@ pub fn State.store(edit self, name: Name, arena: Frozen<Arena>) -> Revision fail
   }
 
   @last_version += 1
+  @outdate_calls(edit tx, name, Outdated { new_version: @last_version, changed })
   @maps.put(name, Snapshot { version: @last_version, arena })
   Revision { version: @last_version, changed }
 }
 
-pub fn State.place(edit self, name: Name, expected: Version?, tiles: [Placement]) -> Revision
-    fails Refusal {
-  @store(name, Frozen.of(@snapshot(name, expected).arena.edited(tiles)))
+pub fn State.place(
+  edit self,
+  edit tx: Tx,
+  name: Name,
+  expected: Version?,
+  tiles: [Placement],
+) -> Revision fails Refusal {
+  @store(edit tx, name, Frozen.of(@snapshot(name, expected).arena.edited(tiles)))
 }
 
-pub fn State.delete(edit self, name: Name, expected: Version?) fails Refusal {
-  _ = @snapshot(name, expected)
+pub fn State.delete(edit self, edit tx: Tx, name: Name, expected: Version?) fails Refusal {
+  changed = region.whole(@snapshot(name, expected).arena.grid)
+  @outdate_calls(edit tx, name, Outdated { new_version: none, changed })
   @maps.remove(name)
+}
+
+// Ends every call on a map. One wall can change a route anywhere, so no call is spared.
+fn State.outdate_calls(edit self, edit tx: Tx, name: Name, notice: Outdated) {
+  claim every ticket: Ticket { @calls.get(ticket)?.map != name }
+
+  tickets = @calls.keys_where((_, call) => call.map == name)
+  for at, ticket in tickets {
+    invariant every open: Ticket {
+      if @calls.get(open)?.map == name { tickets[at..].has(open) }
+    }
+
+    @report(edit tx, ticket, :outdated(notice))
+  }
 }
 
 // Clients
@@ -159,9 +206,26 @@ pub fn State.next_call(edit self) -> Call? { @calls.at(try @unstarted.pop_front(
 
 // Sends a message as part of a call's answer, unless the call has ended.
 pub fn State.report(edit self, edit tx: Tx, ticket: Ticket, body: Body) {
+  // The message carries the version that the call began with.
+  claim if (old self).calls.get(ticket) is some(open) {
+    spec message = Frozen.of(Message(open.id, open.snapshot.version, body))
+    identical(@outboxes.waiting(open.client), (old self).outboxes.waiting(open.client) + [message])
+  } else {
+    identical(self, old self)
+  }
+
+  claim if body.ends_call() { not @is_open(ticket) }
+
   call = @calls.get(ticket) else return
   @outboxes.post(edit tx, call.client, Message(call.id, call.snapshot.version, body))
   if body.ends_call() { @close(edit tx, ticket) }
+}
+
+// Returns false if the client has no such call, which may have ended just before.
+pub fn State.cancel(edit self, edit tx: Tx, client: ClientId, id: RequestId) -> Bool {
+  ticket = @find_call(client, id) else return false
+  @report(edit tx, ticket, :canceled)
+  true
 }
 
 fn State.close(edit self, edit tx: Tx, ticket: Ticket) {
