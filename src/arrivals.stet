@@ -31,7 +31,7 @@ pub type Search {
 }
 
 pub fn Search.new(arena: Arena) -> Search {
-  Search { race: Frozen.of(Race(arena.grid)), objectives: arena.objectives }
+  Search { race: Frozen.of(Race.finished(arena.grid)), objectives: arena.objectives }
 }
 
 // Finds the next objective's arrivals, in the order that they were uploaded.

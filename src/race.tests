@@ -5,7 +5,8 @@ import ./samples { grid_of, random_rows }
 fn crossing(rows: [Str]) -> Ticks? {
   grid = grid_of(rows)
   cells = grid.cells()
-  Race(grid).ticks(:a, cells.first_where(cell => grid.get(cell) == :start_b) else panic("no B"))
+  Race.finished(grid)
+    .ticks(:a, cells.first_where(cell => grid.get(cell) == :start_b) else panic("no B"))
 }
 
 expect crossing(["A.B"]) == 20
@@ -38,7 +39,7 @@ test "a path that isn't legal has no time" {
 
 test "every arrival is the earliest, and has a route of that many ticks" (seed: u64, team: Team) {
   rows = random_rows(seed, 9)
-  race = Race(Grid.parse(rows))
+  race = Race.finished(Grid.parse(rows))
   expected = model.arrivals(rows, team)
   for cell in model.cells(rows) {
     expect race.ticks(team, cell) == expected.get(cell)
