@@ -10,6 +10,11 @@ pub data Cell { x: Coordinate, y: Coordinate }
 
 pub fn Cell.new(x: Coordinate, y: Coordinate) -> Cell { Cell { x, y } }
 
+pub fn Cell.distance_squared(self, other: Cell) -> Int {
+  (dx, dy) = (other.x - @x, other.y - @y)
+  dx * dx + dy * dy
+}
+
 pub Cell is Shown {
   fn text(self) -> Text { "[{@x},{@y}]" }
 }
@@ -46,6 +51,10 @@ pub Tile is Shown, FromText {
 pub table Team | start: Tile {
   a            | :start_a
   b            | :start_b
+}
+
+pub fn Team.opponent(self) -> Team {
+  if self is :a { :b } else { :a }
 }
 
 pub type Grid {

@@ -70,3 +70,84 @@ pub fn arrivals(rows: [Text], team: Team) -> Map<Cell, Int> {
     if best == before { return best }
   }
 }
+
+fn length_squared(from: Cell, to: Cell) -> Int { (to.x - from.x).pow(2) + (to.y - from.y).pow(2) }
+
+// The open cells within `spacing` straight steps of a line.
+pub fn near_line(rows: [Text], from: Cell, to: Cell, spacing: Int) -> List<Cell> {
+  if spacing == 0 { return cells_on_line(from, to) }
+  nearer = near_line(rows, from, to, spacing - 1)
+  cells(rows).filter(
+    cell => rows[cell.y][cell.x] != '#' and nearer.any(other => length_squared(cell, other) <= 1)
+  )
+}
+
+pub data Meeting { a: Cell, b: Cell, a_ticks: Int, b_ticks: Int }
+
+pub fn Meeting.rank(self) -> (Int, Int, Int) {
+  (max(@a_ticks, @b_ticks), min(@a_ticks, @b_ticks), length_squared(@a, @b))
+}
+
+data Visit { team: Team, cell: Cell, tick: Int }
+
+fn meetings(rows: [Text]) -> List<Meeting> {
+  var due = List<Visit>(), arrived = List<Visit>(), found = List<Meeting>()
+  for cell in cells(rows) {
+    if rows[cell.y][cell.x] == 'A' { due.push(Visit { team: :a, cell, tick: 0 }) }
+    if rows[cell.y][cell.x] == 'B' { due.push(Visit { team: :b, cell, tick: 0 }) }
+  }
+
+  while due.map(visit => visit.tick).min() is some(tick) {
+    earlier_count = arrived.size
+    for visit in due.filter(visit => visit.tick == tick) {
+      if not arrived.any(other => other.team == visit.team and other.cell == visit.cell) {
+        arrived.push(visit)
+      }
+    }
+
+    due.retain(visit => visit.tick > tick)
+    for runner in arrived[earlier_count..] {
+      watchers = best_watchers(rows, arrived, runner)
+      for watcher in watchers {
+        (a, b) = if runner.team is :a { (runner, watcher) } else { (watcher, runner) }
+        found.push_unique(Meeting { a: a.cell, b: b.cell, a_ticks: a.tick, b_ticks: b.tick })
+      }
+
+      if not watchers.is_empty() { continue }
+      for cell in cells(rows) {
+        due.push(Visit {
+          team: runner.team,
+          cell,
+          tick: tick + (step(rows, runner.cell, cell) else continue),
+        })
+      }
+    }
+  }
+
+  found
+}
+
+fn best_watchers(rows: [Text], arrived: [Visit], runner: Visit) -> List<Visit> {
+  watchers =
+    arrived.filter(other => other.team != runner.team and sees(rows, other.cell, runner.cell))
+  best = watchers.map(watcher => drawbacks(rows, watcher, runner.cell)).min()
+  watchers.filter(watcher => drawbacks(rows, watcher, runner.cell) == best)
+}
+
+fn drawbacks(rows: [Text], watcher: Visit, target: Cell) -> (Bool, Int, Int) {
+  (not has_cover(rows, watcher.cell, target), watcher.tick, length_squared(watcher.cell, target))
+}
+
+pub fn contacts(rows: [Text], spacing: Int) -> List<Meeting> {
+  var kept = List<Meeting>()
+  for meeting in meetings(rows).sorted_by(Meeting.rank) {
+    is_repeat = kept.any(earlier => {
+      near = near_line(rows, earlier.a, earlier.b, spacing)
+      earlier.rank() < meeting.rank() and near.has(meeting.a) and near.has(meeting.b)
+    })
+
+    if not is_repeat { kept.push(meeting) }
+  }
+
+  kept
+}

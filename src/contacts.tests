@@ -1,0 +1,91 @@
+import ./favor { Verdict }
+import ./model
+import ./samples { grid_of, random_rows }
+
+fn contacts_on(grid: Grid, spacing: Spacing) -> List<Contact> {
+  var search = Search(grid, spacing), contacts = List<Contact>()
+  loop {
+    match search.advance() {
+      :working => {}
+      :found(contact) => contacts.push(contact)
+      :finished => return contacts
+    }
+  }
+}
+
+fn described(rows: [Str]) -> List<Text> {
+  contacts_on(grid_of(rows), 1).map(contact => {
+    Edge { favored, lead } = contact.edge.value
+    margin = if lead is some(ticks) { "by {ticks}" } else { "outright" }
+    "{contact.tick}: {contact.a.at} sees {contact.b.at}, {favored} {margin}"
+  })
+}
+
+type SmallSpacing = Int where 0 <= it <= 3
+
+expect described(["A...B"]) == ["0: [0,0] sees [4,0], even by 0"]
+expect described(["A..=B"]) == ["0: [0,0] sees [4,0], b outright"]
+expect described(["A.#.B"]).is_empty()
+
+test "the side that's in place first is favored, unless only the other has cover" {
+  expect described(["....B", ".####", "A####"]) == ["20: [0,0] sees [4,0], b by 20"]
+  expect described([".=...B", ".#####", "A#####"]) == ["20: [0,0] sees [5,0], a outright"]
+}
+
+test "each lane has its own contact, in order of time" {
+  rows = [
+    ".......",
+    "A#####B",
+    ".#####.",
+    ".......",
+  ]
+  expect described(rows) == ["10: [0,0] sees [6,0], even by 0", "20: [0,3] sees [6,3], even by 0"]
+}
+
+test "the first contact is as soon as any two opponents could see each other" (seed: u64) {
+  rows = random_rows(seed, 9)
+  b_arrivals = model.arrivals(rows, :b)
+  var possible = List<Ticks>()
+  for a, a_ticks in model.arrivals(rows, :a) {
+    for b, b_ticks in b_arrivals {
+      if model.sees(rows, a, b) { possible.push(max(a_ticks, b_ticks)) }
+    }
+  }
+
+  expect contacts_on(Grid.parse(rows), 2).first()?.tick == possible.min()
+}
+
+test "contacts are those of a race that's played out tick by tick" (
+  seed: u64,
+  spacing: SmallSpacing,
+) {
+  rows = random_rows(seed, 11)
+  found = contacts_on(Grid.parse(rows), spacing).map(contact => model.Meeting {
+    a: contact.a.at,
+    b: contact.b.at,
+    a_ticks: contact.a.route.value.ticks,
+    b_ticks: contact.b.route.value.ticks,
+  })
+
+  expected = model.contacts(rows, spacing)
+  expect found.map(model.Meeting.rank) == expected.map(model.Meeting.rank)
+  expect Set.of(found) == Set.of(expected)
+}
+
+test "a map that's the same for both teams favors neither" (
+  seed: u64,
+  is_turned: Bool,
+  spacing: SmallSpacing,
+) {
+  west = random_rows(seed, 12).map(row => row.replace("B", "#"))
+  (symbols, opposites) = ("A<>^v.#=", if is_turned { "B><v^.#=" } else { "B><^v.#=" })
+  rows = List.filled_by(west.size, y => {
+    source = west[if is_turned { west.size - 1 - y } else { y }].bytes.reversed()
+    west[y]
+      + source.map(symbol => opposites[symbols.find(symbol) else panic("not a tile")]).utf8_lossy()
+  })
+
+  var verdict = Verdict {}
+  for contact in contacts_on(Grid.parse(rows), spacing) { verdict.add(contact.edge.value) }
+  expect verdict.favored is :even
+}
