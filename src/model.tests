@@ -71,7 +71,9 @@ pub fn arrivals(rows: [Text], team: Team) -> Map<Cell, Int> {
   }
 }
 
-fn length_squared(from: Cell, to: Cell) -> Int { (to.x - from.x).pow(2) + (to.y - from.y).pow(2) }
+pub fn length_squared(from: Cell, to: Cell) -> Int {
+  (to.x - from.x).pow(2) + (to.y - from.y).pow(2)
+}
 
 // The open cells within `spacing` straight steps of a line.
 pub fn near_line(rows: [Text], from: Cell, to: Cell, spacing: Int) -> List<Cell> {
