@@ -2,36 +2,62 @@
 // way to reach another.
 import ./arena { Arena }
 import ./arrivals
-import ./favor { Verdict }
-import ./protocol { Body, Summary }
+import ./contacts
+import ./favor { Edge, Verdict }
+import ./progress { Progress }
+import ./protocol { Body, ContactsQuery, Limit, SightlinesQuery, Summary, Target }
+import ./sightlines
 
-pub type Query = | arrivals
+pub type Query = arrivals(Target) | contacts(ContactsQuery) | sightlines(SightlinesQuery)
 
-type Search = | arrivals(arrivals.Search)
+pub fn Query.target(self) -> Target {
+  match self {
+    :arrivals(target) => target
+    :contacts(query) => Target { map: query.map, version: query.version }
+    :sightlines(query) => Target { map: query.map, version: query.version }
+  }
+}
 
-pub type Analysis { search: Search, count: Size = 0, verdict: Verdict = Verdict {} }
+type Search = arrivals(arrivals.Search) | contacts(contacts.Search) | sightlines(sightlines.Search)
+
+// A sightline favors neither side, so it has no edge.
+fn Search.advance(edit self) -> Progress<(Body, Edge?)> {
+  match edit self {
+    :arrivals(search) =>
+      search.advance().map(found => (Body.arrival(found), some(found.edge.value)))
+    :contacts(search) =>
+      search.advance().map(found => (Body.contact(found), some(found.edge.value)))
+    :sightlines(search) => search.advance().map(found => (Body.sightline(found), none))
+  }
+}
+
+pub type Analysis { search: Search, limit: Limit?, count: Size = 0, verdict: Verdict? = Verdict {} }
 
 pub fn Analysis.new(arena: Arena, query: Query) -> Analysis uses nothing {
-  search: Search = match query {
-    :arrivals => :arrivals(arrivals.Search(arena))
+  match query {
+    :arrivals(_) => Analysis { search: :arrivals(arrivals.Search(arena)), limit: none }
+    :contacts(ContactsQuery { spacing, limit, .. }) => {
+      Analysis { search: :contacts(contacts.Search(arena.grid, spacing)), limit }
+    }
+    :sightlines(SightlinesQuery { longer_than, spacing, limit, .. }) => {
+      search = sightlines.Search(arena.grid, longer_than, spacing)
+      Analysis { search: :sightlines(search), limit, verdict: none }
+    }
   }
-
-  Analysis { search }
 }
 
 // Takes one turn, and returns what to tell the client, if anything. The last turn returns :done.
 pub fn Analysis.advance(edit self) -> Body? uses nothing {
-  progress = match edit @search {
-    :arrivals(search) => search.advance()
-  }
-
-  match progress {
+  match take @search.advance() {
     :working => none
-    :finished => :done(Summary { count: @count, verdict: @verdict })
-    :found(arrival) => {
+    :finished => :done(Summary { count: @count, has_more: false, verdict: @verdict })
+
+    // Part of the results could favor either side of a fair map, so there's no verdict.
+    :found(_) if @count == @limit => :done(Summary { count: @count, has_more: true, verdict: none })
+    :found((body, edge)) => {
       @count += 1
-      @verdict.add(arrival.edge.value)
-      :arrival(arrival)
+      if edit @verdict is some(verdict) and edge is some(found) { verdict.add(found) }
+      body
     }
   }
 }

@@ -23,7 +23,9 @@ pub fn run(client: ClientId, id: RequestId, command: Command) fails Refusal {
     :delete(target) => reply(client, delete(id, target))
     :list => reply(client, list(id))
     :visible(cursor) => reply(client, visible(id, cursor))
-    :arrivals(target) => open(client, id, target, :arrivals)
+    :arrivals(target) => open(client, id, :arrivals(target))
+    :contacts(query) => open(client, id, :contacts(query))
+    :sightlines(query) => open(client, id, :sightlines(query))
     :cancel(request) => reply(client, cancel(client, id, request.call))
   }
 }
@@ -32,8 +34,8 @@ pub fn reply(client: ClientId, message: Message) {
   shared_state.change(Shared, (state, tx) => state.reply(edit tx, client, message))
 }
 
-fn open(client: ClientId, id: RequestId, target: Target, query: Query) {
-  shared_state.change(Shared, (state, tx) => state.open(edit tx, client, id, target, query))
+fn open(client: ClientId, id: RequestId, query: Query) {
+  shared_state.change(Shared, (state, tx) => state.open(edit tx, client, id, query))
 }
 
 fn upload(id: RequestId, request: Upload) -> Message {

@@ -205,10 +205,44 @@ test "arrivals are streamed, and end with a verdict" {
         + `"a":{"ticks":10,"path":[[0,0],[1,0]]},"b":{"ticks":20,"path":[[3,0],[2,0],[1,0]]}}`,
       `{"type":"arrival","id":1,"version":1,"objective":"home","at":[3,0],"favored":"b","lead":30,`
         + `"a":{"ticks":30,"path":[[0,0],[1,0],[2,0],[3,0]]},"b":{"ticks":0,"path":[[3,0]]}}`,
-      `{"type":"done","id":1,"version":1,"count":2,"verdict":{"favored":"b",`
+      `{"type":"done","id":1,"version":1,"count":2,"has_more":false,"verdict":{"favored":"b",`
         + `"a":{"results":1,"outright":0,"lead":10},"b":{"results":1,"outright":0,"lead":30}}}`,
     ]
     expect refusal_of(`{"id":1,"op":"arrivals","map":"n"}`) == "no_such_map: no map is named n"
+  })
+}
+
+test "contacts are streamed with both players' paths" {
+  with_server(() => {
+    _ = send("editor", upload_request("m", ["..=B", "A###"]))
+    expect send("editor", `{"id":1,"op":"contacts","map":"m"}`) == [
+      `{"type":"started","id":1,"version":1}`,
+      `{"type":"contact","id":1,"version":1,"tick":10,"favored":"b",`
+        + `"a":{"at":[0,0],"has_cover":false,"ticks":10,"path":[[0,1],[0,0]]},`
+        + `"b":{"at":[3,0],"has_cover":true,"ticks":0,"path":[[3,0]]}}`,
+      `{"type":"done","id":1,"version":1,"count":1,"has_more":false,"verdict":{"favored":"b",`
+        + `"a":{"results":0,"outright":0,"lead":0},"b":{"results":1,"outright":1,"lead":0}}}`,
+    ]
+  })
+}
+
+test "sightlines are streamed from the longest down" {
+  with_server(() => {
+    _ = send("editor", upload_request("m", ["A...#", "#####", "B....", "....."]))
+    expect send("editor", `{"id":1,"op":"sightlines","map":"m","longer_than":2,"limit":2}`) == [
+      `{"type":"started","id":1,"version":1}`,
+      `{"type":"sightline","id":1,"version":1,"from":[0,2],"to":[4,3],"length":4.12}`,
+      `{"type":"sightline","id":1,"version":1,"from":[0,0],"to":[3,0],"length":3}`,
+      `{"type":"done","id":1,"version":1,"count":2,"has_more":false}`,
+    ]
+  })
+}
+
+test "an answer that its limit cuts short says so, and has no verdict" {
+  with_server(() => {
+    _ = send("editor", upload_request("m", ["A=.B", "####", "A.=B"]))
+    expect send("editor", `{"id":1,"op":"contacts","map":"m","limit":1}`)[2..]
+      == [`{"type":"done","id":1,"version":1,"count":1,"has_more":true}`]
   })
 }
 

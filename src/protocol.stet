@@ -3,11 +3,17 @@ import format { Flat }
 import json { Json }
 import ./arena { Name, Placement }
 import ./arrivals { Arrival }
+import ./contacts { Contact }
 import ./favor { Verdict }
 import ./grid { Cell }
 import ./refusal { Refusal }
 import ./region { Region }
 import ./sight { Span }
+import ./sightlines { Length, Sightline }
+import ./strip { Spacing }
+
+const max_results = 2000
+const default_spacing = 4
 
 // The client chooses a request's id, and every message that answers the request carries it.
 pub type RequestId = Int
@@ -25,6 +31,8 @@ pub type Command =
   | list
   | visible(Cursor)
   | arrivals(Target)
+  | contacts(ContactsQuery)
+  | sightlines(SightlinesQuery)
   | cancel(Cancel)
 
 pub Command is Json { tag = :member("op") }
@@ -37,6 +45,23 @@ pub data Place { map: Name, version: Version? = none, tiles: List<Placement> }
 pub data Cursor { map: Name, version: Version? = none, from: Cell }
 pub data Cancel { call: RequestId }
 
+pub type Limit = Int where 1 <= it <= max_results
+
+pub data ContactsQuery {
+  map: Name,
+  version: Version? = none,
+  spacing: Spacing = default_spacing,
+  limit: Limit = max_results,
+}
+
+pub data SightlinesQuery {
+  map: Name,
+  version: Version? = none,
+  longer_than: Length,
+  spacing: Spacing = default_spacing,
+  limit: Limit = max_results,
+}
+
 pub data Message is Json { id: RequestId? = none, version: Version? = none, body: Flat<Body> }
 
 pub type Body =
@@ -47,6 +72,8 @@ pub type Body =
   | view(View)
   | started
   | arrival(Arrival)
+  | contact(Contact)
+  | sightline(Sightline)
   | done(Summary)
   | outdated(Outdated)
   | canceled
@@ -59,7 +86,7 @@ pub data Stored { changed: Region? }
 pub data Contents { rows: List<Text>, objectives: Map<Name, Cell> }
 pub data Names { names: List<Name> }
 pub data View { spans: List<Span>, covered: List<Cell> }
-pub data Summary { count: Size, verdict: Verdict }
+pub data Summary { count: Size, has_more: Bool, verdict: Verdict? }
 pub data CancelResult { was_open: Bool }
 
 // A map that was deleted has no new version.
@@ -68,7 +95,7 @@ pub data Outdated { new_version: Version?, changed: Region }
 // Whether this is the last message under its id.
 pub fn Body.ends_call(self) -> Bool {
   match self {
-    :started | :arrival(_) => false
+    :started | :arrival(_) | :contact(_) | :sightline(_) => false
     :stored(_) | :map(_) | :deleted | :maps(_) | :view(_) | :cancel_result(_) => true
     :done(_) | :outdated(_) | :canceled | :error(_) => true
   }

@@ -6,7 +6,7 @@ import ./analysis { Query }
 import ./arena { Arena, Name, Placement }
 import ./grid { Cell }
 import ./outboxes { ClientId, Outboxes }
-import ./protocol { Body, Message, Outdated, RequestId, Target, Version }
+import ./protocol { Body, Message, Outdated, RequestId, Version }
 import ./refusal { Refusal }
 import ./region { Region }
 
@@ -180,14 +180,9 @@ pub fn State.find_call(self, client: ClientId, id: RequestId) -> Ticket? {
 }
 
 // Opens a call on a map's current version, and tells the client that it has started.
-pub fn State.open(
-  edit self,
-  edit tx: Tx,
-  client: ClientId,
-  id: RequestId,
-  target: Target,
-  query: Query,
-) fails Refusal {
+pub fn State.open(edit self, edit tx: Tx, client: ClientId, id: RequestId, query: Query)
+    fails Refusal {
+  target = query.target()
   snapshot = @snapshot(target.map, target.version)
   if @call_count(client) >= max_calls_per_client {
     fail Refusal(:too_many_calls, "a connection has at most {max_calls_per_client} open calls")

@@ -1,13 +1,14 @@
+import ./protocol { Target }
 import ./samples { arena_of }
 
 test "late results of an ended call don't join a new call that has its id" {
   var state = State {}, tx = Tx.for_test()
   client = state.join()
   _ = state.store(edit tx, "m", Frozen.of(arena_of(["A.B"])))
-  state.open(edit tx, client, 1, Target { map: "m" }, :arrivals)
+  state.open(edit tx, client, 1, :arrivals(Target { map: "m" }))
   ended = state.next_call() else panic("no call is waiting")
   _ = state.store(edit tx, "m", Frozen.of(arena_of(["A#B"])))
-  state.open(edit tx, client, 1, Target { map: "m" }, :arrivals)
+  state.open(edit tx, client, 1, :arrivals(Target { map: "m" }))
   _ = state.take_messages(edit tx, client)
 
   state.report(edit tx, ended.ticket, :canceled)
@@ -19,7 +20,7 @@ test "a client that leaves takes its calls and messages with it" {
   var state = State {}, tx = Tx.for_test()
   client = state.join()
   _ = state.store(edit tx, "m", Frozen.of(arena_of(["AB"])))
-  state.open(edit tx, client, 1, Target { map: "m" }, :arrivals)
+  state.open(edit tx, client, 1, :arrivals(Target { map: "m" }))
   state.leave(edit tx, client)
   expect state.calls.is_empty() and state.outboxes.waiting(client).is_empty()
   expect state.next_call() is none
