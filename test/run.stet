@@ -5,6 +5,9 @@ import json
 import net
 import settings
 import unix
+import server/listener
+
+const side = 256
 
 fn main() {
   program = Env.get("PROGRAM") else panic("PROGRAM isn't set")
@@ -15,6 +18,12 @@ fn main() {
   if Exec.stream(server, :output)?.next() is none { panic("the server didn't start") }
 
   check_many_editors(port)
+  socket = net.connect("127.0.0.1", port)
+  var editor = listener.wrap_outgoing(socket.id(), 60s)
+  check_longest_paths(edit editor)
+  check_edit_during_a_long_call(edit editor)
+  check_half_closed_client(port)
+  check_oversized_request(edit editor)
 
   // On Windows, :term is a kill.
   stopped = exec.stop(server, :term, 10s)
@@ -35,4 +44,80 @@ fn check_many_editors(port: net.Port) {
   }
 
   if versions.size != editors.size { panic("two maps have the same version") }
+}
+
+fn receive(edit editor: listener.Connection, expected_type: Str) -> json.Doc {
+  message = json.parse(editor.read_line(4 << 20))
+  kind = message.at("type").text()
+  if kind != expected_type { panic("expected {expected_type}, but got {kind}") }
+  message
+}
+
+fn request(edit editor: listener.Connection, line: Str, expected_type: Str) -> json.Doc {
+  editor.send("{line}\n")
+  receive(edit editor, expected_type)
+}
+
+// Uploads a map of the largest size, with the most objectives.
+fn upload(edit editor: listener.Connection, symbol_at: fn(Int, Int) -> u8) {
+  rows = List.filled_by(side, y => List.filled_by(side, x => symbol_at(x, y)).utf8_lossy())
+  objectives = Map.of_pairs(List.filled_by(64, x => ("{x}", (x, side - 2))))
+  fields = "\"rows\":{json.encode(rows)},\"objectives\":{json.encode(objectives)}"
+  _ = request(edit editor, `{"id":0,"op":"upload","map":"m",` + fields + "}", "stored")
+}
+
+// One corridor winds through all of the map.
+fn check_longest_paths(edit editor: listener.Connection) {
+  upload(edit editor, (x, y) => match (x, y % 4) {
+    (0, _) if y == 0 => 'A'
+    (1, _) if y == 0 => 'B'
+    (_, 0 | 2) | (255, 1) | (0, 3) => '.'
+    else => '#'
+  })
+
+  _ = request(edit editor, `{"id":1,"op":"arrivals","map":"m"}`, "started")
+  for x in 0..64 {
+    steps = 128 * 255 + 127 * 2 - x
+    if receive(edit editor, "arrival").at("a").at("ticks").int() != 10 * steps {
+      panic("wrong time")
+    }
+  }
+
+  _ = receive(edit editor, "done")
+}
+
+// A picket fence splits each view into many beams, which makes for seconds of work.
+fn check_edit_during_a_long_call(edit editor: listener.Connection) {
+  upload(edit editor, (x, y) => match (x, y) {
+    (0, 0) => 'A'
+    (255, 255) => 'B'
+    (_, 128) if x % 2 == 1 => '#'
+    else => '.'
+  })
+
+  _ = request(edit editor, `{"id":1,"op":"sightlines","map":"m","longer_than":9}`, "started")
+  for _ in 0..5 {
+    _ = request(edit editor, `{"id":2,"op":"visible","map":"m","from":[9,9]}`, "view")
+  }
+
+  place = `{"id":3,"op":"place","map":"m","tiles":[{"at":[5,6],"tile":"#"}]}`
+  notice = request(edit editor, place, "outdated")
+  if notice.at("changed").json() != `{"from":[5,6],"to":[5,6]}` { panic("wrong region") }
+  _ = receive(edit editor, "stored")
+}
+
+fn check_half_closed_client(port: net.Port) {
+  socket = net.connect("127.0.0.1", port)
+  socket.add(`{"id":1,"op":"contacts","map":"m","limit":3}` + "\n")
+  _ = Net.shutdown(socket)
+
+  var editor = listener.wrap_outgoing(socket.id(), 60s)
+  for kind in ["started", "contact", "contact", "contact", "done"] {
+    _ = receive(edit editor, kind)
+  }
+}
+
+fn check_oversized_request(edit editor: listener.Connection) {
+  refusal = request(edit editor, "[".repeat((4 << 20) + 1), "error")
+  if refusal.at("code").text() != "too_large" { panic("wrong error") }
 }
