@@ -99,6 +99,8 @@ pub fn Grid.check_has(self, cell: Cell) fails Refusal {
 }
 
 pub fn Grid.get(self, cell: Cell) -> Tile? {
+  claim result == @rows.get(cell.y)?.get(cell.x)
+
   if @has(cell) { @rows[cell.y][cell.x] } else { none }
 }
 

@@ -1,5 +1,7 @@
 // What a standing player can see. `can_see` is the rule, and `Sight.view` applies it to a whole
 // grid at once, by following beams of light away from the player a row at a time.
+part proofs/sight
+
 import ./grid { Cell, Coordinate, Grid, max_side }
 
 // Whether the straight line between two cells' centers touches `cell`, even at just a corner.
@@ -17,12 +19,14 @@ pub spec fn can_see(grid: Grid, from: Cell, to: Cell) -> Bool {
     and every cell: Cell { not (grid.is_wall(cell) and line_touches(from, to, cell)) }
 }
 
-pub proof fn the_rule_is_mutual(grid: Grid, one: Cell, other: Cell) {
-  claim can_see(grid, one, other) == can_see(grid, other, one)
-}
-
 // The cells of row `y` from column `first` to column `last`, inclusive.
 pub data Span { y: Coordinate, first: Coordinate, last: Coordinate }
+
+pub spec fn Span.has(self, cell: Cell) -> Bool { cell.y == @y and @first <= cell.x <= @last }
+
+pub spec fn shows(spans: [Span], cell: Cell) -> Bool {
+  any span in spans { span.has(cell) }
+}
 
 // A span is sent as [y, first, last].
 pub Span is StandIn {
@@ -53,9 +57,20 @@ fn Slope.entry_column(self, depth: Depth) -> Int {
 // The rays that lie strictly between two slopes.
 data Beam { west: Slope, east: Slope }
 
-fn Beam.is_empty(self) -> Bool { not @west.is_west_of(@east) }
+fn Beam.is_empty(self) -> Bool {
+  claim every ray: Slope { not (result and @has(ray)) } by { slopes_are_ordered(@west, ray, @east) }
+
+  not @west.is_west_of(@east)
+}
 
 fn Beam.overlap(self, other: Beam) -> Beam {
+  claim every ray: Slope { result.has(ray) == (@has(ray) and other.has(ray)) } by {
+    slopes_are_ordered(@west, other.west, ray)
+    slopes_are_ordered(other.west, @west, ray)
+    slopes_are_ordered(ray, @east, other.east)
+    slopes_are_ordered(ray, other.east, @east)
+  }
+
   Beam {
     west: if @west.is_west_of(other.west) { other.west } else { @west },
     east: if @east.is_west_of(other.east) { @east } else { other.east },
@@ -83,11 +98,20 @@ fn Gap.opening(self, viewer: Cell, half_rows: Along) -> Beam {
 
 // Returns the gap that each cell of a row is in, or none for a wall.
 fn row_gaps(grid: Grid, y: Coordinate) -> List<Gap?> {
+  claim result.size == grid.width and are_gaps_of(result, grid, y)
+
   var gaps = List<Gap?>()
   while gaps.size < grid.width {
+    invariant are_gaps_of(gaps, grid, y)
+
     first = gaps.size
     var end = first
-    while end < grid.width and not grid.is_wall(Cell(end, y)) { end += 1 }
+    while end < grid.width and not grid.is_wall(Cell(end, y)) {
+      invariant every x in first..end { not grid.is_wall(Cell(x, y)) }
+
+      end += 1
+    }
+
     if end == first { gaps.push(none) } else { gaps.grow_to(end, Gap { first, last: end - 1 }) }
   }
 
@@ -96,8 +120,14 @@ fn row_gaps(grid: Grid, y: Coordinate) -> List<Gap?> {
 
 // A grid with an index of its gaps, so that a view's cost doesn't depend on how wide its beams are.
 pub type Sight { pub readonly grid: Grid, gaps: List<List<Gap?>> }
+  claim @gaps.size == @grid.height
+  claim every y in 0..@grid.height {
+    @gaps[y].size == @grid.width and are_gaps_of(@gaps[y], @grid, y)
+  }
 
 pub fn Sight.new(grid: Grid) -> Sight {
+  claim identical(result.grid, grid)
+
   Sight { grid, gaps: List.filled_by(grid.height, y => row_gaps(grid, y)) }
 }
 
@@ -105,38 +135,139 @@ pub fn Sight.new(grid: Grid) -> Sight {
 pub fn Sight.view(self, viewer: Cell) -> List<Span> {
   require @grid.has(viewer)
 
+  claim every cell: Cell { shows(result, cell) == can_see(@grid, viewer, cell) }
+
   gap = @gaps[viewer.y][viewer.x] else return []
+  prove every to: Cell {
+    if @grid.has(to) {
+      if to.y == viewer.y {
+        (gap.first <= to.x <= gap.last) == can_see(@grid, viewer, to)
+      } else {
+        gap.opening(viewer, 1).has(ray_to(viewer, to)) == is_clear_before(@grid, viewer, to, 1)
+      }
+    }
+  } by {
+    starting_in_a_row(@grid, @gaps[viewer.y], gap, viewer, to)
+  }
+
   var spans: List<Span> = [Span { y: viewer.y, first: gap.first, last: gap.last }]
   @sweep(viewer, :north, gap.opening(viewer, 1), edit spans)
   @sweep(viewer, :south, gap.opening(viewer, 1), edit spans)
   spans
 }
 
+// Whoever is in my view has me in theirs.
+pub proof fn sight_is_mutual(sight: Sight, one: Cell, other: Cell) {
+  require sight.grid.has(one), sight.grid.has(other)
+
+  claim shows(sight.view(one), other) == shows(sight.view(other), one)
+
+  prove can_see(sight.grid, one, other) == can_see(sight.grid, other, one)
+}
+
 type Heading = north | south
 
 // Adds what's lit by the beam that leaves the viewer's row on one side.
 fn Sight.sweep(self, viewer: Cell, heading: Heading, first_beam: Beam, edit spans: List<Span>) {
+  proved require @grid.has(viewer)
+  proved require every to: Cell {
+    if @grid.has(to) and to.y != viewer.y {
+      first_beam.has(ray_to(viewer, to)) == is_clear_before(@grid, viewer, to, 1)
+    }
+  }
+
+  claim every cell: Cell {
+    shows(spans, cell)
+      == (shows(old spans, cell)
+        or (heading.depth(viewer, cell.y) > 0 and can_see(@grid, viewer, cell)))
+  }
+
   row_count = if heading is :north { viewer.y } else { @grid.height - 1 - viewer.y }
   var beams: List<Beam> = [first_beam], next_beams = List<Beam>()
   for depth in 1..row_count + 1 {
+    invariant every to: Cell {
+      if @grid.has(to) and heading.depth(viewer, to.y) >= depth {
+        is_lit(beams, ray_to(viewer, to)) == is_clear_before(@grid, viewer, to, depth)
+      }
+    }
+
+    invariant every cell: Cell {
+      shows(spans, cell)
+        == (shows(old spans, cell)
+          or (0 < heading.depth(viewer, cell.y) < depth and can_see(@grid, viewer, cell)))
+    }
+
     if beams.is_empty() { break }
     y = if heading is :north { viewer.y - depth } else { viewer.y + depth }
     row = Row { viewer, y, depth, gaps: @gaps[y] }
     next_beams.clear()
-    for beam in beams { row.cross(beam, edit spans, edit next_beams) }
+    prove every to: Cell {
+      if @grid.has(to) and heading.depth(viewer, to.y) >= depth {
+        if to.y == y {
+          can_see(@grid, viewer, to)
+            == (is_clear_before(@grid, viewer, to, depth) and row.shows(to))
+        } else {
+          is_clear_before(@grid, viewer, to, depth + 1)
+            == (is_clear_before(@grid, viewer, to, depth) and row.lets_through(ray_to(viewer, to)))
+        }
+      }
+    } by {
+      one_row_further(@grid, row, heading, to)
+    }
+
+    spec earlier = spans
+    for at, beam in beams {
+      invariant every ray: Slope {
+        is_lit(next_beams, ray) == (is_lit(beams[..at], ray) and row.lets_through(ray))
+      }
+
+      invariant every cell: Cell {
+        shows(spans, cell)
+          == (shows(earlier, cell)
+            or (is_lit(beams[..at], ray_to(viewer, cell)) and row.shows(cell)))
+      }
+
+      row.cross(beam, edit spans, edit next_beams)
+    }
+
     swap(edit beams, edit next_beams)
   }
 }
 
 // One row of the grid, as a viewer in another row sees it.
 type Row { viewer: Cell, y: Coordinate, depth: Depth, gaps: [Gap?] }
+  claim @depth == (@y - @viewer.y).abs() and are_whole(@gaps)
 
 // Adds the cells of this row that a beam lights, and the parts of it that reach the next row.
 fn Row.cross(self, beam: Beam, edit spans: List<Span>, edit next_beams: List<Beam>) {
+  claim every ray: Slope {
+    is_lit(next_beams, ray)
+      == (is_lit(old next_beams, ray) or (beam.has(ray) and @lets_through(ray)))
+  }
+
+  claim every cell: Cell {
+    shows(spans, cell)
+      == (shows(old spans, cell) or (beam.has(ray_to(@viewer, cell)) and @shows(cell)))
+  }
+
+  proof enters_between_edges(self, beam)
   var x = max(@viewer.x + beam.west.entry_column(@depth), 0)
   last = min(@viewer.x + beam.east.entry_column(@depth), @gaps.size - 1)
   while x <= last {
+    invariant every ray: Slope {
+      is_lit(next_beams, ray)
+        == (is_lit(old next_beams, ray)
+          or (beam.has(ray) and @lets_through(ray) and @entry(ray) < x))
+    }
+
+    invariant every cell: Cell {
+      ray = ray_to(@viewer, cell)
+      shows(spans, cell)
+        == (shows(old spans, cell) or (beam.has(ray) and @shows(cell) and @entry(ray) < x))
+    }
+
     if @gaps[x] is some(gap) {
+      proof enters_inside_gap(self, gap)
       entering = beam.overlap(gap.opening(@viewer, 2 * @depth - 1))
       if @lit_span(entering, gap) is some(span) { spans.push(span) }
       leaving = entering.overlap(gap.opening(@viewer, 2 * @depth + 1))
@@ -149,6 +280,11 @@ fn Row.cross(self, beam: Beam, edit spans: List<Span>, edit next_beams: List<Bea
 }
 
 fn Row.lit_span(self, beam: Beam, gap: Gap) -> Span? {
+  claim every cell: Cell {
+    (result is some(span) and span.has(cell))
+      == (cell.y == @y and gap.first <= cell.x <= gap.last and beam.has(ray_to(@viewer, cell)))
+  }
+
   (west, east) = beam.columns(@depth)
   first = max(@viewer.x + west, gap.first)
   last = min(@viewer.x + east, gap.last)
