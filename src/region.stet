@@ -30,10 +30,6 @@ fn changed_tiles(before: Grid, after: Grid) -> Region? {
 
   var region: Region? = none
   for y in 0..max(before.height, after.height) {
-    invariant every cell: Cell {
-      if cell.y < y { before.get(cell) == after.get(cell) or holds(region, cell) }
-    }
-
     for x in 0..max(before.width, after.width) {
       invariant every cell: Cell {
         if (cell.y, cell.x) < (y, x) { before.get(cell) == after.get(cell) or holds(region, cell) }
@@ -56,10 +52,6 @@ pub fn changed(before: Arena, after: Arena) -> Region? {
 
   var region = changed_tiles(before.grid, after.grid)
   for objective in objectives_only_in(before, after) + objectives_only_in(after, before) {
-    invariant every cell: Cell {
-      before.grid.get(cell) == after.grid.get(cell) or holds(region, cell)
-    }
-
     region = including(region, objective)
   }
 

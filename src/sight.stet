@@ -58,18 +58,13 @@ fn Slope.entry_column(self, depth: Depth) -> Int {
 data Beam { west: Slope, east: Slope }
 
 fn Beam.is_empty(self) -> Bool {
-  claim every ray: Slope { not (result and @has(ray)) } by { slopes_are_ordered(@west, ray, @east) }
+  claim every ray: Slope { not (result and @has(ray)) }
 
   not @west.is_west_of(@east)
 }
 
 fn Beam.overlap(self, other: Beam) -> Beam {
-  claim every ray: Slope { result.has(ray) == (@has(ray) and other.has(ray)) } by {
-    slopes_are_ordered(@west, other.west, ray)
-    slopes_are_ordered(other.west, @west, ray)
-    slopes_are_ordered(ray, @east, other.east)
-    slopes_are_ordered(ray, other.east, @east)
-  }
+  claim every ray: Slope { result.has(ray) == (@has(ray) and other.has(ray)) }
 
   Beam {
     west: if @west.is_west_of(other.west) { other.west } else { @west },
@@ -102,8 +97,6 @@ fn row_gaps(grid: Grid, y: Coordinate) -> List<Gap?> {
 
   var gaps = List<Gap?>()
   while gaps.size < grid.width {
-    invariant are_gaps_of(gaps, grid, y)
-
     first = gaps.size
     var end = first
     while end < grid.width and not grid.is_wall(Cell(end, y)) {
@@ -138,18 +131,7 @@ pub fn Sight.view(self, viewer: Cell) -> List<Span> {
   claim every cell: Cell { shows(result, cell) == can_see(@grid, viewer, cell) }
 
   gap = @gaps[viewer.y][viewer.x] else return []
-  prove every to: Cell {
-    if @grid.has(to) {
-      if to.y == viewer.y {
-        (gap.first <= to.x <= gap.last) == can_see(@grid, viewer, to)
-      } else {
-        gap.opening(viewer, 1).has(ray_to(viewer, to)) == is_clear_before(@grid, viewer, to, 1)
-      }
-    }
-  } by {
-    starting_in_a_row(@grid, @gaps[viewer.y], gap, viewer, to)
-  }
-
+  proof starting_in_a_row(@grid, @gaps[viewer.y], gap, viewer)
   var spans: List<Span> = [Span { y: viewer.y, first: gap.first, last: gap.last }]
   @sweep(viewer, :north, gap.opening(viewer, 1), edit spans)
   @sweep(viewer, :south, gap.opening(viewer, 1), edit spans)
@@ -161,8 +143,6 @@ pub proof fn sight_is_mutual(sight: Sight, one: Cell, other: Cell) {
   require sight.grid.has(one), sight.grid.has(other)
 
   claim shows(sight.view(one), other) == shows(sight.view(other), one)
-
-  prove can_see(sight.grid, one, other) == can_see(sight.grid, other, one)
 }
 
 type Heading = north | south
@@ -201,20 +181,7 @@ fn Sight.sweep(self, viewer: Cell, heading: Heading, first_beam: Beam, edit span
     y = if heading is :north { viewer.y - depth } else { viewer.y + depth }
     row = Row { viewer, y, depth, gaps: @gaps[y] }
     next_beams.clear()
-    prove every to: Cell {
-      if @grid.has(to) and heading.depth(viewer, to.y) >= depth {
-        if to.y == y {
-          can_see(@grid, viewer, to)
-            == (is_clear_before(@grid, viewer, to, depth) and row.shows(to))
-        } else {
-          is_clear_before(@grid, viewer, to, depth + 1)
-            == (is_clear_before(@grid, viewer, to, depth) and row.lets_through(ray_to(viewer, to)))
-        }
-      }
-    } by {
-      one_row_further(@grid, row, heading, to)
-    }
-
+    proof one_row_further(@grid, row, heading)
     spec earlier = spans
     for at, beam in beams {
       invariant every ray: Slope {

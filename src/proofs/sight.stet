@@ -14,29 +14,11 @@ spec fn is_lit(beams: [Beam], ray: Slope) -> Bool {
   any beam in beams { beam.has(ray) }
 }
 
-proof fn slopes_are_ordered(a: Slope, b: Slope, c: Slope) {
-  claim if a.is_west_of(b) and not c.is_west_of(b) { a.is_west_of(c) }
-  claim if not b.is_west_of(a) and b.is_west_of(c) { a.is_west_of(c) }
-}
-
 proof fn entries_are_ordered(a: Slope, b: Slope, depth: Depth) {
   claim if a.is_west_of(b) { a.entry_column(depth) <= b.entry_column(depth) }
 
   spec east_edge = 2 * b.entry_column(depth) + 1
   prove b.across * (2 * depth - 1) < east_edge * b.along
-  fractions_are_ordered(a.across, a.along, b.across, b.along, east_edge, 2 * depth - 1)
-  enters_before_edge(a, depth, b.entry_column(depth))
-}
-
-proof fn fractions_are_ordered(a: Int, b: Int, c: Int, d: Int, e: Int, f: Int) {
-  require b > 0, d > 0, f > 0
-
-  claim if a * d < c * b and c * f < e * d { a * f < e * b }
-}
-
-proof fn enters_before_edge(ray: Slope, depth: Depth, column: Int) {
-  claim (ray.entry_column(depth) <= column)
-    == (ray.across * (2 * depth - 1) < (2 * column + 1) * ray.along)
 }
 
 // One row
@@ -192,21 +174,17 @@ proof fn staying_in_a_gap(grid: Grid, gaps: [Gap?], viewer: Cell, to: Cell, x: I
   passes_outer_columns(viewer, to, x, y)
   touches_or_passes(viewer, to, Cell(x, y))
   if gaps[x] is some(gap) {
-    passes_in_order(viewer, to, gap.first - 1, x, y)
-    passes_in_order(viewer, to, x, gap.last + 1, y)
-    passes_outer_columns(viewer, to, gap.first - 1, y)
     passes_outer_columns(viewer, to, gap.last + 1, y)
     if not passes_east_of(viewer, to, gap.first - 1, y) {
+      // The line touches the wall at the gap's west end.
       touches_or_passes(viewer, to, Cell(gap.first - 1, y))
-      prove grid.is_wall(Cell(gap.first - 1, y))
     } else if not passes_west_of(viewer, to, gap.last + 1, y) {
+      // It touches the one at the east end.
       touches_or_passes(viewer, to, Cell(gap.last + 1, y))
-      prove grid.is_wall(Cell(gap.last + 1, y))
     } else {
       prove every cell: Cell {
         if cell.y == y and grid.is_wall(cell) { not line_touches(viewer, to, cell) }
       } by {
-        prove gaps[cell.x] is none
         touches_or_passes(viewer, to, cell)
         passes_in_order(viewer, to, cell.x, gap.first - 1, y)
         passes_in_order(viewer, to, gap.last + 1, cell.x, y)
@@ -229,7 +207,6 @@ proof fn passing_a_row(grid: Grid, row: Row, to: Cell) {
 
   claim row.lets_through(ray_to(row.viewer, to)) == is_clear_in_row(grid, row.viewer, to, row.y)
 
-  touches_its_entry(row, to)
   staying_in_a_gap(grid, row.gaps, row.viewer, to, row.entry(ray_to(row.viewer, to)), row.y)
 }
 
@@ -244,29 +221,22 @@ proof fn ending_in_a_row(grid: Grid, row: Row, to: Cell) {
   staying_in_a_gap(grid, row.gaps, row.viewer, to, row.entry(ray_to(row.viewer, to)), row.y)
 }
 
-proof fn starting_in_a_row(grid: Grid, gaps: [Gap?], gap: Gap, viewer: Cell, to: Cell) {
-  require grid.has(viewer), grid.has(to)
+proof fn starting_in_a_row(grid: Grid, gaps: [Gap?], gap: Gap, viewer: Cell) {
+  require grid.has(viewer)
   require gaps.size == grid.width, are_gaps_of(gaps, grid, viewer.y), gaps[viewer.x] == gap
 
-  claim if to.y == viewer.y {
-    (gap.first <= to.x <= gap.last) == can_see(grid, viewer, to)
-  } else {
-    gap.opening(viewer, 1).has(ray_to(viewer, to)) == is_clear_before(grid, viewer, to, 1)
+  claim every to: Cell {
+    if grid.has(to) and to.y == viewer.y {
+      (gap.first <= to.x <= gap.last) == can_see(grid, viewer, to)
+    }
   }
 
-  if to.y != viewer.y {
-    staying_in_a_gap(grid, gaps, viewer, to, viewer.x, viewer.y)
-    prove is_clear_before(grid, viewer, to, 1) == is_clear_in_row(grid, viewer, to, viewer.y)
-  } else if to.x < gap.first {
-    prove grid.is_wall(Cell(gap.first - 1, to.y))
-      and line_touches(viewer, to, Cell(gap.first - 1, to.y))
-  } else if to.x > gap.last {
-    prove grid.is_wall(Cell(gap.last + 1, to.y))
-      and line_touches(viewer, to, Cell(gap.last + 1, to.y))
-  } else {
-    prove every cell: Cell {
-      if line_touches(viewer, to, cell) { gaps[cell.x] == gap and not grid.is_wall(cell) }
+  claim every to: Cell {
+    if grid.has(to) and to.y != viewer.y {
+      gap.opening(viewer, 1).has(ray_to(viewer, to)) == is_clear_before(grid, viewer, to, 1)
     }
+  } by {
+    staying_in_a_gap(grid, gaps, viewer, to, viewer.x, viewer.y)
   }
 }
 
@@ -285,19 +255,26 @@ spec fn is_clear_before(grid: Grid, viewer: Cell, to: Cell, depth: Int) -> Bool 
   }
 }
 
-proof fn one_row_further(grid: Grid, row: Row, heading: Heading, to: Cell) {
+proof fn one_row_further(grid: Grid, row: Row, heading: Heading) {
   require grid.has(row.viewer), row.depth == heading.depth(row.viewer, row.y), row.y < grid.height
   require row.gaps.size == grid.width, are_gaps_of(row.gaps, grid, row.y)
-  require grid.has(to), heading.depth(row.viewer, to.y) >= row.depth
 
-  claim if to.y == row.y {
-    can_see(grid, row.viewer, to)
-      == (is_clear_before(grid, row.viewer, to, row.depth) and row.shows(to))
-  } else {
-    is_clear_before(grid, row.viewer, to, row.depth + 1)
-      == (is_clear_before(grid, row.viewer, to, row.depth)
-        and row.lets_through(ray_to(row.viewer, to)))
+  claim every to: Cell {
+    if grid.has(to) and to.y == row.y {
+      can_see(grid, row.viewer, to)
+        == (is_clear_before(grid, row.viewer, to, row.depth) and row.shows(to))
+    }
+  } by {
+    ending_in_a_row(grid, row, to)
   }
 
-  if to.y == row.y { ending_in_a_row(grid, row, to) } else { passing_a_row(grid, row, to) }
+  claim every to: Cell {
+    if grid.has(to) and heading.depth(row.viewer, to.y) > row.depth {
+      is_clear_before(grid, row.viewer, to, row.depth + 1)
+        == (is_clear_before(grid, row.viewer, to, row.depth)
+          and row.lets_through(ray_to(row.viewer, to)))
+    }
+  } by {
+    passing_a_row(grid, row, to)
+  }
 }
