@@ -14,3 +14,17 @@
 4. One answer never mixes results from different versions of my map.
 5. When I change the map, every call about the old version ends, and I'm told a region that holds every changed cell.
 6. An arena that's the same for both teams is never said to favor one.
+
+## Other rules
+- Any change to a map ends all of its open calls, however far the change is from their results.
+- An upload or an edit that changes nothing keeps the version, ends no call and has no `changed`. The order of objectives isn't a change.
+- `changed` is the smallest rectangle around the changed tiles and objectives, including cells that a resize removed.
+- An edit places all of its tiles or none. If it names a cell twice, the later tile stays.
+- Versions count up across all maps, and start again when the server does.
+- A wall may cover an objective, which nobody can then reach. Nothing is visible from inside a wall.
+- A player can stand on any tile but a wall, and players don't block each other.
+- Sightlines begin to arrive only once the whole map has been surveyed.
+- An unknown field is refused. A line that isn't JSON with an integer `id` is refused, and closes the connection. A last line with no newline is ignored.
+- The error for an id that's in use has no `id`, so that it isn't taken for the end of the open call.
+- A client that closes its sending side still gets its results, so the calls of one that has left may run until they next have something to send.
+- A call pauses while its client isn't reading. A connection is closed after an hour with no request, or a minute of stalling partway through a request or an answer.

@@ -1,6 +1,108 @@
 # Where Teams First Meet
 
-A map analysis server for level editors. It speaks JSON lines over TCP.
+A server that tells a level designer whether an arena is fair. An editor uploads a grid and asks what's visible from the cursor. Background calls stream each team's earliest arrival at the objectives, the places where the teams first see each other, and sightlines that are too long. Changing the map ends the calls about the old one.
 
     stet build
     tmp/main --listen 127.0.0.1:9000
+
+Maps are kept in memory, and there's no sign-in, so listen only where every client is trusted.
+
+## Try it
+
+```sh
+python3 - <<'END'
+import socket
+server = socket.create_connection(("127.0.0.1", 9000))
+server.sendall(b'''\
+{"id":1,"op":"upload","map":"yard","rows":["..=B","A###"],"objectives":{"flag":[1,0]}}
+{"id":2,"op":"visible","map":"yard","from":[0,0]}
+{"id":3,"op":"contacts","map":"yard"}
+''')
+server.shutdown(socket.SHUT_WR)
+print(server.makefile().read(), end="")
+END
+```
+
+Team A rounds the corner at tick 10, and finds team B already behind low cover:
+
+```json
+{"type":"stored","id":1,"version":1,"changed":{"from":[0,0],"to":[3,1]}}
+{"type":"view","id":2,"version":1,"spans":[[0,0,3],[1,0,0]],"covered":[[3,0]]}
+{"type":"started","id":3,"version":1}
+{"type":"contact","id":3,"version":1,"tick":10,"favored":"b","a":{"at":[0,0],"has_cover":false,"ticks":10,"path":[[0,1],[0,0]]},"b":{"at":[3,0],"has_cover":true,"ticks":0,"path":[[3,0]]}}
+{"type":"done","id":3,"version":1,"count":1,"has_more":false,"verdict":{"favored":"b","a":{"results":0,"outright":0,"lead":0},"b":{"results":1,"outright":1,"lead":0}}}
+```
+
+## Maps
+
+A cell is `[x,y]`, and `[0,0]` is the top left.
+
+| Tile | Meaning |
+|-|-|
+| `.` | Floor |
+| `A` `B` | Floor in a team's starting area. Each team needs at least one |
+| `#` | A wall |
+| `=` | Low cover. A step onto it takes 20 more ticks |
+| `^` `v` `<` `>` | A drop, which is entered and left only the way that it points |
+
+A straight step takes 10 ticks. A diagonal one takes 14, and needs floor on all four cells around the corner that it crosses.
+
+Two standing players see each other unless the line between their cells' centers touches a wall, even at a corner. A player *has cover* if that line touches low cover in a neighboring cell, unless the opponent stands on that cell or the player stands on low cover.
+
+## Protocol
+
+Each line over TCP is one JSON object. A request has an integer `id` of your choosing and an `op`. Its answers have that `id`, a `type`, and the `version` of the map that they describe. Apart from `upload`, a request that names a `map` may add a `version`, and is then refused unless that's the current one.
+
+| Quick call | Fields | Answer |
+|-|-|-|
+| `upload` | `map`, `rows`, optional `objectives` | `stored`, with the rectangle that `changed`, corners included |
+| `place` | `map`, `tiles` | `stored`, likewise. To move a wall, send `"tiles":[{"at":[1,1],"tile":"."},{"at":[1,0],"tile":"#"}]` |
+| `visible` | `map`, `from` | `view`, with `spans` of `[y, first x, last x]`, and the cells among them that are `covered` |
+| `download` | `map` | `map`, with `rows` and `objectives` |
+| `delete` | `map` | `deleted` |
+| `list` | | `maps`, with their `names` |
+| `cancel` | `call`, the id of a background call | `cancel_result`, with `was_open` |
+
+| Background call | Fields | Results |
+|-|-|-|
+| `arrivals` | `map` | An `arrival` for each `objective`, with the `ticks` and `path` of teams `a` and `b`. A team that can't get there is left out |
+| `contacts` | `map`, optional `spacing` and `limit` | A `contact` for each first sighting, earliest first |
+| `sightlines` | `map`, `longer_than` (in whole cells), optional `spacing` and `limit` | A `sightline` with `from`, `to` and `length`, longest first |
+
+A background call answers `started`, then its results, and then one of these. Other calls' messages may come in between.
+
+- `done` has the `count` of results. `has_more` is true if `limit` cut them short.
+- `outdated` means that someone changed the map. It has the rectangle that `changed`, and the `new_version` unless the map was deleted.
+- `canceled` follows your `cancel`.
+- `error` has a `message` and the `code` `stopped`, if the server couldn't finish.
+
+A request that's refused gets just an `error`. Its `code` is `bad_request`, `bad_map`, `no_such_map`, `stale_version`, `id_in_use`, `too_many_calls` or `full`. When the server closes a connection, it may also be `too_large`, `idle` or `shutting_down`.
+
+The limits are 256 by 256 cells, 64 objectives, 128 bytes in a name, 1,024 maps, 8 open calls on a connection, 2,000 results from a call, and 4 MiB in a request.
+
+## What the results mean
+
+**Contacts.** Both teams spread from their starting areas at tick 0, along every route at once. A runner stops on coming into sight of a cell that the other team has reached by then, and that's a contact. The opponent is put in the best such cell: one with cover, then the one reached soonest, then the nearest.
+
+**Sightlines.** Each cell that either team can reach offers its longest line to another such cell.
+
+**Spacing.** A line is left out if both of its ends are within `spacing` steps (4 unless you say) of one that was already reported. Contacts that tie in both players' times and in length are all kept, so that a tie never decides who's favored.
+
+**Who is `favored`.** It's the side that arrives first, by a `lead` in ticks, or else `even`. But a side wins outright, with no `lead`, if it alone can reach the objective, or it alone has cover at the contact. The `verdict` of a complete `arrivals` or `contacts` call goes to the side with more results, then more outright wins, then the greater total lead.
+
+On the largest maps, `visible` takes about 2 ms and `arrivals` under 0.1 s. The other calls take about a second, or up to 15 s on a field of scattered pillars or with huge starting areas.
+
+## What's proved, and what's tested
+
+**Proved**, for every map:
+- Sight is mutual. A view has exactly the cells whose line touches no wall.
+- A legal step never jumps, enters a wall, cuts a wall's corner or goes the wrong way over a drop.
+- Every open call holds the current version of its map. Its messages are marked with that version, and any that come after it has ended are dropped.
+- Changing a tile gives the map a new version, and the region that's worked out holds that tile.
+
+**Checked on every call:** each reported path is walked again from the team's starting area, and its time comes from that walk. It's proved that the walk passes only a legal path of exactly that many ticks, and that no arrival or contact skips it.
+
+**Only tested:**
+- Against slow, plain versions on random maps: that arrivals and the first contact are the earliest possible, which contacts and sightlines are reported, and who has cover.
+- Who is favored, and that a symmetric map's contacts favor neither side.
+- Reading and writing the protocol, and that an outdated call is told its region, with editors that race or stop reading.
