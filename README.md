@@ -100,9 +100,10 @@ On the largest maps, `visible` takes about 2 ms and `arrivals` under 0.1 s. The 
 - Every open call holds the current version of its map. Its messages are marked with that version, and any that come after it has ended are dropped.
 - Changing a tile gives the map a new version, and the region that's worked out holds that tile.
 
-**Checked on every call:** each reported path is walked again from the team's starting area, and its time comes from that walk. It's proved that the walk passes only a legal path of exactly that many ticks, and that no arrival or contact skips it.
+**Checked on every call:** each reported path is walked again from the team's starting area, and its time comes from that walk. It's proved that the walk passes only a legal path of exactly that many ticks, and that every arrival time in a result has such a path.
 
 **Only tested:**
 - Against slow, plain versions on random maps: that arrivals and the first contact are the earliest possible, which contacts and sightlines are reported, and who has cover.
 - Who is favored, and that a symmetric map's contacts favor neither side.
-- Reading and writing the protocol, and that an outdated call is told its region, with editors that race or stop reading.
+- With editors that race or stop reading: that a call's results are worked out from the version that it holds, and that an outdated call is told its region.
+- Reading maps and requests, and writing the answers.
