@@ -17,6 +17,18 @@ pub fn whole(grid: Grid) -> Region {
 
 pub spec fn holds(region: Region?, cell: Cell) -> Bool { region is some(area) and area.has(cell) }
 
+// Whether an objective is at `cell` in one map, and not there under that name in the other.
+spec fn has_objective_only_in(arena: Arena, other: Arena, cell: Cell) -> Bool {
+  any name, at in arena.objectives { at == cell and other.objectives.get(name) != cell }
+}
+
+// Whether a cell's tile or its objectives differ between two maps.
+pub spec fn differs(before: Arena, after: Arena, cell: Cell) -> Bool {
+  before.grid.get(cell) != after.grid.get(cell)
+    or has_objective_only_in(before, after, cell)
+    or has_objective_only_in(after, before, cell)
+}
+
 fn including(region: Region?, cell: Cell) -> Region {
   Region { from, to } = region else return Region { from: cell, to: cell }
   Region {
@@ -27,6 +39,9 @@ fn including(region: Region?, cell: Cell) -> Region {
 
 fn changed_tiles(before: Grid, after: Grid) -> Region? {
   claim every cell: Cell { before.get(cell) == after.get(cell) or holds(result, cell) }
+  claim if result is not none {
+    any cell: Cell { before.get(cell) != after.get(cell) }
+  }
 
   var region: Region? = none
   for y in 0..max(before.height, after.height) {
@@ -47,11 +62,21 @@ fn changed_tiles(before: Grid, after: Grid) -> Region? {
 // changed.
 pub fn changed(before: Arena, after: Arena) -> Region? {
   claim every cell: Cell {
-    before.grid.get(cell) == after.grid.get(cell) or holds(result, cell)
+    if differs(before, after, cell) { holds(result, cell) }
+  }
+
+  claim if result is not none {
+    any cell: Cell { differs(before, after, cell) }
   }
 
   var region = changed_tiles(before.grid, after.grid)
-  for objective in objectives_only_in(before, after) + objectives_only_in(after, before) {
+  objectives = objectives_only_in(before, after) + objectives_only_in(after, before)
+  prove every cell in objectives { differs(before, after, cell) }
+  for at, objective in objectives {
+    invariant every cell: Cell {
+      if differs(before, after, cell) { holds(region, cell) or objectives[at..].has(cell) }
+    }
+
     region = including(region, objective)
   }
 
@@ -59,6 +84,10 @@ pub fn changed(before: Arena, after: Arena) -> Region? {
 }
 
 fn objectives_only_in(arena: Arena, other: Arena) -> List<Cell> {
+  claim every cell: Cell {
+    result.has(cell) == has_objective_only_in(arena, other, cell)
+  }
+
   arena.objectives.filter_map((name, cell) => if other.objectives.get(name) == cell {
     none
   } else {
