@@ -291,6 +291,29 @@ test "another editor's change ends an open call, and names the region" {
   })
 }
 
+test "a change sends one notice to each of several clients' calls" {
+  with_server(() => {
+    (change, notice) = each(
+      (block_the_way, `"new_version":2,"changed":{"from":[255,1],"to":[255,1]}}`),
+      (`{"id":7,"op":"delete","map":"m"}`, `"changed":{"from":[0,0],"to":[255,2]}}`),
+    )
+    upload_long_map()
+    requests = [1, 2, 3].map(id => arrivals.replace("1", "{id}"))
+    first_bytes =
+      List.filled_by(2, i => send_and_stall("slow-{i}", requests.map(request => request[..])))
+    _ = simulate(only: [], () => tasks.map_index(2, i => send("editor-{i}", change)))
+
+    for i, bytes in first_bytes {
+      lines = resume("slow-{i}", bytes)
+      for id in 1..=3 {
+        answer = lines.filter(line => line.contains("\"id\":{id},"))
+        expect answer.last() == `{"type":"outdated",` + "\"id\":{id},\"version\":1,{notice}"
+        expect answer.count(line => line.contains("outdated")) == 1
+      }
+    }
+  })
+}
+
 test "a call outlasts edits that are refused, change nothing or are to another map" {
   with_server(() => {
     upload_long_map()

@@ -1,7 +1,7 @@
 // The messages that each client has yet to be sent, in order.
 import shared_state { Table, Tx, Visitor }
 import tasks
-import ./protocol { Message }
+import ./protocol { Message, RequestId }
 
 // Background calls pause while their client has this many messages waiting.
 const max_backlog = 4
@@ -21,6 +21,11 @@ pub fn Outboxes.visit_tables(edit self, edit visitor: Visitor) { @rows.visit(edi
 
 pub fn Outboxes.waiting(self, client: ClientId) -> List<Frozen<Message>> {
   @rows.get(client) else []
+}
+
+// The waiting messages that answer one of the client's requests.
+pub spec fn Outboxes.answers(self, client: ClientId, id: RequestId) -> [Frozen<Message>] {
+  @waiting(client).filter(message => message.id == id)
 }
 
 pub fn Outboxes.has_room(self, client: ClientId) -> Bool { @waiting(client).size < max_backlog }

@@ -1,5 +1,7 @@
 // The state that all connections share, and its rules. A change runs on a draft, so if it fails or
 // panics, the state stays as it was and the other connections carry on.
+part proofs/state
+
 import shared_state { SharedState, KeyQueue, Table, Tx, Visitor }
 import tasks
 import ./analysis { Query }
@@ -59,6 +61,37 @@ pub type State {
     if @maps.get(name) is some(map) { map.version <= @last_version }
   }
 
+  // A client's open calls have different ids, so that it can tell their answers apart.
+  claim every ticket: Ticket {
+    every other_ticket: Ticket {
+      if @calls.get(ticket) is some(call) and @calls.get(other_ticket) is some(other) {
+        if call.client == other.client and call.id == other.id { ticket == other_ticket }
+      }
+    }
+  }
+
+  // However a map is changed or deleted, each of its calls is sent one notice of where.
+  claim every method {
+    every ticket: Ticket {
+      if (old self).calls.get(ticket) is some(call) {
+        identical(@maps.get(call.map), some(call.snapshot)) or any notice: Outdated {
+          @has_sent(old self, call, :outdated(notice))
+            and describes(notice, call.snapshot, @maps.get(call.map))
+        }
+      }
+    }
+  }
+
+// Whether a notice has the map's new version, and a region that holds every changed cell.
+spec fn describes(notice: Outdated, before: Snapshot, after: Snapshot?) -> Bool {
+  notice.new_version == after?.version and every cell: Cell {
+    notice.changed.has(cell) or match after {
+      some(now) => not region.differs(before.arena.value, now.arena.value, cell)
+      none => not before.arena.grid.has(cell)
+    }
+  }
+}
+
 fn State.visit_tables(edit self, edit visitor: Visitor) {
   @maps.visit(edit visitor)
   @calls.visit(edit visitor)
@@ -84,23 +117,66 @@ pub fn State.snapshot(self, name: Name, expected: Version?) -> Snapshot fails Re
   current
 }
 
+// Whether a call that was open has since been sent this message, and no other.
+spec fn State.has_sent(self, earlier: State, call: Call, body: Body) -> Bool {
+  identical(
+    @outboxes.answers(call.client, call.id),
+    earlier.outboxes.answers(call.client, call.id)
+      + [Frozen.of(Message(call.id, call.snapshot.version, body))],
+  )
+}
+
+// Whether a call that was open still is, and has been sent nothing since.
+spec fn State.has_left_alone(self, earlier: State, call: Call) -> Bool {
+  identical(@calls.get(call.ticket), some(call))
+    and identical(
+      @outboxes.answers(call.client, call.id),
+      earlier.outboxes.answers(call.client, call.id),
+    )
+}
+
+// Whether each call on the map has ended with this one notice, and no other call was touched.
+spec fn State.has_outdated(self, earlier: State, name: Name, notice: Outdated) -> Bool {
+  every ticket: Ticket {
+    if earlier.calls.get(ticket) is some(call) {
+      if call.map == name {
+        @has_sent(earlier, call, :outdated(notice)) and not @is_open(ticket)
+      } else {
+        @has_left_alone(earlier, call)
+      }
+    }
+  }
+}
+
 // A map's version after a change, and where it differs from the one before.
 pub data Revision { version: Version, changed: Region? }
 
 // Makes `arena` the current version of the named map. If nothing differs, the version stays.
 pub fn State.store(edit self, edit tx: Tx, name: Name, arena: Frozen<Arena>) -> Revision
     fails Refusal {
-  // A changed tile is inside the region that's named, and gives the map a new version.
+  // A changed tile or objective is inside the region that's named, and nothing else is a change.
   claim if succeeds and (old self).maps.get(name) is some(before) {
     every cell: Cell {
-      before.arena.grid.get(cell) == arena.grid.get(cell) or region.holds(result.changed, cell)
+      if region.differs(before.arena.value, arena.value, cell) {
+        region.holds(result.changed, cell)
+      }
     }
   }
 
-  claim if succeeds and result.changed is not none {
+  claim if succeeds and (old self).maps.get(name) is some(before) and result.changed is not none {
+    any cell: Cell { region.differs(before.arena.value, arena.value, cell) }
+  }
+
+  // A change gives the map a new version, and each of its calls is told that and the region.
+  claim if succeeds and result.changed is some(changed) {
     result.version > old @last_version
       and identical(@maps.get(name), some(Snapshot { version: result.version, arena }))
+      and @has_outdated(old self, name, Outdated { new_version: result.version, changed })
+  } else {
+    identical(self, old self)
   }
+
+  claim if (old self).maps.has(name) { succeeds }
 
   changed = match @maps.get(name) {
     some(current) => region.changed(current.arena.value, arena.value)
@@ -127,6 +203,15 @@ pub fn State.place(
 }
 
 pub fn State.delete(edit self, edit tx: Tx, name: Name, expected: Version?) fails Refusal {
+  // Each of the map's calls is told that all of it has changed.
+  claim if (old self).maps.get(name) is some(map)
+      and (expected is none or expected == map.version) {
+    spec notice = Outdated { new_version: none, changed: region.whole(map.arena.grid) }
+    succeeds and not @maps.has(name) and @has_outdated(old self, name, notice)
+  } else {
+    fails and identical(self, old self)
+  }
+
   changed = region.whole(@snapshot(name, expected).arena.grid)
   @outdate_calls(edit tx, name, Outdated { new_version: none, changed })
   @maps.remove(name)
@@ -135,14 +220,20 @@ pub fn State.delete(edit self, edit tx: Tx, name: Name, expected: Version?) fail
 // Ends every call on a map. One wall can change a route anywhere, so no call is spared.
 fn State.outdate_calls(edit self, edit tx: Tx, name: Name, notice: Outdated) {
   claim every ticket: Ticket { @calls.get(ticket)?.map != name }
+  claim @has_outdated(old self, name, notice)
 
-  tickets = @calls.keys_where((_, call) => call.map == name)
+  tickets = @calls.keys()
   for at, ticket in tickets {
     invariant every open: Ticket {
       if @calls.get(open)?.map == name { tickets[at..].has(open) }
     }
 
+    invariant @is_outdating(old self, name, notice)
+
+    if @calls.get(ticket)?.map != name { continue }
+    spec previous = self
     @report(edit tx, ticket, :outdated(notice))
+    proof one_more_outdated(old self, previous, self, ticket, name, notice)
   }
 }
 
@@ -176,12 +267,27 @@ pub fn State.call_count(self, client: ClientId) -> Int {
 }
 
 pub fn State.find_call(self, client: ClientId, id: RequestId) -> Ticket? {
-  @calls.keys_where((_, call) => call.client == client and call.id == id).first()
+  claim if result is none {
+    every ticket: Ticket {
+      if @calls.get(ticket) is some(call) { call.client != client or call.id != id }
+    }
+  }
+
+  tickets = @calls.keys_where((_, call) => call.client == client and call.id == id)
+  prove every ticket: Ticket {
+    if @calls.get(ticket) is some(call) and call.client == client and call.id == id {
+      tickets.has(ticket)
+    }
+  }
+
+  tickets.first()
 }
 
 // Opens a call on a map's current version, and tells the client that it has started.
 pub fn State.open(edit self, edit tx: Tx, client: ClientId, id: RequestId, query: Query)
     fails Refusal {
+  require @find_call(client, id) is none
+
   target = query.target()
   snapshot = @snapshot(target.map, target.version)
   if @call_count(client) >= max_calls_per_client {
@@ -210,6 +316,7 @@ pub fn State.report(edit self, edit tx: Tx, ticket: Ticket, body: Body) {
   }
 
   claim if body.ends_call() { not @is_open(ticket) }
+  claim if (old self).is_open(ticket) { @has_reported(old self, ticket, body) }
 
   call = @calls.get(ticket) else return
   @outboxes.post(edit tx, call.client, Message(call.id, call.snapshot.version, body))
