@@ -35,6 +35,7 @@ pub fn reply(client: ClientId, message: Message) {
 }
 
 fn open(client: ClientId, id: RequestId, query: Query) {
+  // allow(slow-guard): opening a call looks through the open ones anyway.
   shared_state.change(Shared, (state, tx) => state.open(edit tx, client, id, query))
 }
 

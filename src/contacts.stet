@@ -5,10 +5,11 @@
 import format { Flat }
 import ./cover
 import ./favor { Edge }
+import ./frontier { Runner }
 import ./grid { Cell, Grid, Team }
 import ./movement { Route, Ticks }
 import ./progress { Progress }
-import ./race { Race, Runner }
+import ./race { Race }
 import ./sight { Sight }
 import ./strip { Spacing, Strip }
 
@@ -93,16 +94,20 @@ fn Search.move_next_runner(edit self) {
 // Returns the best places from which an opponent can already be watching the runner's cell. Cover
 // counts most, then having been there longest, and then being nearest.
 fn Search.best_watchers(self, runner: Runner) -> List<Runner> {
+  team = runner.team.opponent()
   var best = List<Runner>(), best_key: (Bool, Ticks, Int)? = none
   for span in @sight.view(runner.cell) {
-    @race.each_runner_in(runner.team.opponent(), span, runner.ticks, watcher => {
+    row = @race.frontier.row(team, span.y) else continue
+    for x in (row.first_from(span.first) else continue)..span.last + 1 {
+      watcher = Runner { team, cell: Cell(x, span.y), ticks: row.ticks(x) else continue }
+      if watcher.ticks > runner.ticks { continue }
       is_exposed = not cover.protects(@race.grid, watcher.cell, runner.cell)
       key = (is_exposed, watcher.ticks, watcher.cell.distance_squared(runner.cell))
-      if best_key is some(other) and other < key { return }
+      if best_key is some(other) and other < key { continue }
       if best_key != key { best.clear() }
       best_key = key
       best.push(watcher)
-    })
+    }
   }
 
   best

@@ -6,6 +6,16 @@ pub fn cells(rows: [Text]) -> List<Cell> {
   List.filled_by(rows.size * rows[0].size, i => Cell(i % rows[0].size, i / rows[0].size))
 }
 
+// The cell itself, and those around it.
+pub fn neighbors(rows: [Text], cell: Cell) -> List<Cell> {
+  var found = List<Cell>()
+  for y in max(cell.y - 1, 0)..min(cell.y + 2, rows.size) {
+    for x in max(cell.x - 1, 0)..min(cell.x + 2, rows[0].size) { found.push(Cell(x, y)) }
+  }
+
+  found
+}
+
 // Walks along the line in steps so small that one lands on every edge and corner that it meets.
 fn cells_on_line(from: Cell, to: Cell) -> List<Cell> {
   (dx, dy) = (to.x - from.x, to.y - from.y)

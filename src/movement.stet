@@ -63,7 +63,7 @@ pub fn step_ticks(grid: Grid, from: Cell, to: Cell) -> Ticks? {
 pub data Route { ticks: Ticks, path: List<Cell> }
 
 // The time that a path takes, or none if one of its steps isn't legal.
-spec fn path_ticks(grid: Grid, path: [Cell]) -> Int? {
+pub spec fn path_ticks(grid: Grid, path: [Cell]) -> Int? {
   if path.size <= 1 { return 0 }
   last = path.size - 1
   (try path_ticks(grid, path[..last])) + (try step_ticks(grid, path[last - 1], path[last]))

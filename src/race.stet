@@ -1,84 +1,192 @@
 // Both teams leave their starting areas at tick 0, and spread over the grid in order of time.
-import bitset { BitSet }
-import graph
+import ./frontier { Frontier, Runner }
 import ./grid { Cell, Grid, Team }
 import ./movement { Route, Ticks, step_ticks }
-import ./sight { Span }
 
-// A team's earliest arrival at a cell.
-pub data Runner { team: Team, cell: Cell, ticks: Ticks }
+pub type Race { pub readonly grid: Grid, pub readonly frontier: Frontier }
+  claim every team: Team {
+    every cell: Cell {
+      if @grid.get(cell) == team.start { @frontier.has_reached(team, cell, 0) }
+    }
+  }
 
-// The search has a node for each team at each cell. `discovered` has those with a path, so that
-// empty ground can be skipped quickly.
-pub type Race { pub readonly grid: Grid, search: graph.Search, discovered: BitSet }
-
-fn node(grid: Grid, team: Team, cell: Cell) -> Size {
-  Int(team) * grid.cell_count() + grid.index_of(cell)
+// Whether no step that the runner could take would get anywhere sooner than is known.
+pub spec fn Race.has_run_on(self, runner: Runner) -> Bool {
+  opaque
+  every to: Cell {
+    if step_ticks(@grid, runner.cell, to) is some(ticks) {
+      @frontier.has_reached(runner.team, to, runner.ticks + ticks)
+    }
+  }
 }
-
-fn cell_of(grid: Grid, index: Size) -> Cell { grid.cell_at(index % grid.cell_count()) }
 
 pub fn Race.at_start(grid: Grid) -> Race {
   claim identical(result.grid, grid)
+  claim every runner: Runner {
+    if result.frontier.has(runner) {
+      result.frontier.is_waiting(runner)
+        and runner.ticks == 0
+        and grid.get(runner.cell) == runner.team.start
+    }
+  }
 
-  starts = Team.all.flat_map(team => {
-    grid.cells().filter(cell => grid.get(cell) == team.start).map(cell => node(grid, team, cell))
-  })
+  var frontier = Frontier()
+  for y in 0..grid.height {
+    for x in 0..grid.width {
+      invariant every team: Team {
+        every cell: Cell {
+          frontier.ticks(team, cell)
+            == if (cell.y, cell.x) < (y, x) and grid.get(cell) == team.start {
+              some(0)
+            } else {
+              none
+            }
+        }
+      }
 
-  var search = graph.Search.new(Team.all.size * grid.cell_count())
+      invariant every runner: Runner {
+        if frontier.has(runner) { frontier.is_waiting(runner) }
+      }
 
-  // allow(slow-guard): the starts are checked once for each race.
-  search.start(starts.map(start => graph.Step { to: start, cost: 0 }))
-  Race { grid, search, discovered: BitSet.of(starts) }
+      here = Cell(x, y)
+      team = Team.all.first_where(team => grid.get(here) == team.start) else continue
+      frontier.offer(Runner { team, cell: here, ticks: 0 }, none)
+    }
+  }
+
+  Race { grid, frontier }
 }
 
 // Returns the race after both teams have gone everywhere that they can.
 pub fn Race.finished(grid: Grid) -> Race {
   claim identical(result.grid, grid)
+  claim result.is_unbeaten()
 
   var race = Race.at_start(grid)
-  while race.next_runner() is some(runner) { race.run_on(runner) }
+  loop {
+    invariant identical(race.grid, grid)
+    invariant every other: Runner {
+      if race.frontier.has(other) { race.frontier.is_waiting(other) or race.has_run_on(other) }
+    }
+
+    race.run_on(race.next_runner() else break)
+  }
+
+  prove every team: Team {
+    every goal: Cell {
+      every route: Route {
+        if route.is_legal(grid, team, goal) { race.frontier.has_reached(team, goal, route.ticks) }
+      }
+    }
+  } by {
+    keeps_up_with(race, team, route.path, route.ticks)
+  }
+
   race
+}
+
+// Whether no legal route gets anywhere sooner than the race did.
+pub spec fn Race.is_unbeaten(self) -> Bool {
+  every team: Team {
+    every goal: Cell {
+      every route: Route {
+        if route.is_legal(@grid, team, goal) { @frontier.has_reached(team, goal, route.ticks) }
+      }
+    }
+  }
+}
+
+// A path can't beat a race in which nobody has stopped before the path's time is up.
+pub proof fn keeps_up_with(race: Race, team: Team, path: [Cell], ticks: Int) {
+  require path.size > 0,
+    race.grid.get(path[0]) == team.start,
+    movement.path_ticks(race.grid, path) == ticks
+  require every runner: Runner {
+    if race.frontier.has(runner) and runner.ticks < ticks { race.has_run_on(runner) }
+  }
+
+  claim race.frontier.has_reached(team, path[path.size - 1], ticks)
+
+  spec last = path.size - 1
+  if last > 0 and movement.path_ticks(race.grid, path[..last]) is some(earlier) {
+    keeps_up_with(race, team, path[..last], earlier)
+    if race.ticks(team, path[last - 1]) is some(known) {
+      prove race.has_run_on(Runner { team, cell: path[last - 1], ticks: known })
+    }
+  }
 }
 
 // Returns the next arrival. That runner goes no further unless it's passed straight to `run_on`.
 pub fn Race.next_runner(edit self) -> Runner? {
-  (index, ticks) = try @search.next()
-  Runner { team: Team.all[index / @grid.cell_count()], cell: cell_of(@grid, index), ticks }
+  claim every runner: Runner { @has_run_on(runner) == (old self).has_run_on(runner) }
+
+  @frontier.next()
 }
 
 pub fn Race.run_on(edit self, runner: Runner) {
-  @grid.each_neighbor(runner.cell, neighbor => {
-    if step_ticks(@grid, runner.cell, neighbor) is some(ticks) {
-      to = node(@grid, runner.team, neighbor)
-      if @search.relax(graph.Step { to, cost: u32(ticks) }) { @discovered.add(to) }
+  claim @has_run_on(runner)
+  claim every other: Runner {
+    if (old self).has_run_on(other) { @has_run_on(other) }
+  }
+
+  claim has_only_stepped(@grid, old @frontier, @frontier, runner)
+
+  Cell { x: from_x, y: from_y } = runner.cell
+  for y in max(from_y - 1, 0)..min(from_y + 2, @grid.height) {
+    for x in max(from_x - 1, 0)..min(from_x + 2, @grid.width) {
+      invariant has_only_stepped(@grid, old @frontier, @frontier, runner)
+      invariant every to: Cell {
+        if (to.y, to.x) < (y, x) and step_ticks(@grid, runner.cell, to) is some(ticks) {
+          @frontier.has_reached(runner.team, to, runner.ticks + ticks)
+        }
+      }
+
+      ticks = step_ticks(@grid, runner.cell, Cell(x, y)) else continue
+      @frontier.offer(
+        Runner { team: runner.team, cell: Cell(x, y), ticks: runner.ticks + ticks },
+        runner.cell,
+      )
+    }
+  }
+}
+
+// Whether no arrival has been lost, and each new one is a step of the runner's, and is waiting.
+pub spec fn has_only_stepped(
+  grid: Grid,
+  before: Frontier,
+  after: Frontier,
+  runner: Runner,
+) -> Bool {
+  (every team: Team {
+    every cell: Cell {
+      if before.ticks(team, cell) is some(ticks) { after.has_reached(team, cell, ticks) }
     }
   })
+    and every other: Runner {
+      if not after.has(other) {
+        not after.is_waiting(other)
+      } else if before.has(other) {
+        after.is_waiting(other) == before.is_waiting(other)
+      } else {
+        after.is_waiting(other)
+          and other.team == runner.team
+          and step_ticks(grid, runner.cell, other.cell) == other.ticks - runner.ticks
+      }
+    }
 }
 
 // Returns the team's earliest known arrival at a cell.
-pub fn Race.ticks(self, team: Team, cell: Cell) -> Ticks? {
-  @search.paths.cost(node(@grid, team, cell))
-}
+pub fn Race.ticks(self, team: Team, cell: Cell) -> Ticks? { @frontier.ticks(team, cell) }
 
-// Visits each cell of a span that the team has reached by `now`, which is the latest runner's tick.
-// That includes the arrivals at that tick which `next_runner` has yet to return.
-pub fn Race.each_runner_in(self, team: Team, span: Span, now: Ticks, visit: fn(Runner)) {
-  row_start = node(@grid, team, Cell(0, span.y))
-  @discovered.each_in(row_start + span.first, row_start + span.last + 1, index => {
-    cell = Cell(index - row_start, span.y)
-    if @ticks(team, cell) is some(ticks) and ticks <= now { visit(Runner { team, cell, ticks }) }
-  })
-}
-
-// Returns the route of the team's earliest known arrival at a cell. The search isn't trusted: the
-// path that it proposes is walked again, and the time comes from that walk.
+// Returns the route of the team's earliest known arrival at a cell. The frontier's path isn't
+// trusted: it's walked again, and has to take that time.
 pub fn Race.route(self, team: Team, goal: Cell) -> Route? {
   claim if result is some(route) { route.is_legal(@grid, team, goal) }
+  claim result?.ticks == @ticks(team, goal)
 
-  found = try @search.paths.path(node(@grid, team, goal))
-  path = found.nodes.map(index => cell_of(@grid, index))
+  ticks = try @ticks(team, goal)
+  path = @frontier.path(team, goal)
   route = movement.walk(@grid, team, path, goal) else panic("the search took an illegal step")
-  if route.ticks != found.cost { panic("the search mistimed a path") }
+  if route.ticks != ticks { panic("the search mistimed a path") }
   route
 }

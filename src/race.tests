@@ -46,3 +46,17 @@ test "every arrival is the earliest, and has a route of that many ticks" (seed: 
     expect race.route(team, cell)?.ticks == expected.get(cell)
   }
 }
+
+// If no step improves on any time, no path does.
+test "on a large map, no step gets anywhere sooner than the race did" (seed: u64, team: Team) {
+  rows = random_rows(seed, 100)
+  race = Race.finished(Grid.parse(rows))
+  for cell in model.cells(rows) {
+    offers = model.neighbors(rows, cell).filter_map(from => {
+      (try race.ticks(team, from)) + (try model.step(rows, from, cell))
+    })
+
+    is_start = rows[cell.y][cell.x] == "AB"[Int(team)]
+    expect race.ticks(team, cell) == if is_start { 0 } else { offers.min() }
+  }
+}

@@ -1,0 +1,137 @@
+// Each team's earliest known arrival at each cell, and the arrivals that are waiting their turn.
+// graph.Search does the same job, but its claims don't show that no arrival is lost.
+import bitset { BitSet }
+import ./grid { Cell, Coordinate, Team }
+import ./movement { Ticks }
+
+// A team's arrival at a cell.
+pub data Runner { team: Team, cell: Cell, ticks: Ticks }
+
+fn Runner.is_before(self, other: Runner) -> Bool {
+  (@ticks, Int(@team), @cell.y, @cell.x)
+    < (other.ticks, Int(other.team), other.cell.y, other.cell.x)
+}
+
+// A runner who starts in a cell comes from none.
+data Best { ticks: Ticks, from: Cell? }
+
+// One team's arrivals in one row. `discovered` has their columns, so that empty ground can be
+// skipped quickly.
+pub type Row { best: List<Best?> = [], discovered: BitSet = BitSet() }
+  claim every x, best in @best { best is none or @discovered.has(x) }
+
+pub fn Row.ticks(self, x: Int) -> Ticks? { (try @best.get(x))?.ticks }
+
+// Returns the first column from `start` on that has an arrival.
+pub fn Row.first_from(self, start: Coordinate) -> Size? {
+  claim every x: Coordinate {
+    if x >= start and @ticks(x) is not none { result is some(first) and first <= x }
+  }
+
+  claim if result is some(first) { first >= start }
+
+  @discovered.first_from(start)
+}
+
+fn row_index(team: Team, y: Coordinate) -> Size { 2 * y + Int(team) }
+
+// `queue` may also hold runners who have since been beaten to their cells.
+pub type Frontier { rows: List<Row> = [], queue: Heap<Runner> = Heap() }
+  claim is_heap(@queue.items(), Runner.is_before)
+
+pub fn Frontier.new() -> Frontier {
+  claim every team: Team {
+    every cell: Cell { result.ticks(team, cell) is none }
+  }
+
+  Frontier {}
+}
+
+pub fn Frontier.row(self, team: Team, y: Coordinate) -> read Row? { @rows.get(row_index(team, y)) }
+
+pub fn Frontier.ticks(self, team: Team, cell: Cell) -> Ticks? {
+  (try @row(team, cell.y)).ticks(cell.x)
+}
+
+// Whether this is the earliest known arrival at its cell.
+pub spec fn Frontier.has(self, runner: Runner) -> Bool {
+  @ticks(runner.team, runner.cell) == runner.ticks
+}
+
+pub spec fn Frontier.is_waiting(self, runner: Runner) -> Bool {
+  opaque
+  @has(runner) and @queue.items().has(runner)
+}
+
+pub spec fn Frontier.has_reached(self, team: Team, cell: Cell, by_tick: Int) -> Bool {
+  @ticks(team, cell) is some(ticks) and ticks <= by_tick
+}
+
+// Adds an arrival, unless one that's as early is known.
+pub fn Frontier.offer(edit self, runner: Runner, from: Cell?) {
+  spec is_sooner = not (old self).has_reached(runner.team, runner.cell, runner.ticks)
+  claim every team: Team {
+    every cell: Cell {
+      @ticks(team, cell)
+        == if is_sooner and team == runner.team and cell == runner.cell {
+          some(runner.ticks)
+        } else {
+          (old self).ticks(team, cell)
+        }
+    }
+  }
+
+  claim every other: Runner {
+    @is_waiting(other)
+      == (@has(other) and ((old self).is_waiting(other) or not (old self).has(other)))
+  }
+
+  if @ticks(runner.team, runner.cell) is some(ticks) and ticks <= runner.ticks { return }
+  index = row_index(runner.team, runner.cell.y)
+  if index >= @rows.size { @rows.grow_to(index + 1, Row {}) }
+  edit row = @rows[index]
+  row.best.grow_to(runner.cell.x + 1, none)
+  row.best[runner.cell.x] = Best { ticks: runner.ticks, from }
+  row.discovered.add(runner.cell.x)
+  @queue.push(runner, Runner.is_before)
+}
+
+// Takes the earliest of the arrivals that are waiting.
+pub fn Frontier.next(edit self) -> Runner? {
+  claim every team: Team {
+    every cell: Cell { @ticks(team, cell) == (old self).ticks(team, cell) }
+  }
+
+  claim if result is some(runner) { @has(runner) and (old self).is_waiting(runner) }
+  claim every other: Runner {
+    if (old self).is_waiting(other) {
+      result is some(runner)
+        and runner.ticks <= other.ticks
+        and (runner == other or @is_waiting(other))
+    } else {
+      not @is_waiting(other)
+    }
+  }
+
+  loop {
+    invariant is_heap(@queue.items(), Runner.is_before)
+    invariant every other: Runner {
+      if (old self).has(other) { @queue.items().has(other) == (old @queue).items().has(other) }
+    }
+
+    runner = try @queue.pop(Runner.is_before)
+    if @ticks(runner.team, runner.cell) == runner.ticks { return runner }
+  }
+}
+
+// Returns the cells that the earliest known arrival came through.
+pub fn Frontier.path(self, team: Team, goal: Cell) -> List<Cell> {
+  var path: List<Cell> = [goal]
+  while @came_from(team, path[path.size - 1]) is some(from) { path.push(from) }
+  path.reverse()
+  path
+}
+
+fn Frontier.came_from(self, team: Team, cell: Cell) -> Cell? {
+  (try (try @row(team, cell.y)).best.get(cell.x))?.from
+}
