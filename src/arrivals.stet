@@ -3,16 +3,28 @@ import format { Flat }
 import ./arena { Arena, Name }
 import ./favor { Edge }
 import ./grid { Cell, Grid }
-import ./movement { Route }
+import ./movement { Route, is_fastest }
 import ./progress { Progress }
 import ./race { Race }
 
 // A team that can't reach the objective has no route.
 pub data Arrival { objective: Name, at: Cell, edge: Flat<Edge>, a: Route?, b: Route? }
 
-pub spec fn Arrival.is_legal(self, grid: Grid) -> Bool {
-  (if @a is some(route) { route.is_legal(grid, :a, @at) } else { true })
-    and (if @b is some(route) { route.is_legal(grid, :b, @at) } else { true })
+pub spec fn Arrival.is_true_of(self, arena: Arena) -> Bool {
+  arena.objectives.get(@objective) == @at
+    and is_fastest(@a, arena.grid, :a, @at)
+    and is_fastest(@b, arena.grid, :b, @at)
+    and (@edge.value.favored is :a) == beats(@a, @b)
+    and (@edge.value.favored is :b) == beats(@b, @a)
+    and if @a is some(a) and @b is some(b) {
+      @edge.value.lead is some(lead) and lead == (a.ticks - b.ticks).abs()
+    } else {
+      @edge.value.lead is none
+    }
+}
+
+spec fn beats(one: Route?, other: Route?) -> Bool {
+  one is some(route) and if other is some(rival) { route.ticks < rival.ticks } else { true }
 }
 
 fn edge(a: Route?, b: Route?) -> Edge {
@@ -24,19 +36,26 @@ fn edge(a: Route?, b: Route?) -> Edge {
   }
 }
 
-pub type Search {
-  pub readonly race: Frozen<Race>,
-  objectives: Map<Name, Cell>,
-  done_count: Size = 0,
+pub type Search { race: Frozen<Race>, objectives: Map<Name, Cell>, done_count: Size = 0 }
+  claim @race.is_unbeaten()
+
+pub spec fn Search.is_on(self, arena: Arena) -> Bool {
+  identical(@race.grid, arena.grid) and identical(@objectives, arena.objectives)
 }
 
 pub fn Search.new(arena: Arena) -> Search {
+  claim result.is_on(arena)
+
   Search { race: Frozen.of(Race.finished(arena.grid)), objectives: arena.objectives }
 }
 
 // Finds the next objective's arrivals, in the order that they were uploaded.
 pub fn Search.advance(edit self) -> Progress<Arrival> {
-  claim if result is :found(arrival) { arrival.is_legal(@race.grid) }
+  claim every arena: Arena {
+    if (old self).is_on(arena) {
+      @is_on(arena) and if result is :found(arrival) { arrival.is_true_of(arena) } else { true }
+    }
+  }
 
   if @done_count == @objectives.size { return :finished }
   (objective, at) = (@objectives.key_at(@done_count), @objectives.value_at(@done_count))

@@ -21,6 +21,12 @@ fn allows(tile: Tile, dx: Int, dy: Int) -> Bool {
 
 fn is_flat(grid: Grid, cell: Cell) -> Bool { grid.get(cell) is some(:floor | :start_a | :start_b) }
 
+spec fn drop_toward(from: Cell, to: Cell) -> Tile {
+  if to.y < from.y { return :drop_north }
+  if to.y > from.y { return :drop_south }
+  if to.x < from.x { :drop_west } else { :drop_east }
+}
+
 // Returns how long a step takes, or none if it isn't legal.
 pub fn step_ticks(grid: Grid, from: Cell, to: Cell) -> Ticks? {
   // A step takes time, and never jumps, leaves the map, enters a wall or cuts a wall's corner.
@@ -45,6 +51,23 @@ pub fn step_ticks(grid: Grid, from: Cell, to: Cell) -> Ticks? {
         else => true
       }
     }
+  }
+
+  // A straight step is open wherever there's no wall, and no drop that points another way.
+  claim if (to.x - from.x).abs() + (to.y - from.y).abs() == 1 and every cell in [from, to] {
+    grid.get(cell) is some(:floor | :start_a | :start_b | :low_cover)
+      or grid.get(cell) == drop_toward(from, to)
+  } {
+    result == if grid.get(to) == :low_cover { 30 } else { 10 }
+  }
+
+  // A diagonal one needs floor all around the corner that it crosses.
+  claim if (to.x - from.x).abs() == 1 and (to.y - from.y).abs() == 1 {
+    spec is_open = every cell in [from, to, Cell(from.x, to.y), Cell(to.x, from.y)] {
+      grid.get(cell) is some(:floor | :start_a | :start_b)
+    }
+
+    result == if is_open { some(14) } else { none }
   }
 
   (dx, dy) = (to.x - from.x, to.y - from.y)
@@ -75,6 +98,14 @@ pub spec fn Route.is_legal(self, grid: Grid, team: Team, goal: Cell) -> Bool {
     and grid.get(@path[0]) == team.start
     and @path[@path.size - 1] == goal
     and path_ticks(grid, @path) == @ticks
+}
+
+// Whether `found` is a legal route that no other beats, or is none because no route is legal.
+pub spec fn is_fastest(found: Route?, grid: Grid, team: Team, goal: Cell) -> Bool {
+  (if found is some(route) { route.is_legal(grid, team, goal) } else { true })
+    and every other: Route {
+      if other.is_legal(grid, team, goal) { found is some(route) and route.ticks <= other.ticks }
+    }
 }
 
 // Walks a path and times it. Returns none unless it leads from the team's starting area to `goal`.
