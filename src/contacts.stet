@@ -6,7 +6,8 @@ import ./grid { Cell, Grid, Team }
 import ./movement { Route, Ticks }
 import ./progress { Progress }
 import ./race { Race }
-import ./sightings { Sighting, Sightings }
+import ./sight { can_see }
+import ./sightings { Sighting, Sightings, first_arrives }
 import ./strip { Spacing, Strip }
 
 const steps_per_turn = 256
@@ -16,9 +17,15 @@ pub data Player { at: Cell, has_cover: Bool, route: Flat<Route> }
 // At `tick`, the later of the two players arrives.
 pub data Contact { tick: Ticks, edge: Flat<Edge>, a: Player, b: Player }
 
-pub spec fn Contact.is_legal(self, grid: Grid) -> Bool {
-  @a.route.value.is_legal(grid, :a, @a.at)
-    and @b.route.value.is_legal(grid, :b, @b.at)
+// Whether the player has a legal route, and no runner of the team is there sooner.
+spec fn Player.is_true_of(self, grid: Grid, team: Team) -> Bool {
+  @route.value.is_legal(grid, team, @at) and first_arrives(grid, team, @at, @route.value.ticks)
+}
+
+pub spec fn Contact.is_true_of(self, grid: Grid) -> Bool {
+  @a.is_true_of(grid, :a)
+    and @b.is_true_of(grid, :b)
+    and can_see(grid, @a.at, @b.at)
     and @tick == max(@a.route.value.ticks, @b.route.value.ticks)
 }
 
@@ -29,11 +36,14 @@ pub type Search { sightings: Sightings, spacing: Spacing, reported: List<Reporte
 pub fn Search.grid(self) -> read Grid { @sightings.race.grid }
 
 pub fn Search.new(grid: Grid, spacing: Spacing) -> Search {
+  claim identical(result.grid(), grid)
+
   Search { sightings: Sightings(grid), spacing }
 }
 
 pub fn Search.advance(edit self) -> Progress<Contact> {
-  claim if result is :found(contact) { contact.is_legal(@grid()) }
+  claim identical(@grid(), old @grid())
+  claim if result is :found(contact) { contact.is_true_of(@grid()) }
 
   for _ in 0..steps_per_turn {
     match @sightings.step() {
@@ -55,6 +65,10 @@ fn Search.repeats(self, sighting: Sighting) -> Bool {
 }
 
 fn Search.report(edit self, sighting: Sighting) -> Contact {
+  proved require sighting.is_true_of(@sightings.race)
+
+  claim result.is_true_of(@grid()) and result.tick == sighting.rank.tick
+
   strip = Frozen.of(Strip.around(@grid(), sighting.a, sighting.b, @spacing))
   @reported.push(Reported { sighting, strip })
 

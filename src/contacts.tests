@@ -42,6 +42,37 @@ test "each lane has its own contact, in order of time" {
   expect described(rows) == ["10: [0,0] sees [6,0], even by 0", "20: [0,3] sees [6,3], even by 0"]
 }
 
+test "nobody runs on through a contact, even if that's the quicker way to a later one" {
+  rows: List<Str> = [
+    ".....",
+    ".#B#.",
+    "...#A",
+  ]
+  expect described(rows) == ["20: [4,0] sees [2,0], b by 10", "50: [4,0] sees [0,0], a by 30"]
+  expect Race.finished(grid_of(rows)).ticks(:b, Cell(0, 0)) == 30
+}
+
+test "a contact's players aren't seen on their way, and have the cover that it says" (seed: u64) {
+  rows = random_rows(seed, 11)
+  arrived = model.race(rows).arrived
+  for contact in contacts_on(Grid.parse(rows), 0) {
+    for (team, me, enemy) in [(Team.a, contact.a, contact.b), (Team.b, contact.b, contact.a)] {
+      expect me.has_cover == model.has_cover(rows, me.at, enemy.at)
+      path = me.route.value.path
+      var tick = 0
+      for at in 1..path.size {
+        expect not arrived.any(other => {
+          other.team != team and other.tick <= tick and model.sees(rows, other.cell, path[at - 1])
+        })
+
+        tick += model.step(rows, path[at - 1], path[at]) else panic("the step isn't legal")
+      }
+
+      expect tick == me.route.value.ticks
+    }
+  }
+}
+
 test "the first contact is as soon as any two opponents could see each other" (seed: u64) {
   rows = random_rows(seed, 9)
   b_arrivals = model.arrivals(rows, :b)

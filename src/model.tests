@@ -100,9 +100,10 @@ pub fn Meeting.rank(self) -> (Int, Int, Int) {
   (max(@a_ticks, @b_ticks), min(@a_ticks, @b_ticks), length_squared(@a, @b))
 }
 
-data Visit { team: Team, cell: Cell, tick: Int }
+pub data Visit { team: Team, cell: Cell, tick: Int }
+pub data Race { arrived: List<Visit>, meetings: List<Meeting> }
 
-fn meetings(rows: [Text]) -> List<Meeting> {
+pub fn race(rows: [Text]) -> Race {
   var due = List<Visit>(), arrived = List<Visit>(), found = List<Meeting>()
   for cell in cells(rows) {
     if rows[cell.y][cell.x] == 'A' { due.push(Visit { team: :a, cell, tick: 0 }) }
@@ -136,7 +137,7 @@ fn meetings(rows: [Text]) -> List<Meeting> {
     }
   }
 
-  found
+  Race { arrived, meetings: found }
 }
 
 fn best_watchers(rows: [Text], arrived: [Visit], runner: Visit) -> List<Visit> {
@@ -152,7 +153,7 @@ fn drawbacks(rows: [Text], watcher: Visit, target: Cell) -> (Bool, Int, Int) {
 
 pub fn contacts(rows: [Text], spacing: Int) -> List<Meeting> {
   var kept = List<Meeting>()
-  for meeting in meetings(rows).sorted_by(Meeting.rank) {
+  for meeting in race(rows).meetings.sorted_by(Meeting.rank) {
     is_repeat = kept.any(earlier => {
       near = near_line(rows, earlier.a, earlier.b, spacing)
       earlier.rank() < meeting.rank() and near.has(meeting.a) and near.has(meeting.b)

@@ -2,13 +2,45 @@
 // team has reached by then.
 //
 // No tie is ever broken by position or by team, or a symmetric map could seem to favor one side.
+part proofs/sightings
+
 import ./cover
 import ./frontier { Runner }
-import ./grid { Cell, Grid }
-import ./movement { Ticks }
+import ./grid { Cell, Grid, Team }
+import ./movement { Ticks, step_ticks }
 import ./progress { Progress }
 import ./race { Race }
-import ./sight { Sight }
+import ./sight { Sight, can_see, shows }
+
+// The rule of the race: whether some runner of the team gets to `cell` at exactly this tick. It has
+// to start there, or step there from a cell in which it wasn't yet seen.
+pub spec fn arrives(grid: Grid, team: Team, cell: Cell, tick: Int) -> Bool {
+  decreases (tick, 0)
+
+  if tick <= 0 { return tick == 0 and grid.get(cell) == team.start }
+  any from: Cell {
+    step_ticks(grid, from, cell) is some(ticks)
+      and ticks <= tick
+      and arrives(grid, team, from, tick - ticks)
+      and not is_seen(grid, team, from, tick - ticks)
+  }
+}
+
+// Whether the team's opponents have reached a cell that's in sight of `cell`, by this tick.
+pub spec fn is_seen(grid: Grid, team: Team, cell: Cell, tick: Int) -> Bool {
+  decreases (tick, 1)
+
+  any other: Cell {
+    can_see(grid, cell, other)
+      and any since in 0..=tick { arrives(grid, team.opponent(), other, since) }
+  }
+}
+
+// Whether this is the tick at which the team's first runner gets to `cell`.
+pub spec fn first_arrives(grid: Grid, team: Team, cell: Cell, tick: Int) -> Bool {
+  arrives(grid, team, cell, tick)
+    and every sooner in 0..tick { not arrives(grid, team, cell, sooner) }
+}
 
 // Sightings come in this order.
 pub data Rank { tick: Ticks, earlier_tick: Ticks, distance_squared: Int }
@@ -29,19 +61,37 @@ fn Sighting.new(runner: Runner, watcher: Runner) -> Sighting {
 
 pub fn Sighting.is_before(self, other: Sighting) -> Bool { @rank < other.rank }
 
+pub spec fn Sighting.is_true_of(self, race: Race) -> Bool {
+  opaque
+  race.ticks(:a, @a) is some(a_ticks)
+    and race.ticks(:b, @b) is some(b_ticks)
+    and first_arrives(race.grid, :a, @a, a_ticks)
+    and first_arrives(race.grid, :b, @b, b_ticks)
+    and can_see(race.grid, @a, @b)
+    and @rank.tick == max(a_ticks, b_ticks)
+}
+
 pub type Sightings {
   pub readonly race: Race,
   sight: Frozen<Sight>,
   now: Ticks? = 0,  // This is none once the race is over.
   pending: Heap<Sighting> = Heap(),
 }
+  claim identical(@sight.grid, @race.grid)
+  claim follows_the_rule(@race)
+  claim every sighting in @pending.items() { sighting.is_true_of(@race) }
 
 pub fn Sightings.new(grid: Grid) -> Sightings {
+  claim identical(result.race.grid, grid)
+
   Sightings { race: Race.at_start(grid), sight: Frozen.of(Sight(grid)) }
 }
 
 // Takes the next sighting if it's known, and otherwise moves one runner.
 pub fn Sightings.step(edit self) -> Progress<Sighting> {
+  claim identical(@race.grid, old @race.grid)
+  claim if result is :found(sighting) { sighting.is_true_of(@race) }
+
   if @next_settled_sighting() is some(sighting) { return :found(sighting) }
   if @now is none { return :finished }
   @move_next_runner()
@@ -55,25 +105,60 @@ fn Sightings.next_settled_sighting(edit self) -> Sighting? {
 }
 
 fn Sightings.move_next_runner(edit self) {
+  claim identical(@race.grid, old @race.grid)
+
   next = @race.next_runner()
   @now = next?.ticks
   runner = next else return
-  watchers = @best_watchers(runner)
-  if watchers.is_empty() { @race.run_on(runner) }
-  for watcher in watchers { @pending.push(Sighting(runner, watcher), Sighting.is_before) }
+  spec paused = @race
+  proof is_known_up_to(old @race, runner.ticks)
+
+  watchers = best_watchers(@race, @sight.value, runner)
+  proof are_all_watchers(@race, runner, watchers)
+  for watcher in watchers {
+    invariant every sighting in @pending.items() { sighting.is_true_of(@race) }
+
+    @pending.push(Sighting(runner, watcher), Sighting.is_before)
+  }
+
+  if watchers.is_empty() {
+    @race.run_on(runner)
+    proof running_on(paused, @race, runner)
+  }
 }
 
 // Returns the best places from which an opponent can already be watching the runner's cell. Cover
 // counts most, then having been there longest, and then being nearest.
-fn Sightings.best_watchers(self, runner: Runner) -> List<Runner> {
+fn best_watchers(race: Race, sight: Sight, runner: Runner) -> List<Runner> {
+  proved require identical(sight.grid, race.grid)
+
+  claim every watcher in result { watches(race, watcher, runner) }
+  claim if result.is_empty() {
+    every other: Runner { not watches(race, other, runner) }
+  }
+
   team = runner.team.opponent()
   var best = List<Runner>(), best_key: (Bool, Ticks, Int)? = none
-  for span in @sight.view(runner.cell) {
-    row = @race.frontier.row(team, span.y) else continue
+  view = sight.view(runner.cell)
+  for at, span in view {
+    invariant best.is_empty() == (best_key is none)
+    invariant every found in best { watches(race, found, runner) }
+    invariant every other: Runner {
+      if watches(race, other, runner) and shows(view[..at], other.cell) { not best.is_empty() }
+    }
+
+    row = race.frontier.row(team, span.y) else continue
     for x in (row.first_from(span.first) else continue)..span.last + 1 {
+      invariant best.is_empty() == (best_key is none)
+      invariant every found in best { watches(race, found, runner) }
+      invariant every other: Runner {
+        is_done = shows(view[..at], other.cell) or (span.has(other.cell) and other.cell.x < x)
+        if watches(race, other, runner) and is_done { not best.is_empty() }
+      }
+
       watcher = Runner { team, cell: Cell(x, span.y), ticks: row.ticks(x) else continue }
       if watcher.ticks > runner.ticks { continue }
-      is_exposed = not cover.protects(@race.grid, watcher.cell, runner.cell)
+      is_exposed = not cover.protects(race.grid, watcher.cell, runner.cell)
       key = (is_exposed, watcher.ticks, watcher.cell.distance_squared(runner.cell))
       if best_key is some(other) and other < key { continue }
       if best_key != key { best.clear() }

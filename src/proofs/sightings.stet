@@ -1,0 +1,142 @@
+// Why the race finds exactly the arrivals that `arrives` allows. Runners move in order of time, so
+// when one's turn comes, every arrival up to its tick is known, and so is whether it's seen.
+part of sightings
+
+// Whether the rule allows each known arrival, and a runner has stopped only where it's seen.
+spec fn follows_the_rule(race: Race) -> Bool {
+  has_only_true_arrivals(race) and every runner: Runner { not has_stopped_unseen(race, runner) }
+}
+
+spec fn has_only_true_arrivals(race: Race) -> Bool {
+  every runner: Runner {
+    if race.frontier.has(runner) { arrives(race.grid, runner.team, runner.cell, runner.ticks) }
+  }
+}
+
+spec fn has_stopped_unseen(race: Race, runner: Runner) -> Bool {
+  race.frontier.has(runner)
+    and not race.frontier.is_waiting(runner)
+    and not race.has_run_on(runner)
+    and not is_seen(race.grid, runner.team, runner.cell, runner.ticks)
+}
+
+spec fn has_every_arrival(race: Race, now: Int) -> Bool {
+  every team: Team {
+    every cell: Cell {
+      every tick in 0..=now {
+        if arrives(race.grid, team, cell, tick) { race.frontier.has_reached(team, cell, tick) }
+      }
+    }
+  }
+}
+
+spec fn watches(race: Race, watcher: Runner, runner: Runner) -> Bool {
+  race.frontier.has(watcher)
+    and watcher.team == runner.team.opponent()
+    and watcher.ticks <= runner.ticks
+    and can_see(race.grid, runner.cell, watcher.cell)
+}
+
+proof fn stays_seen(grid: Grid, team: Team, cell: Cell, tick: Int, later: Int) {
+  claim if tick <= later and is_seen(grid, team, cell, tick) { is_seen(grid, team, cell, later) }
+}
+
+proof fn is_known(race: Race, team: Team, cell: Cell, tick: Int) {
+  require follows_the_rule(race), arrives(race.grid, team, cell, tick)
+  require every runner: Runner {
+    if race.frontier.is_waiting(runner) { tick <= runner.ticks }
+  }
+
+  decreases tick
+
+  claim race.frontier.has_reached(team, cell, tick)
+
+  prove every from: Cell {
+    if step_ticks(race.grid, from, cell) is some(ticks)
+        and ticks <= tick
+        and arrives(race.grid, team, from, tick - ticks)
+        and not is_seen(race.grid, team, from, tick - ticks) {
+      race.frontier.has_reached(team, cell, tick)
+    }
+  } by {
+    spec left_at = tick - (step_ticks(race.grid, from, cell) else 0)
+    is_known(race, team, from, left_at)
+    if race.ticks(team, from) is some(known) {
+      stays_seen(race.grid, team, from, known, left_at)
+      prove race.has_run_on(Runner { team, cell: from, ticks: known })
+    }
+  }
+}
+
+proof fn is_known_up_to(race: Race, now: Int) {
+  require follows_the_rule(race)
+  require every runner: Runner {
+    if race.frontier.is_waiting(runner) { now <= runner.ticks }
+  }
+
+  claim has_every_arrival(race, now)
+
+  prove every team: Team {
+    every cell: Cell {
+      every tick in 0..=now {
+        if arrives(race.grid, team, cell, tick) { race.frontier.has_reached(team, cell, tick) }
+      }
+    }
+  } by {
+    is_known(race, team, cell, tick)
+  }
+}
+
+proof fn are_all_watchers(race: Race, runner: Runner, watchers: [Runner]) {
+  require has_only_true_arrivals(race),
+    has_every_arrival(race, runner.ticks),
+    race.frontier.has(runner)
+  require every watcher in watchers { watches(race, watcher, runner) }
+  require if watchers.is_empty() {
+    every other: Runner { not watches(race, other, runner) }
+  }
+
+  claim is_seen(race.grid, runner.team, runner.cell, runner.ticks) == (watchers.size > 0)
+  claim every watcher in watchers { Sighting(runner, watcher).is_true_of(race) }
+
+  spec team = runner.team.opponent()
+  if watchers.is_empty() {
+    prove every cell: Cell {
+      if can_see(race.grid, runner.cell, cell) {
+        not race.frontier.has_reached(team, cell, runner.ticks)
+      }
+    } by {
+      if race.ticks(team, cell) is some(ticks) {
+        prove not watches(race, Runner { team, cell, ticks }, runner)
+      }
+    }
+  } else {
+    prove arrives(race.grid, team, watchers[0].cell, watchers[0].ticks) and watchers[0].ticks >= 0
+  }
+}
+
+proof fn running_on(before: Race, after: Race, runner: Runner) {
+  require has_only_true_arrivals(before), before.frontier.has(runner)
+  require not is_seen(before.grid, runner.team, runner.cell, runner.ticks)
+  require identical(after.grid, before.grid)
+  require race.has_only_stepped(before.grid, before.frontier, after.frontier, runner)
+
+  claim has_only_true_arrivals(after)
+  claim every sighting: Sighting {
+    if sighting.is_true_of(before) { sighting.is_true_of(after) }
+  }
+
+  prove runner.ticks >= 0
+  prove has_only_true_arrivals(after)
+  prove every team: Team {
+    every cell: Cell {
+      if after.ticks(team, cell) is some(ticks) {
+        ticks >= 0 and arrives(after.grid, team, cell, ticks)
+      }
+    }
+  } by {
+    if after.ticks(team, cell) is some(ticks) {
+      prove after.frontier.has(Runner { team, cell, ticks })
+    }
+  }
+}
