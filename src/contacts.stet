@@ -7,7 +7,7 @@ import ./movement { Route, Ticks }
 import ./progress { Progress }
 import ./race { Race }
 import ./sight { can_see }
-import ./sightings { Sighting, Sightings, first_arrives }
+import ./sightings { Sighting, Sightings, can_ever_meet, can_meet_by, first_arrives }
 import ./strip { Spacing, Strip }
 
 const steps_per_turn = 256
@@ -29,52 +29,70 @@ pub spec fn Contact.is_true_of(self, grid: Grid) -> Bool {
     and @tick == max(@a.route.value.ticks, @b.route.value.ticks)
 }
 
+fn Contact.new(race: Race, sighting: Sighting) -> Contact {
+  proved require sighting.is_true_of(race)
+
+  claim result.is_true_of(race.grid) and result.tick == sighting.rank.tick
+
+  a = player(race, :a, sighting.a, sighting.b)
+  b = player(race, :b, sighting.b, sighting.a)
+  Contact { tick: max(a.route.value.ticks, b.route.value.ticks), edge: Flat(edge(a, b)), a, b }
+}
+
 data Reported { sighting: Sighting, strip: Frozen<Strip> }
 
+fn Reported.hides(self, grid: Grid, later: Sighting) -> Bool {
+  @sighting == later or (@sighting.is_before(later) and @strip.has_both(grid, later.a, later.b))
+}
+
 pub type Search { sightings: Sightings, spacing: Spacing, reported: List<Reported> = [] }
+  claim match @reported.last() {
+    some(last) => @sightings.latest_tick is some(tick) and last.sighting.rank.tick <= tick
+    none => @sightings.latest_tick is none
+  }
 
 pub fn Search.grid(self) -> read Grid { @sightings.race.grid }
 
+// The tick of the last contact that was found.
+pub spec fn Search.latest_tick(self) -> Ticks? { @reported.last()?.sighting.rank.tick }
+
 pub fn Search.new(grid: Grid, spacing: Spacing) -> Search {
-  claim identical(result.grid(), grid)
+  claim identical(result.grid(), grid) and result.latest_tick() is none
 
   Search { sightings: Sightings(grid), spacing }
 }
 
 pub fn Search.advance(edit self) -> Progress<Contact> {
   claim identical(@grid(), old @grid())
-  claim if result is :found(contact) { contact.is_true_of(@grid()) }
+  claim if result is :found(contact) {
+    contact.is_true_of(@grid()) and @latest_tick() == contact.tick
+  } else {
+    @latest_tick() == old @latest_tick()
+  }
+
+  // Contacts come earliest first. No two players can meet before the first, or if there's none.
+  claim match (result, old @latest_tick()) {
+    (:found(contact), some(previous)) => previous <= contact.tick
+    (:found(contact), none) => not can_meet_by(@grid(), contact.tick - 1)
+    (:finished, none) => not can_ever_meet(@grid())
+    else => true
+  }
 
   for _ in 0..steps_per_turn {
-    match @sightings.step() {
-      :working => {}
-      :found(sighting) => if not @repeats(sighting) { return :found(@report(sighting)) }
+    sighting = match @sightings.step() {
+      :working => continue
+      :found(found) => found
       :finished => return :finished
     }
+
+    grid = @sightings.race.grid
+    if @reported.any(earlier => earlier.hides(grid, sighting)) { continue }
+    strip = Frozen.of(Strip.around(grid, sighting.a, sighting.b, @spacing))
+    @reported.push(Reported { sighting, strip })
+    return :found(Contact(@sightings.race, sighting))
   }
 
   :working
-}
-
-fn Search.repeats(self, sighting: Sighting) -> Bool {
-  @reported.any(earlier => {
-    earlier.sighting == sighting
-      or (earlier.sighting.is_before(sighting)
-        and earlier.strip.has_both(@grid(), sighting.a, sighting.b))
-  })
-}
-
-fn Search.report(edit self, sighting: Sighting) -> Contact {
-  proved require sighting.is_true_of(@sightings.race)
-
-  claim result.is_true_of(@grid()) and result.tick == sighting.rank.tick
-
-  strip = Frozen.of(Strip.around(@grid(), sighting.a, sighting.b, @spacing))
-  @reported.push(Reported { sighting, strip })
-
-  a = player(@sightings.race, :a, sighting.a, sighting.b)
-  b = player(@sightings.race, :b, sighting.b, sighting.a)
-  Contact { tick: max(a.route.value.ticks, b.route.value.ticks), edge: Flat(edge(a, b)), a, b }
 }
 
 fn player(race: Race, team: Team, at: Cell, opponent: Cell) -> Player {

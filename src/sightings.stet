@@ -7,9 +7,9 @@ part proofs/sightings
 import ./cover
 import ./frontier { Runner }
 import ./grid { Cell, Grid, Team }
-import ./movement { Ticks, step_ticks }
+import ./movement { Route, Ticks, step_ticks }
 import ./progress { Progress }
-import ./race { Race }
+import ./race { Race, keeps_up_with }
 import ./sight { Sight, can_see, shows }
 
 // The rule of the race: whether some runner of the team gets to `cell` at exactly this tick. It has
@@ -41,6 +41,23 @@ pub spec fn first_arrives(grid: Grid, team: Team, cell: Cell, tick: Int) -> Bool
   arrives(grid, team, cell, tick)
     and every sooner in 0..tick { not arrives(grid, team, cell, sooner) }
 }
+
+// Whether any two legal routes, seen or not, put opponents in sight of each other by this tick.
+pub spec fn can_meet_by(grid: Grid, tick: Int) -> Bool {
+  opaque
+  any a: Route {
+    any b: Route {
+      a.path.last() is some(a_end)
+        and b.path.last() is some(b_end)
+        and a.is_legal(grid, :a, a_end)
+        and b.is_legal(grid, :b, b_end)
+        and can_see(grid, a_end, b_end)
+        and max(a.ticks, b.ticks) <= tick
+    }
+  }
+}
+
+pub spec fn can_ever_meet(grid: Grid) -> Bool { can_meet_by(grid, Int.max_value()) }
 
 // Sightings come in this order.
 pub data Rank { tick: Ticks, earlier_tick: Ticks, distance_squared: Int }
@@ -76,10 +93,26 @@ pub type Sightings {
   sight: Frozen<Sight>,
   now: Ticks? = 0,  // This is none once the race is over.
   pending: Heap<Sighting> = Heap(),
+  pub readonly latest_tick: ProofOnly<Ticks?> = proof_only(none),  // of the last one that was taken
 }
   claim identical(@sight.grid, @race.grid)
   claim follows_the_rule(@race)
   claim every sighting in @pending.items() { sighting.is_true_of(@race) }
+
+  // Time only goes forward.
+  claim is_heap(@pending.items(), Sighting.is_before)
+  claim every runner: Runner {
+    if @race.frontier.is_waiting(runner) { @now is some(now) and now <= runner.ticks }
+  }
+  claim are_in_order(@latest_tick, @now)
+  claim every sighting in @pending.items() {
+    are_in_order(@latest_tick, sighting.rank.tick) and are_in_order(sighting.rank.tick, @now)
+  }
+
+  // The first sighting isn't missed.
+  claim @latest_tick is not none or every runner: Runner {
+    if has_been_seen(@race, runner) { has_one_by(@pending.items(), runner.ticks) }
+  }
 
 pub fn Sightings.new(grid: Grid) -> Sightings {
   claim identical(result.race.grid, grid)
@@ -90,7 +123,18 @@ pub fn Sightings.new(grid: Grid) -> Sightings {
 // Takes the next sighting if it's known, and otherwise moves one runner.
 pub fn Sightings.step(edit self) -> Progress<Sighting> {
   claim identical(@race.grid, old @race.grid)
-  claim if result is :found(sighting) { sighting.is_true_of(@race) }
+  claim if result is :found(sighting) {
+    sighting.is_true_of(@race) and @latest_tick == sighting.rank.tick and match old @latest_tick {
+      some(previous) => previous <= sighting.rank.tick
+      none => not can_meet_by(@race.grid, sighting.rank.tick - 1)
+    }
+  } else {
+    @latest_tick == old @latest_tick
+  }
+
+  claim if result is :finished and @latest_tick is none { not can_ever_meet(@race.grid) }
+
+  proof none_is_sooner(self)
 
   if @next_settled_sighting() is some(sighting) { return :found(sighting) }
   if @now is none { return :finished }
@@ -101,7 +145,9 @@ pub fn Sightings.step(edit self) -> Progress<Sighting> {
 // A sighting waits until its tick is over, since another runner's may rank before it.
 fn Sightings.next_settled_sighting(edit self) -> Sighting? {
   if (try @pending.peek()).rank.tick == @now { return none }
-  @pending.pop(Sighting.is_before)
+  sighting = try @pending.pop(Sighting.is_before)
+  @latest_tick = proof_only(sighting.rank.tick)
+  sighting
 }
 
 fn Sightings.move_next_runner(edit self) {
@@ -115,15 +161,40 @@ fn Sightings.move_next_runner(edit self) {
 
   watchers = best_watchers(@race, @sight.value, runner)
   proof are_all_watchers(@race, runner, watchers)
-  for watcher in watchers {
-    invariant every sighting in @pending.items() { sighting.is_true_of(@race) }
-
-    @pending.push(Sighting(runner, watcher), Sighting.is_before)
-  }
-
   if watchers.is_empty() {
     @race.run_on(runner)
     proof running_on(paused, @race, runner)
+  } else {
+    add_sightings(edit @pending, runner, watchers)
+    prove has_one_by(@pending.items(), runner.ticks)
+  }
+}
+
+fn add_sightings(edit pending: Heap<Sighting>, runner: Runner, watchers: [Runner]) {
+  proved require is_heap(pending.items(), Sighting.is_before)
+
+  claim is_heap(pending.items(), Sighting.is_before)
+  claim every sighting: Sighting {
+    pending.items().has(sighting)
+      == ((old pending).items().has(sighting)
+        or any watcher in watchers { sighting == Sighting(runner, watcher) })
+  }
+
+  claim every tick: Ticks {
+    if has_one_by((old pending).items(), tick) or (watchers.size > 0 and runner.ticks <= tick) {
+      has_one_by(pending.items(), tick)
+    }
+  }
+
+  for at, watcher in watchers {
+    invariant is_heap(pending.items(), Sighting.is_before)
+    invariant every sighting: Sighting {
+      pending.items().has(sighting)
+        == ((old pending).items().has(sighting)
+          or any added in watchers[..at] { sighting == Sighting(runner, added) })
+    }
+
+    pending.push(Sighting(runner, watcher), Sighting.is_before)
   }
 }
 

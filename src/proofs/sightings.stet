@@ -140,3 +140,75 @@ proof fn running_on(before: Race, after: Race, runner: Runner) {
     }
   }
 }
+
+// The first sighting
+
+spec fn are_in_order(first: Ticks?, second: Ticks?) -> Bool {
+  if first is some(earlier) and second is some(later) { earlier <= later } else { true }
+}
+
+spec fn has_been_seen(race: Race, runner: Runner) -> Bool {
+  race.frontier.has(runner)
+    and not race.frontier.is_waiting(runner)
+    and is_seen(race.grid, runner.team, runner.cell, runner.ticks)
+}
+
+spec fn has_one_by(sightings: [Sighting], tick: Int) -> Bool {
+  opaque
+  any sighting in sightings { sighting.rank.tick <= tick }
+}
+
+// Until somebody is seen, nobody stops, so the race keeps up with every route.
+proof fn nobody_meets_unseen(race: Race, tick: Int) {
+  require follows_the_rule(race)
+  require every runner: Runner {
+    if runner.ticks <= tick {
+      not race.frontier.is_waiting(runner) and not has_been_seen(race, runner)
+    }
+  }
+
+  claim not can_meet_by(race.grid, tick)
+
+  prove every team: Team {
+    every end: Cell {
+      every route: Route {
+        if route.is_legal(race.grid, team, end) and route.ticks <= tick {
+          race.frontier.has_reached(team, end, tick)
+        }
+      }
+    }
+  } by {
+    keeps_up_with(race, team, route.path, route.ticks)
+  }
+
+  prove every a: Cell {
+    every b: Cell {
+      if race.frontier.has_reached(:a, a, tick) and race.frontier.has_reached(:b, b, tick) {
+        not can_see(race.grid, a, b)
+      }
+    }
+  } by {
+    spec one = Runner { team: :a, cell: a, ticks: race.ticks(:a, a) else 0 }
+    spec other = Runner { team: :b, cell: b, ticks: race.ticks(:b, b) else 0 }
+    prove race.frontier.has(one) and race.frontier.has(other)
+    prove arrives(race.grid, :a, a, one.ticks) and arrives(race.grid, :b, b, other.ticks)
+    prove one.ticks >= 0 and other.ticks >= 0
+    prove not has_been_seen(race, one) and not has_been_seen(race, other)
+  }
+}
+
+proof fn none_is_sooner(sightings: Sightings) {
+  spec tick = if sightings.pending.items().first() is some(first) {
+    first.rank.tick - 1
+  } else {
+    Int.max_value()
+  }
+
+  spec is_over = if sightings.now is some(now) { tick < now } else { true }
+  claim if sightings.latest_tick is none and is_over { not can_meet_by(sightings.race.grid, tick) }
+
+  if sightings.latest_tick is none and is_over {
+    prove not has_one_by(sightings.pending.items(), tick)
+    nobody_meets_unseen(sightings.race, tick)
+  }
+}
