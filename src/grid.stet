@@ -11,6 +11,8 @@ pub data Cell { x: Coordinate, y: Coordinate }
 pub fn Cell.new(x: Coordinate, y: Coordinate) -> Cell { Cell { x, y } }
 
 pub fn Cell.distance_squared(self, other: Cell) -> Int {
+  claim result == (other.x - @x).power(2) + (other.y - @y).power(2)
+
   (dx, dy) = (other.x - @x, other.y - @y)
   dx * dx + dy * dy
 }

@@ -20,7 +20,7 @@ pub spec fn can_see(grid: Grid, from: Cell, to: Cell) -> Bool {
 }
 
 // The cells of row `y` from column `first` to column `last`, inclusive.
-pub data Span { y: Coordinate, first: Coordinate, last: Coordinate }
+pub data Span { y: Coordinate, first: Coordinate, last: Coordinate } where first <= last
 
 pub spec fn Span.has(self, cell: Cell) -> Bool { cell.y == @y and @first <= cell.x <= @last }
 
@@ -33,7 +33,8 @@ pub Span is StandIn {
   fn stand_in(self) -> (Coordinate, Coordinate, Coordinate) { (@y, @first, @last) }
 
   fn from_stand_in(take parts: (Coordinate, Coordinate, Coordinate)) -> Span? {
-    Span { y: parts.0, first: parts.1, last: parts.2 }
+    (y, first, last) = parts
+    if first <= last { Span { y, first, last } } else { none }
   }
 }
 

@@ -3,7 +3,7 @@ import bitset { BitSet }
 import ./grid { Cell, Grid, Team }
 import ./progress { Progress }
 import ./race { Race }
-import ./sight { Sight }
+import ./sight { Sight, can_see }
 import ./strip { Spacing, Strip }
 
 const steps_per_turn = 512
@@ -13,6 +13,10 @@ pub type Length = u16
 
 // The length is rounded to two places.
 pub data Sightline { from: Cell, to: Cell, length: F64 }
+
+pub spec fn is_too_long(grid: Grid, from: Cell, to: Cell, longer_than: Length) -> Bool {
+  can_see(grid, from, to) and from.distance_squared(to) > longer_than * longer_than
+}
 
 data Line { from: Cell, to: Cell }
 
@@ -25,16 +29,21 @@ fn Line.is_before(self, other: Line) -> Bool {
 // A search first surveys every cell for its longest line, and then reports them from the longest
 // down.
 pub type Search {
-  sight: Frozen<Sight>,
+  pub readonly sight: Frozen<Sight>,
   reachable: BitSet,
-  longer_than: Length,
+  pub readonly longer_than: Length,
   spacing: Spacing,
   surveyed_count: Size = 0,
   pending: Heap<Line> = Heap(),
   reported: List<Frozen<Strip>> = [],
 }
+  claim every line in @pending.items() {
+    is_too_long(@sight.grid, line.from, line.to, @longer_than)
+  }
 
 pub fn Search.new(grid: Grid, longer_than: Length, spacing: Spacing) -> Search {
+  claim identical(result.sight.grid, grid) and result.longer_than == longer_than
+
   race = Race.finished(grid)
   cells = grid.cells().filter(cell => Team.all.any(team => race.ticks(team, cell) is not none))
   reachable = BitSet.of(cells.map(cell => grid.index_of(cell)))
@@ -42,6 +51,9 @@ pub fn Search.new(grid: Grid, longer_than: Length, spacing: Spacing) -> Search {
 }
 
 pub fn Search.advance(edit self) -> Progress<Sightline> {
+  claim identical(@sight, old @sight) and @longer_than == old @longer_than
+  claim if result is :found(found) { is_too_long(@sight.grid, found.from, found.to, @longer_than) }
+
   for _ in 0..steps_per_turn {
     if @surveyed_count < @sight.grid.cell_count() {
       @survey_next_cell()
@@ -69,13 +81,20 @@ fn Search.survey_next_cell(edit self) {
 fn Search.is_reachable(self, cell: Cell) -> Bool { @reachable.has(@sight.grid.index_of(cell)) }
 
 fn Search.longest_line(self, from: Cell) -> Line {
+  claim result.from == from and (result.to == from or can_see(@sight.grid, from, result.to))
+
   var longest = Line { from, to: from }
   for span in @sight.view(from) {
+    invariant longest.to == from or can_see(@sight.grid, from, longest.to)
+
     // The farthest reachable cell of a span is its first or its last one.
     var first = span.first, last = span.last
     while first < last and not @is_reachable(Cell(first, span.y)) { first += 1 }
     while first < last and not @is_reachable(Cell(last, span.y)) { last -= 1 }
     for to in [Cell(first, span.y), Cell(last, span.y)] {
+      invariant longest.to == from or can_see(@sight.grid, from, longest.to)
+
+      prove span.has(to)
       if from.distance_squared(to) > longest.length_squared() and @is_reachable(to) {
         longest.to = to
       }
