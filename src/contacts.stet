@@ -62,7 +62,7 @@ pub fn Search.new(grid: Grid, spacing: Spacing) -> Search {
   Search { sightings: Sightings(grid), spacing }
 }
 
-pub fn Search.advance(edit self) -> Progress<Contact> {
+pub fn Search.advance(edit self, steps: Int = steps_per_turn) -> Progress<Contact> {
   claim identical(@grid(), old @grid())
   claim if result is :found(contact) {
     contact.is_true_of(@grid()) and @latest_tick() == contact.tick
@@ -78,7 +78,7 @@ pub fn Search.advance(edit self) -> Progress<Contact> {
     else => true
   }
 
-  for _ in 0..steps_per_turn {
+  for _ in 0..steps {
     sighting = match @sightings.step() {
       :working => continue
       :found(found) => found

@@ -1,11 +1,11 @@
 import ./favor { Verdict }
 import ./model
-import ./samples { grid_of, random_rows }
+import ./samples { grid_of, long_rows, random_rows }
 
-fn contacts_on(grid: Grid, spacing: Spacing) -> List<Contact> {
+fn contacts_on(grid: Grid, spacing: Spacing, steps: Int = steps_per_turn) -> List<Contact> {
   var search = Search(grid, spacing), contacts = List<Contact>()
   loop {
-    match search.advance() {
+    match search.advance(steps) {
       :working => {}
       :found(contact) => contacts.push(contact)
       :finished => return contacts
@@ -86,11 +86,7 @@ test "the first contact is as soon as any two opponents could see each other" (s
   expect contacts_on(Grid.parse(rows), 2).first()?.tick == possible.min()
 }
 
-test "contacts are those of a race that's played out tick by tick" (
-  seed: u64,
-  spacing: SmallSpacing,
-) {
-  rows = random_rows(seed, 11)
+fn check_against_model(rows: [Text], spacing: Spacing) {
   found = contacts_on(Grid.parse(rows), spacing).map(contact => model.Meeting {
     a: contact.a.at,
     b: contact.b.at,
@@ -101,6 +97,25 @@ test "contacts are those of a race that's played out tick by tick" (
   expected = model.contacts(rows, spacing)
   expect found.map(model.Meeting.rank) == expected.map(model.Meeting.rank)
   expect Set.of(found) == Set.of(expected)
+}
+
+test "contacts are those of a race that's played out tick by tick" (
+  seed: u64,
+  spacing: SmallSpacing,
+) {
+  check_against_model(random_rows(seed, 11), spacing)
+}
+
+test "so are those of a race that takes several turns" {
+  set_time_limit(120s)
+  check_against_model(long_rows(u64(each(0..12)), 2 * steps_per_turn), 1)
+}
+
+test "it makes no difference where a race pauses" (seed: u64, spacing: SmallSpacing) {
+  grid = Grid.parse(random_rows(seed, 40))
+  unpaused = contacts_on(grid, spacing, Int.max_value())
+  expect contacts_on(grid, spacing, 1) == unpaused
+  expect contacts_on(grid, spacing) == unpaused
 }
 
 test "a map that's the same for both teams favors neither" (

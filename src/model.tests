@@ -17,24 +17,33 @@ pub fn neighbors(rows: [Text], cell: Cell) -> List<Cell> {
 }
 
 // Walks along the line in steps so small that one lands on every edge and corner that it meets.
-fn cells_on_line(from: Cell, to: Cell) -> List<Cell> {
+fn all_on_line(from: Cell, to: Cell, passes: fn(Cell) -> Bool) -> Bool {
   (dx, dy) = (to.x - from.x, to.y - from.y)
   steps = 2 * max(dx.abs(), 1) * max(dy.abs(), 1)
-  var touched = List<Cell>()
   for step in 0..=steps {
     (px, py) = (from.x * steps + dx * step, from.y * steps + dy * step)
     for x in (px - steps / 2).ceil_div(steps)..=(px + steps / 2) / steps {
       for y in (py - steps / 2).ceil_div(steps)..=(py + steps / 2) / steps {
-        touched.push_unique(Cell(x, y))
+        if not passes(Cell(x, y)) { return false }
       }
     }
   }
+
+  true
+}
+
+fn cells_on_line(from: Cell, to: Cell) -> List<Cell> {
+  var touched = List<Cell>()
+  _ = all_on_line(from, to, cell => {
+    touched.push_unique(cell)
+    true
+  })
 
   touched
 }
 
 pub fn sees(rows: [Text], from: Cell, to: Cell) -> Bool {
-  cells_on_line(from, to).all(cell => rows[cell.y][cell.x] != '#')
+  all_on_line(from, to, cell => rows[cell.y][cell.x] != '#')
 }
 
 pub fn has_cover(rows: [Text], player: Cell, threat: Cell) -> Bool {

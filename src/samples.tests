@@ -17,6 +17,23 @@ pub fn arena_of_texts(rows: [Text]) -> Arena { Arena(Grid.parse(rows), Map()) }
 pub fn random_rows(seed: u64, max_side: Int) -> List<Text> {
   var rng = random.new(seed)
   (width, height) = (2 + rng.below(max_side - 1), 1 + rng.below(max_side))
+  drawn_rows(edit rng, width, height)
+}
+
+// Returns a wide or a tall map with more than `cell_count` cells. It's narrow, since the model is
+// slow on long diagonals.
+pub fn long_rows(seed: u64, cell_count: Int) -> List<Text> {
+  var rng = random.new(seed)
+  short = 3 + rng.below(5)
+  long = cell_count / short + 1 + rng.below(20)
+  if rng.below(2) == 0 {
+    drawn_rows(edit rng, long, short)
+  } else {
+    drawn_rows(edit rng, short, long)
+  }
+}
+
+fn drawn_rows(edit rng: random.Rng, width: Int, height: Int) -> List<Text> {
   symbols = "#########===^v<>" + ".".repeat(10 + rng.below(80))
   var tiles = List.filled_by(width * height - 2, _ => symbols[rng.below(symbols.size)])
   for at in 0..min(rng.below(3), tiles.size) { tiles[at] = "AB"[rng.below(2)] }

@@ -50,11 +50,11 @@ pub fn Search.new(grid: Grid, longer_than: Length, spacing: Spacing) -> Search {
   Search { sight: Frozen.of(Sight(grid)), reachable, longer_than, spacing }
 }
 
-pub fn Search.advance(edit self) -> Progress<Sightline> {
+pub fn Search.advance(edit self, steps: Int = steps_per_turn) -> Progress<Sightline> {
   claim identical(@sight, old @sight) and @longer_than == old @longer_than
   claim if result is :found(found) { is_too_long(@sight.grid, found.from, found.to, @longer_than) }
 
-  for _ in 0..steps_per_turn {
+  for _ in 0..steps {
     if @surveyed_count < @sight.grid.cell_count() {
       @survey_next_cell()
       continue

@@ -1,10 +1,15 @@
 import ./model
-import ./samples { grid_of, random_rows }
+import ./samples { grid_of, long_rows, random_rows }
 
-fn sightlines_on(grid: Grid, longer_than: Length, spacing: Spacing) -> List<Sightline> {
+fn sightlines_on(
+  grid: Grid,
+  longer_than: Length,
+  spacing: Spacing,
+  steps: Int = steps_per_turn,
+) -> List<Sightline> {
   var search = Search(grid, longer_than, spacing), lines = List<Sightline>()
   loop {
-    match search.advance() {
+    match search.advance(steps) {
       :working => {}
       :found(line) => lines.push(line)
       :finished => return lines
@@ -34,12 +39,7 @@ test "a line doesn't end where no player can stand" {
 
 type Small = Int where 0 <= it <= 5
 
-test "every cell's longest line is reported, or lies along one that is" (
-  seed: u64,
-  longer_than: Small,
-  spacing: Small,
-) {
-  rows = random_rows(seed, 9)
+fn check_against_model(rows: [Text], longer_than: Small, spacing: Small) {
   reachable = Set.of(model.arrivals(rows, :a).keys() + model.arrivals(rows, :b).keys()).keys()
   lines = sightlines_on(Grid.parse(rows), u16(longer_than), spacing)
   expect lines.map(line => -model.length_squared(line.from, line.to)).is_sorted()
@@ -56,13 +56,54 @@ test "every cell's longest line is reported, or lies along one that is" (
       model.near_line(rows, line.from, line.to, spacing),
     )
   )
+  for at, line in lines {
+    expect not strips[..at].any(((_, near)) => near.has(line.from) and near.has(line.to))
+    expect (line.length - F64(strips[at].0).sqrt()).abs() <= 0.005
+  }
+
   for from in reachable {
     seen = reachable.filter(to => model.sees(rows, from, to))
     longest = seen.map(to => model.length_squared(from, to)).max() else panic("a cell sees itself")
+    expect lines.all(line => line.from != from or model.length_squared(from, line.to) == longest)
     if longest <= longer_than * longer_than { continue }
     ends = seen.filter(to => model.length_squared(from, to) == longest)
     expect strips.any(
       ((length, near)) => length >= longest and near.has(from) and ends.any(to => near.has(to))
     )
   }
+}
+
+test "every cell's longest line is reported, or lies along one that is" (
+  seed: u64,
+  longer_than: Small,
+  spacing: Small,
+) {
+  check_against_model(random_rows(seed, 9), longer_than, spacing)
+}
+
+test "so is every cell's on a map that takes more than a turn to survey" {
+  set_time_limit(120s)
+  check_against_model(long_rows(u64(each(0..6)), steps_per_turn), 3, 1)
+}
+
+test "it makes no difference where a search pauses" (
+  seed: u64,
+  extra_steps: Small,
+  spacing: Small,
+) {
+  grid = Grid.parse(random_rows(seed, 30))
+  unpaused = sightlines_on(grid, 2, spacing, Int.max_value())
+  expect sightlines_on(grid, 2, spacing, 1 + extra_steps) == unpaused
+  expect sightlines_on(grid, 2, spacing) == unpaused
+}
+
+test "a line is reported from its first end, even if that's the cell where a survey pauses" {
+  width = 100
+  index = each(1, 2) * steps_per_turn + each(-1, 0, 1)
+  (x, y) = (index % width, index / width)
+  var rows = List<Text>.filled(12, "#".repeat(width))
+  rows[0] = "A..".pad_end(width, '#')
+  rows[y] = "{"#".repeat(x)}B...".pad_end(width, '#')
+  expect described(rows.map(row => row[..]), 1)
+    == ["[{x},{y}] to [{x + 3},{y}]: 3", "[0,0] to [2,0]: 2"]
 }
