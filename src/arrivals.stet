@@ -6,6 +6,7 @@ import ./grid { Cell, Grid }
 import ./movement { Route, is_fastest }
 import ./progress { Progress }
 import ./race { Race }
+import ./symmetry { Symmetry, route_has_an_image, undoes_itself }
 
 // A team that can't reach the objective has no route.
 pub data Arrival { objective: Name, at: Cell, edge: Flat<Edge>, a: Route?, b: Route? }
@@ -25,6 +26,34 @@ pub spec fn Arrival.is_true_of(self, arena: Arena) -> Bool {
 
 spec fn beats(one: Route?, other: Route?) -> Bool {
   one is some(route) and if other is some(rival) { route.ticks < rival.ticks } else { true }
+}
+
+// On a symmetric map, each team is as quick to an objective as the other is to its image.
+pub proof fn images_favor_opposite_sides(
+  arena: Arena,
+  symmetry: Symmetry,
+  one: Arrival,
+  other: Arrival,
+) {
+  require symmetry.fits(arena.grid), other.at == symmetry.cell(arena.grid, one.at)
+  require one.is_true_of(arena), other.is_true_of(arena)
+
+  claim one.a?.ticks == other.b?.ticks and one.b?.ticks == other.a?.ticks
+  claim (one.edge.value.favored is :a) == (other.edge.value.favored is :b)
+  claim (one.edge.value.favored is :b) == (other.edge.value.favored is :a)
+  claim one.edge.value.lead == other.edge.value.lead
+
+  undoes_itself(symmetry, arena.grid, one.at)
+
+  if one.a is some(route) { route_has_an_image(symmetry, arena.grid, :a, one.at, route) }
+  if one.b is some(route) { route_has_an_image(symmetry, arena.grid, :b, one.at, route) }
+  if other.a is some(route) {
+    route_has_an_image(symmetry, arena.grid, :a, other.at, route)
+  }
+
+  if other.b is some(route) {
+    route_has_an_image(symmetry, arena.grid, :b, other.at, route)
+  }
 }
 
 fn edge(a: Route?, b: Route?) -> Edge {

@@ -1,0 +1,75 @@
+import random
+import ./arena { Name }
+import ./grid { Cell, Grid }
+import ./symmetry { Symmetry }
+
+// The symbols that stand opposite to "AB^v<>.#=".
+table opposites(symmetry: Symmetry) -> Str {
+  :east_west        => "BA^v><.#="
+  :north_south      => "BAv^<>.#="
+  :half_turn        => "BAv^><.#="
+  :falling_diagonal => "BA<>^v.#="
+  :rising_diagonal  => "BA><v^.#="
+}
+
+fn image(symmetry: Symmetry, corner: Cell, cell: Cell) -> Cell {
+  match symmetry {
+    :east_west => Cell(corner.x - cell.x, cell.y)
+    :north_south => Cell(cell.x, corner.y - cell.y)
+    :half_turn => Cell(corner.x - cell.x, corner.y - cell.y)
+    :falling_diagonal => Cell(cell.y, cell.x)
+    :rising_diagonal => Cell(corner.y - cell.y, corner.x - cell.x)
+  }
+}
+
+// Draws an arena that's the same for both teams. Its objectives may be on the axis or under walls,
+// and are in no order.
+fn fair_arena(seed: u64, symmetry: Symmetry) -> Arena {
+  var rng = random.new(seed)
+  width = 2 + rng.below(23)
+  height = if symmetry is :falling_diagonal | :rising_diagonal { width } else { 2 + rng.below(23) }
+  corner = Cell(width - 1, height - 1)
+  var cells = List.filled_by(width * height, i => Cell(i % width, i / width))
+  rng.shuffle(edit cells)
+
+  symbols = "#########===^v<>" + ".".repeat(10 + rng.below(80))
+  var rows = List.filled(height, List.filled(width, u8(' '))), starts_left = 1 + rng.below(3)
+  for cell in cells {
+    if rows[cell.y][cell.x] != ' ' { continue }
+    opposite = image(symmetry, corner, cell)
+    choices = if cell == opposite { "..#=" } else if starts_left > 0 { "A" } else { symbols[..] }
+    symbol = choices[rng.below(choices.size)]
+    if symbol == 'A' { starts_left -= 1 }
+    rows[cell.y][cell.x] = symbol
+    rows[opposite.y][opposite.x] =
+      opposites(symmetry)["AB^v<>.#=".find(symbol) else panic("not a tile")]
+  }
+
+  var places =
+    cells.last_items(rng.below(9)).flat_map(cell => [cell, image(symmetry, corner, cell)])
+  rng.shuffle(edit places)
+  var objectives = Map<Name, Cell>()
+  for at, place in places { objectives["{at}"] = place }
+  Arena(Grid.parse(rows.map(row => row.utf8_lossy())), objectives)
+}
+
+fn verdict_on(arena: Arena, query: Query) -> Verdict {
+  var analysis = Analysis(arena, query)
+  loop {
+    if analysis.advance() is some(:done(summary)) {
+      return summary.verdict else panic("no verdict")
+    }
+  }
+}
+
+test "an arena that's the same for both teams gives them the same score" (
+  seed: u64,
+  symmetry: Symmetry,
+) {
+  arena = fair_arena(seed, symmetry)
+  claim symmetry.fits(arena.grid)
+  for query in [Query.arrivals(Target { map: "m" }), :contacts(ContactsQuery { map: "m" })] {
+    verdict = verdict_on(arena, query)
+    expect verdict.favored is :even and verdict.a == verdict.b
+  }
+}

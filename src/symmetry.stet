@@ -1,0 +1,101 @@
+// What it means for an arena to be the same for both teams. Only proofs use this.
+import ./grid { Cell, Grid, Team, Tile }
+import ./movement { Route, path_ticks, step_ticks }
+
+// A mirror image or a half turn. The diagonals are those of a square map.
+pub type Symmetry = east_west | north_south | half_turn | falling_diagonal | rising_diagonal
+
+pub spec fn Symmetry.cell(self, grid: Grid, cell: Cell) -> Cell {
+  if not grid.has(cell) { return cell }
+  (x, y) = (grid.width - 1 - cell.x, grid.height - 1 - cell.y)
+  match self {
+    :east_west => Cell(x, cell.y)
+    :north_south => Cell(cell.x, y)
+    :half_turn => Cell(x, y)
+    :falling_diagonal => Cell(cell.y, cell.x)
+    :rising_diagonal => Cell(y, x)
+  }
+}
+
+spec fn Symmetry.tile(self, tile: Tile) -> Tile {
+  (north, south, west, east) = (Tile.drop_north, Tile.drop_south, Tile.drop_west, Tile.drop_east)
+  drops = match self {
+    :east_west => (north, south, east, west)
+    :north_south => (south, north, west, east)
+    :half_turn => (south, north, east, west)
+    :falling_diagonal => (west, east, north, south)
+    :rising_diagonal => (east, west, south, north)
+  }
+
+  match tile {
+    :floor | :wall | :low_cover => tile
+    :start_a => :start_b
+    :start_b => :start_a
+    :drop_north => drops.0
+    :drop_south => drops.1
+    :drop_west => drops.2
+    :drop_east => drops.3
+  }
+}
+
+// Whether the symmetry swaps the teams, and leaves the rest of the grid as it is.
+pub spec fn Symmetry.fits(self, grid: Grid) -> Bool {
+  (grid.width == grid.height or self is :east_west | :north_south | :half_turn)
+    and every cell: Cell {
+      if grid.get(cell) is some(tile) { grid.get(@cell(grid, cell)) == @tile(tile) }
+    }
+}
+
+pub proof fn undoes_itself(symmetry: Symmetry, grid: Grid, cell: Cell) {
+  require symmetry.fits(grid)
+
+  claim symmetry.cell(grid, symmetry.cell(grid, cell)) == cell
+
+  prove if grid.get(cell) is not none { grid.has(symmetry.cell(grid, cell)) }
+}
+
+// Whatever one team can run, the other can run the image of, in the same time.
+pub proof fn route_has_an_image(
+  symmetry: Symmetry,
+  grid: Grid,
+  team: Team,
+  goal: Cell,
+  route: Route,
+) {
+  require symmetry.fits(grid), route.is_legal(grid, team, goal)
+
+  claim any image: Route {
+    image.is_legal(grid, team.opponent(), symmetry.cell(grid, goal)) and image.ticks == route.ticks
+  }
+
+  spec path = route.path.map(cell => symmetry.cell(grid, cell))
+  paths_take_as_long(symmetry, grid, route.path, path)
+  prove Route { ticks: route.ticks, path }.is_legal(
+    grid,
+    team.opponent(),
+    symmetry.cell(grid, goal),
+  )
+}
+
+proof fn paths_take_as_long(symmetry: Symmetry, grid: Grid, path: [Cell], image: [Cell]) {
+  require symmetry.fits(grid), image.size == path.size
+  require every at, cell in path { image[at] == symmetry.cell(grid, cell) }
+
+  claim if path_ticks(grid, path) is some(ticks) { path_ticks(grid, image) == ticks }
+
+  spec last = path.size - 1
+  if last > 0 {
+    paths_take_as_long(symmetry, grid, path[..last], image[..last])
+    steps_take_as_long(symmetry, grid, path[last - 1], path[last])
+  }
+}
+
+proof fn steps_take_as_long(symmetry: Symmetry, grid: Grid, from: Cell, to: Cell) {
+  require symmetry.fits(grid)
+
+  claim if step_ticks(grid, from, to) is some(ticks) {
+    step_ticks(grid, symmetry.cell(grid, from), symmetry.cell(grid, to)) == ticks
+  } by {
+    cases symmetry
+  }
+}
