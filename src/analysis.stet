@@ -6,7 +6,8 @@ import ./contacts
 import ./favor { Edge, Verdict }
 import ./progress { Progress }
 import ./protocol { Body, ContactsQuery, Limit, SightlinesQuery, Summary, Target }
-import ./sightlines
+import ./sightings { can_ever_meet, can_meet_by }
+import ./sightlines { is_too_long }
 
 pub type Query = arrivals(Target) | contacts(ContactsQuery) | sightlines(SightlinesQuery)
 
@@ -15,6 +16,20 @@ pub fn Query.target(self) -> Target {
     :arrivals(target) => target
     :contacts(query) => Target { map: query.map, version: query.version }
     :sightlines(query) => Target { map: query.map, version: query.version }
+  }
+}
+
+// Whether a message may be sent in answer to this query about the arena.
+pub spec fn Query.allows(self, arena: Arena, body: Body) -> Bool {
+  match (self, body) {
+    (:arrivals(_), :arrival(arrival)) => arrival.is_true_of(arena)
+    (:contacts(_), :contact(contact)) => contact.is_true_of(arena.grid)
+    (:sightlines(query), :sightline(line)) =>
+      is_too_long(arena.grid, line.from, line.to, query.longer_than)
+    (:arrivals(_), :done(summary)) => summary.count == arena.objectives.size
+    (:contacts(_), :done(summary)) => summary.count > 0 or not can_ever_meet(arena.grid)
+    (:sightlines(_), :done(_)) => true
+    else => false
   }
 }
 
@@ -31,23 +46,50 @@ fn Search.advance(edit self) -> Progress<(Body, Edge?)> {
   }
 }
 
-pub type Analysis { search: Search, limit: Limit?, count: Size = 0, verdict: Verdict? = Verdict {} }
+pub type Analysis {
+  pub readonly arena: ProofOnly<Arena>,
+  pub readonly query: ProofOnly<Query>,
+  search: Search,
+  limit: Limit?,
+  count: Size = 0,
+  verdict: Verdict?,
+}
+  claim match (@query, @search) {
+    (:arrivals(_), :arrivals(search)) =>
+      search.is_on(@arena) and search.done_count == @count and @limit is none
+    (:contacts(_), :contacts(search)) =>
+      identical(search.grid(), @arena.grid) and (@count > 0 or search.latest_tick() is none)
+    (:sightlines(query), :sightlines(search)) =>
+      identical(search.sight.grid, @arena.grid) and search.longer_than == query.longer_than
+    else => false
+  }
 
 pub fn Analysis.new(arena: Arena, query: Query) -> Analysis uses nothing {
-  match query {
-    :arrivals(_) => Analysis { search: :arrivals(arrivals.Search(arena)), limit: none }
-    :contacts(ContactsQuery { spacing, limit, .. }) => {
-      Analysis { search: :contacts(contacts.Search(arena.grid, spacing)), limit }
-    }
-    :sightlines(SightlinesQuery { longer_than, spacing, limit, .. }) => {
-      search = sightlines.Search(arena.grid, longer_than, spacing)
-      Analysis { search: :sightlines(search), limit, verdict: none }
-    }
+  claim identical(result.arena, arena) and identical(result.query, query) and result.count == 0
+
+  (search, limit): (Search, Limit?) = match query {
+    :arrivals(_) => (:arrivals(arrivals.Search(arena)), none)
+    :contacts(asked) => (:contacts(contacts.Search(arena.grid, asked.spacing)), asked.limit)
+    :sightlines(asked) =>
+      (:sightlines(sightlines.Search(arena.grid, asked.longer_than, asked.spacing)), asked.limit)
   }
+
+  verdict: Verdict? = if query is :sightlines(_) { none } else { Verdict {} }
+  Analysis { arena: proof_only(arena), query: proof_only(query), search, limit, verdict }
 }
 
 // Takes one turn, and returns what to tell the client, if anything. The last turn returns :done.
 pub fn Analysis.advance(edit self) -> Body? uses nothing {
+  claim identical(@arena, old @arena) and identical(@query, old @query)
+  claim if result is some(body) { @query.allows(@arena, body) }
+
+  // The count is of the results that were returned, and nobody can meet before the first contact.
+  claim @count == old @count + if result is some(body) and body.is_result() { 1 } else { 0 }
+  claim if result is some(:done(summary)) { summary.count == @count }
+  claim if old @count == 0 and result is some(:contact(first)) {
+    not can_meet_by(@arena.grid, first.tick - 1)
+  }
+
   match take @search.advance() {
     :working => none
     :finished => :done(Summary { count: @count, has_more: false, verdict: @verdict })

@@ -65,7 +65,11 @@ fn edge(a: Route?, b: Route?) -> Edge {
   }
 }
 
-pub type Search { race: Frozen<Race>, objectives: Map<Name, Cell>, done_count: Size = 0 }
+pub type Search {
+  race: Frozen<Race>,
+  objectives: Map<Name, Cell>,
+  pub readonly done_count: Size = 0,
+}
   claim @race.is_unbeaten()
 
 pub spec fn Search.is_on(self, arena: Arena) -> Bool {
@@ -73,7 +77,7 @@ pub spec fn Search.is_on(self, arena: Arena) -> Bool {
 }
 
 pub fn Search.new(arena: Arena) -> Search {
-  claim result.is_on(arena)
+  claim result.is_on(arena) and result.done_count == 0
 
   Search { race: Frozen.of(Race.finished(arena.grid)), objectives: arena.objectives }
 }
@@ -84,6 +88,14 @@ pub fn Search.advance(edit self) -> Progress<Arrival> {
     if (old self).is_on(arena) {
       @is_on(arena) and if result is :found(arrival) { arrival.is_true_of(arena) } else { true }
     }
+  }
+
+  // No objective is left out or given twice.
+  claim if result is :found(arrival) {
+    @done_count == old @done_count + 1
+      and @objectives.position(arrival.objective) == old @done_count
+  } else {
+    result is :finished and @done_count == old @done_count and @done_count == @objectives.size
   }
 
   if @done_count == @objectives.size { return :finished }

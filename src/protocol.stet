@@ -101,6 +101,8 @@ pub fn Body.ends_call(self) -> Bool {
   }
 }
 
+pub spec fn Body.is_result(self) -> Bool { self is :arrival(_) | :contact(_) | :sightline(_) }
+
 pub fn Message.new(id: RequestId?, version: Version?, take body: Body) -> Message {
   Message { id, version, body: Flat(body) }
 }
