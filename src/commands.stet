@@ -4,14 +4,14 @@ import server/config
 import ./analysis { Query }
 import ./arena { Arena }
 import ./cover
-import ./grid { Grid }
+import ./grid { Cell, Grid }
 import ./outboxes { ClientId }
 import ./protocol {
   CancelResult, Command, Contents, Cursor, Message, Names, Place, RequestId, Stored, Target, Upload,
   View,
 }
 import ./refusal { Refusal }
-import ./sight { Sight }
+import ./sight { Sight, can_see, shows }
 import ./state { Shared, Snapshot }
 
 // Puts the answer to a quick call in the client's outbox, or opens a background call.
@@ -31,6 +31,8 @@ pub fn run(client: ClientId, id: RequestId, command: Command) fails Refusal {
 }
 
 pub fn reply(client: ClientId, message: Message) {
+  proved require not message.body.value.is_result()
+
   shared_state.change(Shared, (state, tx) => state.reply(edit tx, client, message))
 }
 
@@ -55,8 +57,9 @@ fn place(id: RequestId, request: Place) -> Message {
 }
 
 fn download(id: RequestId, target: Target) -> Message {
-  Snapshot { version, arena } = snapshot(target)
-  Message(id, version, :map(Contents { rows: arena.grid.lines(), objectives: arena.objectives }))
+  map = snapshot(target)
+  contents = Contents { rows: map.arena.grid.lines(), objectives: map.arena.objectives }
+  Message(id, map.version, :map(contents))
 }
 
 fn delete(id: RequestId, target: Target) -> Message {
@@ -70,11 +73,22 @@ fn list(id: RequestId) -> Message {
 }
 
 fn visible(id: RequestId, cursor: Cursor) -> Message {
-  Snapshot { version, arena } = snapshot(Target { map: cursor.map, version: cursor.version })
-  arena.grid.check_has(cursor.from)
-  spans = Sight(arena.grid).view(cursor.from).sorted_by(span => (span.y, span.first))
-  covered = cover.covered_cells(arena.grid, cursor.from, spans)
-  Message(id, version, :view(View { spans, covered }))
+  // The view is of the version that it's marked with.
+  claim if succeeds {
+    last snapshot returned seen
+      and result.version == seen.version
+      and result.body.value is :view(view)
+      and every cell: Cell {
+        shows(view.spans, cell) == can_see(seen.arena.grid, cursor.from, cell)
+      }
+  }
+
+  map = snapshot(Target { map: cursor.map, version: cursor.version })
+  grid = map.arena.grid
+  grid.check_has(cursor.from)
+  spans = Sight(grid).view(cursor.from).sorted_by(span => (span.y, span.first))
+  covered = cover.covered_cells(grid, cursor.from, spans)
+  Message(id, map.version, :view(View { spans, covered }))
 }
 
 fn cancel(client: ClientId, id: RequestId, call: RequestId) -> Message {

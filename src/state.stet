@@ -23,20 +23,21 @@ pub fn call_ended(ticket: Ticket) -> tasks.Notify { any_call_ended.derive(Int(ti
 pub shared port Shared = SharedState<State>
 
 // One version of a map. It never changes, so whatever is worked out from it belongs together.
-pub data Snapshot { version: Version, arena: Frozen<Arena> }
+// Only this module can make one, so nobody can put a version with another's arena.
+pub type Snapshot { pub readonly version: Version, pub readonly arena: Frozen<Arena> }
 
 // The server's own name for a call. A client may use an id again while the work for an ended call
 // is still winding down, but a ticket is never used again.
 pub type Ticket = distinct Int
 
 // A background call that hasn't ended.
-pub data Call {
-  ticket: Ticket,
-  client: ClientId,
+pub type Call {
+  pub readonly ticket: Ticket,
+  pub readonly client: ClientId,
   id: RequestId,
   map: Name,
-  snapshot: Snapshot,
-  query: Query,
+  pub readonly snapshot: Snapshot,
+  pub readonly query: Query,
 }
 
 pub type State {
@@ -232,7 +233,7 @@ fn State.outdate_calls(edit self, edit tx: Tx, name: Name, notice: Outdated) {
 
     if @calls.get(ticket)?.map != name { continue }
     spec previous = self
-    @report(edit tx, ticket, :outdated(notice))
+    @send(edit tx, ticket, :outdated(notice))
     proof one_more_outdated(old self, previous, self, ticket, name, notice)
   }
 }
@@ -251,6 +252,9 @@ pub fn State.leave(edit self, edit tx: Tx, client: ClientId) {
 
 // Adds the first answer to a request. It queues behind any results that were found before it.
 pub fn State.reply(edit self, edit tx: Tx, client: ClientId, message: Message) {
+  // Results only go through `report`, which has to know that they're true.
+  proved require not message.body.value.is_result()
+
   @outboxes.post(edit tx, client, message)
 }
 
@@ -298,15 +302,48 @@ pub fn State.open(edit self, edit tx: Tx, client: ClientId, id: RequestId, query
   ticket = Ticket(@last_ticket)
   @calls.put(ticket, Call { ticket, client, id, map: target.map, snapshot, query })
   @unstarted.push_back(ticket)
-  @report(edit tx, ticket, :started)
+  @send(edit tx, ticket, :started)
   tx.wake_all(call_added)
 }
 
 // Hands the oldest call that has no worker to the caller.
 pub fn State.next_call(edit self) -> Call? { @calls.at(try @unstarted.pop_front()) }
 
+// Sends what a worker found, unless its call has ended. `call` is the worker's own copy.
+pub fn State.report(edit self, edit tx: Tx, call: Call, body: Body) {
+  proved require call.query.allows(call.snapshot.arena.value, body)
+
+  // What's sent is true of the version that it's marked with, and answers what was asked.
+  claim if (old self).calls.get(call.ticket) is some(open) {
+    @has_sent(old self, open, body)
+      and open.snapshot.version == call.snapshot.version
+      and open.query == call.query
+  } else {
+    identical(self, old self)
+  }
+
+  open = @calls.get(call.ticket) else return
+  if open.snapshot.version != call.snapshot.version or open.query != call.query {
+    panic("two calls have the same ticket")
+  }
+
+  @send(edit tx, call.ticket, body)
+}
+
+// Ends a call whose worker has gone, unless it has ended already.
+pub fn State.abandon(edit self, edit tx: Tx, ticket: Ticket) {
+  claim not @is_open(ticket)
+  claim if (old self).calls.get(ticket) is some(call) {
+    any refusal: Refusal {
+      refusal.code is :stopped and @has_sent(old self, call, :error(refusal))
+    }
+  }
+
+  @send(edit tx, ticket, :error(Refusal(:stopped, "the server couldn't finish this call")))
+}
+
 // Sends a message as part of a call's answer, unless the call has ended.
-pub fn State.report(edit self, edit tx: Tx, ticket: Ticket, body: Body) {
+fn State.send(edit self, edit tx: Tx, ticket: Ticket, body: Body) {
   // The message carries the version that the call began with.
   claim if (old self).calls.get(ticket) is some(open) {
     spec message = Frozen.of(Message(open.id, open.snapshot.version, body))
@@ -316,7 +353,7 @@ pub fn State.report(edit self, edit tx: Tx, ticket: Ticket, body: Body) {
   }
 
   claim if body.ends_call() { not @is_open(ticket) }
-  claim if (old self).is_open(ticket) { @has_reported(old self, ticket, body) }
+  claim if (old self).is_open(ticket) { @has_only_sent(old self, ticket, body) }
 
   call = @calls.get(ticket) else return
   @outboxes.post(edit tx, call.client, Message(call.id, call.snapshot.version, body))
@@ -326,7 +363,7 @@ pub fn State.report(edit self, edit tx: Tx, ticket: Ticket, body: Body) {
 // Returns false if the client has no such call, which may have ended just before.
 pub fn State.cancel(edit self, edit tx: Tx, client: ClientId, id: RequestId) -> Bool {
   ticket = @find_call(client, id) else return false
-  @report(edit tx, ticket, :canceled)
+  @send(edit tx, ticket, :canceled)
   true
 }
 

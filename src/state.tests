@@ -1,4 +1,4 @@
-import ./protocol { Target }
+import ./protocol { Summary, Target }
 import ./samples { arena_of }
 
 test "late results of an ended call don't join a new call that has its id" {
@@ -11,7 +11,8 @@ test "late results of an ended call don't join a new call that has its id" {
   state.open(edit tx, client, 1, :arrivals(Target { map: "m" }))
   _ = state.take_messages(edit tx, client)
 
-  state.report(edit tx, ended.ticket, :canceled)
+  state.report(edit tx, ended, :done(Summary { count: 0, has_more: false, verdict: none }))
+  state.abandon(edit tx, ended.ticket)
   expect state.take_messages(edit tx, client).is_empty()
   expect state.call_count(client) == 1
 }

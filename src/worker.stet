@@ -5,7 +5,6 @@ import tasks
 import ./analysis { Analysis }
 import ./outboxes
 import ./protocol { Body }
-import ./refusal { Refusal }
 import ./state { Call, Shared, Ticket }
 
 pub fn run_calls() {
@@ -24,17 +23,20 @@ pub fn run_calls() {
 unique type Running { ticket: Ticket } cleanup abandon(ticket)
 
 fn abandon(ticket: Ticket) {
-  report(ticket, :error(Refusal(:stopped, "the server couldn't finish this call")))
+  shared_state.change(Shared, (state, tx) => state.abandon(edit tx, ticket))
 }
 
 // Returns early if it's canceled.
 fn stream_results(call: Call) {
   var analysis = cores.compute(() => Analysis(call.snapshot.arena.value, call.query)) else return
   while wait_for_room(call) {
+    invariant identical(analysis.arena, call.snapshot.arena.value)
+    invariant identical(analysis.query, call.query)
+
     (advanced, news) = cores.compute(() => take_turn(analysis)) else return
     analysis = advanced
     body = news else continue
-    report(call.ticket, body)
+    report(call, body)
     if body.ends_call() { return }
   }
 }
@@ -45,8 +47,10 @@ fn take_turn(analysis: Analysis) -> (Analysis, Body?) {
   (advanced, news)
 }
 
-fn report(ticket: Ticket, body: Body) {
-  shared_state.change(Shared, (state, tx) => state.report(edit tx, ticket, body))
+fn report(call: Call, body: Body) {
+  proved require call.query.allows(call.snapshot.arena.value, body)
+
+  shared_state.change(Shared, (state, tx) => state.report(edit tx, call, body))
 }
 
 // A call goes no faster than its client reads.

@@ -2,7 +2,7 @@
 part of state
 
 // Whether an open call has been sent a message, and no other call or answer has changed.
-spec fn State.has_reported(self, earlier: State, ticket: Ticket, body: Body) -> Bool {
+spec fn State.has_only_sent(self, earlier: State, ticket: Ticket, body: Body) -> Bool {
   opaque
   earlier.calls.get(ticket) is some(call)
     and @has_sent(earlier, call, body)
@@ -38,7 +38,7 @@ proof fn one_more_outdated(
   notice: Outdated,
 ) {
   require previous.is_outdating(first, name, notice), previous.calls.get(ticket)?.map == name
-  require next.has_reported(previous, ticket, :outdated(notice)), not next.is_open(ticket)
+  require next.has_only_sent(previous, ticket, :outdated(notice)), not next.is_open(ticket)
 
   claim next.is_outdating(first, name, notice)
   claim every open: Ticket {
