@@ -12,8 +12,9 @@ fn Runner.is_before(self, other: Runner) -> Bool {
     < (other.ticks, Int(other.team), other.cell.y, other.cell.x)
 }
 
-// A runner who starts in a cell comes from none.
-data Best { ticks: Ticks, from: Cell? }
+// `from` is the x and y of the cell before, if there's one. The fields are small, since a call
+// keeps one of these for each team at each cell.
+data Best { ticks: i32, from: (u8, u8)? }
 
 // One team's arrivals in one row. `discovered` has their columns, so that empty ground can be
 // skipped quickly.
@@ -91,7 +92,11 @@ pub fn Frontier.offer(edit self, runner: Runner, from: Cell?) {
   if index >= @rows.size { @rows.grow_to(index + 1, Row {}) }
   edit row = @rows[index]
   row.best.grow_to(runner.cell.x + 1, none)
-  row.best[runner.cell.x] = Best { ticks: runner.ticks, from }
+  row.best[runner.cell.x] = Best {
+    ticks: i32(runner.ticks),
+    from: from.map(cell => (u8(cell.x), u8(cell.y))),
+  }
+
   row.discovered.add(runner.cell.x)
   @queue.push(runner, Runner.is_before)
 }
@@ -133,5 +138,8 @@ pub fn Frontier.path(self, team: Team, goal: Cell) -> List<Cell> {
 }
 
 fn Frontier.came_from(self, team: Team, cell: Cell) -> Cell? {
-  (try (try @row(team, cell.y)).best.get(cell.x))?.from
+  row = try @row(team, cell.y)
+  best = try row.best.get(cell.x)
+  (x, y) = try best?.from
+  Cell(x, y)
 }
