@@ -10,20 +10,32 @@ import server/listener
 const side = 256
 
 fn main() {
-  program = Env.get("PROGRAM") else panic("PROGRAM isn't set")
   port = settings.port("PORT") else panic("PORT isn't set")
+  with_server(port, [], () => {
+    check_many_editors(port)
+    socket = net.connect("127.0.0.1", port)
+    var editor = listener.wrap_outgoing(socket.id(), 60s)
+    check_longest_paths(edit editor)
+    check_edit_during_a_long_call(edit editor)
+    check_half_closed_client(port)
+    check_oversized_request(edit editor)
+  })
+
+  with_server(
+    port,
+    [exec.EnvVar { name: "STET_MEMORY", value: "16M" }],
+    () => check_stopped_call(port),
+  )
+}
+
+fn with_server<E>(port: net.Port, variables: List<exec.EnvVar>, check: fn() fails E) {
+  program = Env.get("PROGRAM") else panic("PROGRAM isn't set")
   command = exec.any_program(program, ["--listen", "127.0.0.1:{port}"])
-  :started(server) = exec.start(command, exec.Start { output: :pipe, error: :inherit })
-    else panic("the server didn't start")
+  start = exec.Start { output: :pipe, error: :inherit, settings: variables }
+  :started(server) = exec.start(command, start) else panic("the server didn't start")
   if Exec.stream(server, :output)?.next() is none { panic("the server didn't start") }
 
-  check_many_editors(port)
-  socket = net.connect("127.0.0.1", port)
-  var editor = listener.wrap_outgoing(socket.id(), 60s)
-  check_longest_paths(edit editor)
-  check_edit_during_a_long_call(edit editor)
-  check_half_closed_client(port)
-  check_oversized_request(edit editor)
+  check()
 
   // On Windows, :term is a kill.
   stopped = exec.stop(server, :term, 10s)
@@ -120,4 +132,23 @@ fn check_half_closed_client(port: net.Port) {
 fn check_oversized_request(edit editor: listener.Connection) {
   refusal = request(edit editor, "[".repeat((4 << 20) + 1), "error")
   if refusal.at("code").text() != "too_large" { panic("wrong error") }
+}
+
+// When the teams' cells alternate, the sightings at tick 0 need far more than the server's memory.
+fn check_stopped_call(port: net.Port) {
+  socket = net.connect("127.0.0.1", port)
+  var editor = listener.wrap_outgoing(socket.id(), 60s)
+  upload(edit editor, (x, y) => "AB"[(x + y) % 2])
+  contacts = `{"id":1,"op":"contacts","map":"m"}`
+  _ = request(edit editor, contacts, "started")
+  error = receive(edit editor, "error")
+  if (error.at("code").text(), error.at("id").int(), error.at("version").int())
+      != ("stopped", 1, 1) {
+    panic("wrong error")
+  }
+
+  // The connection carries on, and the id is free again.
+  _ = request(edit editor, `{"id":0,"op":"upload","map":"m","rows":["AB"]}`, "stored")
+  _ = request(edit editor, contacts, "started")
+  for kind in ["contact", "done"] { _ = receive(edit editor, kind) }
 }
