@@ -3,6 +3,10 @@
 import json
 import tasks
 import server/scenarios { checkpoint, close, send_sigterm, write_bytes, write_bytes_until }
+import ./grid { Cell, Grid, Team }
+import ./model
+import ./samples { random_rows }
+import ./sightlines
 
 with scenarios
 
@@ -374,6 +378,87 @@ test "answers aren't mixed when editors change a map and use an id again, all at
       }
 
       expect open_version is none
+    }
+  })
+}
+
+// The proofs end at a message, so these tests read the JSON that's written for it.
+
+fn cell_from(pair: json.Node) -> Cell { Cell(pair.item(0).int(), pair.item(1).int()) }
+
+// Walks a route's path in the model, and returns its ticks.
+fn walked_ticks(rows: [Text], team: Team, route: json.Node, goal: Cell) -> Int {
+  path = route.at("path").list(cell_from)
+  expect rows[path[0].y][path[0].x] == "AB"[Int(team)] and path.last() == goal
+  var ticks = 0
+  for at in 1..path.size {
+    ticks += model.step(rows, path[at - 1], path[at]) else panic("the step isn't legal")
+  }
+
+  expect route.at("ticks").int() == ticks
+  ticks
+}
+
+// Returns a background call's results, which all have to be marked with this version.
+fn results_of(request: Str, version: Int) -> List<json.Doc> {
+  messages = send("editor", request).map(line => json.parse(line))
+  expect messages.all(message => message.at("version").int() == version)
+  expect messages[messages.size - 1].at("count").int() == messages.size - 2
+  copy messages[1..messages.size - 1]
+}
+
+fn check_arrivals(rows: [Text], objectives: [Cell], version: Int) {
+  results = results_of(arrivals, version)
+  expect results.map(result => cell_from(result.at("at"))) == objectives
+  for team in Team.all {
+    expected = model.arrivals(rows, team)
+    for at, result in results {
+      ticks =
+        result.root().get(team.name).map(route => walked_ticks(rows, team, route, objectives[at]))
+      expect ticks == expected.get(objectives[at])
+    }
+  }
+}
+
+fn check_contacts(rows: [Text], spacing: Int, version: Int) {
+  request = `{"id":1,"op":"contacts","map":"m","spacing":` + "{spacing}}"
+  found = results_of(request, version).map(result => {
+    (a, b) = (cell_from(result.at("a").at("at")), cell_from(result.at("b").at("at")))
+    a_ticks = walked_ticks(rows, :a, result.at("a"), a)
+    b_ticks = walked_ticks(rows, :b, result.at("b"), b)
+    expect result.at("tick").int() == max(a_ticks, b_ticks)
+    model.Meeting { a, b, a_ticks, b_ticks }
+  })
+
+  expected = model.contacts(rows, spacing)
+  expect found.map(model.Meeting.rank) == expected.map(model.Meeting.rank)
+  expect Set.of(found) == Set.of(expected)
+}
+
+// The search is compared with the model in its own tests. This checks what it's given and sends.
+fn check_sightlines(rows: [Text], spacing: Int, version: Int) {
+  request = `{"id":1,"op":"sightlines","map":"m","longer_than":3,"spacing":` + "{spacing}}"
+  var search = sightlines.Search(Grid.parse(rows), 3, spacing)
+  for result in results_of(request, version) {
+    :found(line) = search.advance(Int.max_value()) else panic("a line too many was sent")
+    expect cell_from(result.at("from")) == line.from and cell_from(result.at("to")) == line.to
+  }
+
+  expect search.advance(Int.max_value()) is :finished
+}
+
+type SmallSpacing = Int where 0 <= it <= 2
+
+test "each version of a drawn map gets its own results" (seed: u32, spacing: SmallSpacing) {
+  with_server(() => {
+    for version in 1..=2 {
+      rows = random_rows(u64(Int(seed) + version), 9)
+      objectives = model.cells(rows).filter(cell => (cell.x + cell.y) % 4 == 0)
+      named = Map.of(objectives, cell => ("{version}: {cell}", (cell.x, cell.y)))
+      _ = send("editor", upload_request("m", rows.map(row => row[..]), json.encode(named)))
+      check_arrivals(rows, objectives, version)
+      check_contacts(rows, spacing, version)
+      check_sightlines(rows, spacing, version)
     }
   })
 }
