@@ -6,7 +6,7 @@ import ./grid { Cell, Grid }
 import ./movement { Route, is_fastest }
 import ./progress { Progress }
 import ./race { Race }
-import ./symmetry { Symmetry, route_has_an_image, undoes_itself }
+import ./symmetry { Symmetry, route_has_an_image }
 
 // A team that can't reach the objective has no route.
 pub data Arrival { objective: Name, at: Cell, edge: Flat<Edge>, a: Route?, b: Route? }
@@ -42,8 +42,6 @@ pub proof fn images_favor_opposite_sides(
   claim (one.edge.value.favored is :a) == (other.edge.value.favored is :b)
   claim (one.edge.value.favored is :b) == (other.edge.value.favored is :a)
   claim one.edge.value.lead == other.edge.value.lead
-
-  undoes_itself(symmetry, arena.grid, one.at)
 
   if one.a is some(route) { route_has_an_image(symmetry, arena.grid, :a, one.at, route) }
   if one.b is some(route) { route_has_an_image(symmetry, arena.grid, :b, one.at, route) }

@@ -119,7 +119,6 @@ pub fn Frontier.next(edit self) -> Runner? {
   }
 
   loop {
-    invariant is_heap(@queue.items(), Runner.is_before)
     invariant every other: Runner {
       if (old self).has(other) { @queue.items().has(other) == (old @queue).items().has(other) }
     }

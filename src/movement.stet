@@ -115,6 +115,7 @@ pub fn walk(grid: Grid, team: Team, path: [Cell], goal: Cell) -> Route? {
   if grid.get(try path.first()) != team.start or path.last() != goal { return none }
   var ticks = 0
   for at in 1..path.size {
+    // The part that has been walked is legal, and takes `ticks`.
     invariant path_ticks(grid, path[..at]) == ticks
 
     ticks += try step_ticks(grid, path[at - 1], path[at])

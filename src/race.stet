@@ -64,7 +64,6 @@ pub fn Race.finished(grid: Grid) -> Race {
 
   var race = Race.at_start(grid)
   loop {
-    invariant identical(race.grid, grid)
     invariant every other: Runner {
       if race.frontier.has(other) { race.frontier.is_waiting(other) or race.has_run_on(other) }
     }

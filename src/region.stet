@@ -71,7 +71,6 @@ pub fn changed(before: Arena, after: Arena) -> Region? {
 
   var region = changed_tiles(before.grid, after.grid)
   objectives = objectives_only_in(before, after) + objectives_only_in(after, before)
-  prove every cell in objectives { differs(before, after, cell) }
   for at, objective in objectives {
     invariant every cell: Cell {
       if differs(before, after, cell) { holds(region, cell) or objectives[at..].has(cell) }

@@ -186,16 +186,7 @@ fn add_sightings(edit pending: Heap<Sighting>, runner: Runner, watchers: [Runner
     }
   }
 
-  for at, watcher in watchers {
-    invariant is_heap(pending.items(), Sighting.is_before)
-    invariant every sighting: Sighting {
-      pending.items().has(sighting)
-        == ((old pending).items().has(sighting)
-          or any added in watchers[..at] { sighting == Sighting(runner, added) })
-    }
-
-    pending.push(Sighting(runner, watcher), Sighting.is_before)
-  }
+  for watcher in watchers { pending.push(Sighting(runner, watcher), Sighting.is_before) }
 }
 
 // Returns the best places from which an opponent can already be watching the runner's cell. Cover
@@ -213,15 +204,12 @@ fn best_watchers(race: Race, sight: Sight, runner: Runner) -> List<Runner> {
   view = sight.view(runner.cell)
   for at, span in view {
     invariant best.is_empty() == (best_key is none)
-    invariant every found in best { watches(race, found, runner) }
     invariant every other: Runner {
       if watches(race, other, runner) and shows(view[..at], other.cell) { not best.is_empty() }
     }
 
     row = race.frontier.row(team, span.y) else continue
     for x in (row.first_from(span.first) else continue)..span.last + 1 {
-      invariant best.is_empty() == (best_key is none)
-      invariant every found in best { watches(race, found, runner) }
       invariant every other: Runner {
         is_done = shows(view[..at], other.cell) or (span.has(other.cell) and other.cell.x < x)
         if watches(race, other, runner) and is_done { not best.is_empty() }

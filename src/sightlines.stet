@@ -92,9 +92,6 @@ fn Search.longest_line(self, from: Cell) -> Line {
     while first < last and not @is_reachable(Cell(first, span.y)) { first += 1 }
     while first < last and not @is_reachable(Cell(last, span.y)) { last -= 1 }
     for to in [Cell(first, span.y), Cell(last, span.y)] {
-      invariant longest.to == from or can_see(@sight.grid, from, longest.to)
-
-      prove span.has(to)
       if from.distance_squared(to) > longest.length_squared() and @is_reachable(to) {
         longest.to = to
       }

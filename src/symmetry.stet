@@ -46,14 +46,6 @@ pub spec fn Symmetry.fits(self, grid: Grid) -> Bool {
     }
 }
 
-pub proof fn undoes_itself(symmetry: Symmetry, grid: Grid, cell: Cell) {
-  require symmetry.fits(grid)
-
-  claim symmetry.cell(grid, symmetry.cell(grid, cell)) == cell
-
-  prove if grid.get(cell) is not none { grid.has(symmetry.cell(grid, cell)) }
-}
-
 // Whatever one team can run, the other can run the image of, in the same time.
 pub proof fn route_has_an_image(
   symmetry: Symmetry,

@@ -62,6 +62,7 @@ proof fn is_known(race: Race, team: Team, cell: Cell, tick: Int) {
     spec left_at = tick - (step_ticks(race.grid, from, cell) else 0)
     is_known(race, team, from, left_at)
     if race.ticks(team, from) is some(known) {
+      // The first runner at `from` was unseen too, so it has taken this step.
       stays_seen(race.grid, team, from, known, left_at)
       prove race.has_run_on(Runner { team, cell: from, ticks: known })
     }
@@ -110,8 +111,6 @@ proof fn are_all_watchers(race: Race, runner: Runner, watchers: [Runner]) {
         prove not watches(race, Runner { team, cell, ticks }, runner)
       }
     }
-  } else {
-    prove arrives(race.grid, team, watchers[0].cell, watchers[0].ticks) and watchers[0].ticks >= 0
   }
 }
 
@@ -126,8 +125,6 @@ proof fn running_on(before: Race, after: Race, runner: Runner) {
     if sighting.is_true_of(before) { sighting.is_true_of(after) }
   }
 
-  prove runner.ticks >= 0
-  prove has_only_true_arrivals(after)
   prove every team: Team {
     every cell: Cell {
       if after.ticks(team, cell) is some(ticks) {
@@ -207,8 +204,5 @@ proof fn none_is_sooner(sightings: Sightings) {
   spec is_over = if sightings.now is some(now) { tick < now } else { true }
   claim if sightings.latest_tick is none and is_over { not can_meet_by(sightings.race.grid, tick) }
 
-  if sightings.latest_tick is none and is_over {
-    prove not has_one_by(sightings.pending.items(), tick)
-    nobody_meets_unseen(sightings.race, tick)
-  }
+  if sightings.latest_tick is none and is_over { nobody_meets_unseen(sightings.race, tick) }
 }
