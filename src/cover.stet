@@ -5,12 +5,13 @@ import ./sight { Span, line_touches }
 // Whether the line to `threat` touches low cover beside `player`. Cover that the threat stands on
 // doesn't count, and a player who stands on cover has none.
 pub fn protects(grid: Grid, player: Cell, threat: Cell) -> Bool {
-  if grid.get(player) == :low_cover { return false }
   x = player.x + (threat.x - player.x).sign()
   y = player.y + (threat.y - player.y).sign()
-  [Cell(x, player.y), Cell(player.x, y), Cell(x, y)].any(beside => {
+  is_behind_cover = [Cell(x, player.y), Cell(player.x, y), Cell(x, y)].any(beside => {
     grid.get(beside) == :low_cover and beside != threat and line_touches(player, threat, beside)
   })
+
+  is_behind_cover and grid.get(player) != :low_cover
 }
 
 // Returns the cells of a view in which a player has cover from the viewer.

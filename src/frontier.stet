@@ -24,7 +24,7 @@ pub type Row { best: List<Best?> = [], discovered: BitSet = BitSet() }
 pub fn Row.ticks(self, x: Int) -> Ticks? { (try @best.get(x))?.ticks }
 
 // Returns the first column from `start` on that has an arrival.
-pub fn Row.first_from(self, start: Coordinate) -> Size? {
+pub inline fn Row.first_from(self, start: Int) -> Size? {
   claim every x: Coordinate {
     if x >= start and @ticks(x) is not none { result is some(first) and first <= x }
   }

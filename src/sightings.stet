@@ -209,12 +209,15 @@ fn best_watchers(race: Race, sight: Sight, runner: Runner) -> List<Runner> {
     }
 
     row = race.frontier.row(team, span.y) else continue
-    for x in (row.first_from(span.first) else continue)..span.last + 1 {
+    var next_x: Int = span.first
+    while row.first_from(next_x) is some(x) and x <= span.last {
+      invariant next_x >= span.first
       invariant every other: Runner {
-        is_done = shows(view[..at], other.cell) or (span.has(other.cell) and other.cell.x < x)
+        is_done = shows(view[..at], other.cell) or (span.has(other.cell) and other.cell.x < next_x)
         if watches(race, other, runner) and is_done { not best.is_empty() }
       }
 
+      next_x = x + 1
       watcher = Runner { team, cell: Cell(x, span.y), ticks: row.ticks(x) else continue }
       if watcher.ticks > runner.ticks { continue }
       is_exposed = not cover.protects(race.grid, watcher.cell, runner.cell)
