@@ -109,6 +109,7 @@ pub fn State.map_names(self) -> List<Name> { @maps.keys().sorted() }
 // Returns a map's current version, which has to be the expected one if there's any.
 pub fn State.snapshot(self, name: Name, expected: Version?) -> Snapshot fails Refusal {
   claim if succeeds { expected is none or expected == result.version }
+  claim if succeeds { identical(@maps.get(name), some(result)) }
 
   current = @maps.get(name) else fail Refusal(:no_such_map, "no map is named {name}")
   if expected is some(version) and version != current.version {
@@ -291,6 +292,15 @@ pub fn State.find_call(self, client: ClientId, id: RequestId) -> Ticket? {
 pub fn State.open(edit self, edit tx: Tx, client: ClientId, id: RequestId, query: Query)
     fails Refusal {
   require @find_call(client, id) is none
+
+  // The new call is the one that was asked for.
+  claim if succeeds {
+    @calls.get(Ticket(@last_ticket)) is some(call)
+      and call.client == client
+      and call.id == id
+      and call.query == query
+      and call.map == query.target().map
+  }
 
   target = query.target()
   snapshot = @snapshot(target.map, target.version)
