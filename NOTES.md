@@ -10,10 +10,11 @@
 ## Rules that must always hold
 1. If I can see a standing player, that player can see me, and nobody sees through a wall.
 2. Every arrival time comes with a path that a player could really run, in exactly that many ticks.
-3. Nobody can reach an objective, or see an opponent, sooner than the server says.
+3. Nobody can reach an objective sooner than its arrival says, or see an opponent before the first contact. In every contact the players see each other, and neither could be in that cell sooner without being seen on the way.
 4. One answer never mixes results from different versions of my map.
-5. When I change the map, every call about the old version ends, and I'm told a region that holds every changed cell.
+5. When I change the map, every call about the old version ends, and each is told once of a region that holds every changed tile and objective.
 6. An arena that's the same for both teams is never said to favor one.
+7. A sightline's ends see each other, and are farther apart than the length that I asked about.
 
 ## Other rules
 - Any change to a map ends all of its open calls, however far the change is from their results.

@@ -74,7 +74,7 @@ A background call answers `started`, then its results, and then one of these. Ot
 - `done` has the `count` of results. `has_more` is true if `limit` cut them short.
 - `outdated` means that someone changed the map. It has the rectangle that `changed`, and the `new_version` unless the map was deleted.
 - `canceled` follows your `cancel`.
-- `error` has a `message` and the `code` `stopped`, if the server couldn't finish.
+- `error` has a `message` and the `code` `stopped`, if the server couldn't finish, as when it runs out of memory.
 
 A request that's refused gets just an `error`. Its `code` is `bad_request`, `bad_map`, `no_such_map`, `stale_version`, `id_in_use`, `too_many_calls` or `full`. When the server closes a connection, it may also be `too_large`, `idle` or `shutting_down`.
 
@@ -84,26 +84,64 @@ The limits are 256 by 256 cells, 64 objectives, 128 bytes in a name, 1,024 maps,
 
 **Contacts.** Both teams spread from their starting areas at tick 0, along every route at once. A runner stops on coming into sight of a cell that the other team has reached by then, and that's a contact. The opponent is put in the best such cell: one with cover, then the one reached soonest, then the nearest.
 
+Every contact promises that:
+- Its two players see each other, and its `tick` is the later of their times. The other waits in place until then.
+- Each player has a legal path of exactly their `ticks`, and isn't seen before its last cell.
+- No player of that team gets to that cell sooner *without being seen on the way*.
+
+Only the first contact also promises that no two players can see each other sooner, anywhere or by any route. If there's no contact, they never can. A later contact's cell may be reached sooner by running on through an earlier contact. On this map, with a `spacing` of 1, the contacts are at ticks 20 and 50:
+
+    .....
+    .#B#.
+    ...#A
+
+B could be at `[0,0]` at tick 30 along the top row, but A sees that row from tick 20. The second contact is that of the runner who goes unseen along the bottom.
+
 **Sightlines.** Each cell that either team can reach offers its longest line to another such cell.
 
 **Spacing.** A line is left out if both of its ends are within `spacing` steps (4 unless you say) of one that was already reported. Contacts that tie in both players' times and in length are all kept, so that a tie never decides who's favored.
 
 **Who is `favored`.** It's the side that arrives first, by a `lead` in ticks, or else `even`. But a side wins outright, with no `lead`, if it alone can reach the objective, or it alone has cover at the contact. The `verdict` of a complete `arrivals` or `contacts` call goes to the side with more results, then more outright wins, then the greater total lead.
 
-On the largest maps, `visible` takes about 2 ms and `arrivals` under 0.1 s. The other calls take about a second, or up to 15 s on a field of scattered pillars or with huge starting areas.
+## Speed
+
+These times were measured on 256 by 256 maps, one call at a time. They aren't limits: nothing stops a slow call, and a busy machine or another map may take longer.
+
+| Call | Map | About |
+|-|-|-|
+| `visible` | Any that was tried | 2 to 8 ms |
+| `arrivals` | Any that was tried | 0.1 s or less |
+| `contacts`, `sightlines` | Open or cluttered, with small starting areas | 3 s or less |
+| `contacts`, `sightlines` | A field of scattered pillars | 15 to 20 s |
+| `contacts` | The left half all `A`, and the right half all `B` | 30 s |
+| `contacts` | `A` and `B` alternating, with some pillars or low cover | 40 s, the slowest found |
+
+The time for `contacts` grows with the number of pairs of opposing starting cells that see each other, and it sends no contact until it has looked at them all.
 
 ## What's proved, and what's tested
 
 **Proved**, for every map:
 - Sight is mutual. A view has exactly the cells whose line touches no wall.
-- A legal step never jumps, enters a wall, cuts a wall's corner or goes the wrong way over a drop.
-- Every open call holds the current version of its map. Its messages are marked with that version, and any that come after it has ended are dropped.
-- Changing a tile gives the map a new version, and the region that's worked out holds that tile.
+- A legal step never jumps, enters a wall, cuts a wall's corner or goes the wrong way over a drop. Each step that's described under Maps is legal, and takes the time given there.
+- No legal route beats an arrival, and a team is left out only if it has no route. The side that's favored there, and its lead, follow from those times.
+- A contact's players see each other, and its tick is the later of their times. Each time is the soonest that the team can be in that cell without being seen on the way.
+- Contacts are found earliest first. No two players can see each other before the first one, or at all if there's none.
+- A sightline's ends see each other, and are farther apart than `longer_than`.
+- If a mirror image or a half turn just swaps the teams, each is as quick to an objective as the other is to its image.
+- What's said above of a view or a result holds for the version of the map that its message names. Every open call holds the current version of the map that it asked for, and results that come after it has ended are dropped.
+- Changing a tile or an objective gives the map a new version, and the region that's worked out holds that cell. Each open call on that map ends with exactly one `outdated`, which has that version and region, or the whole map if it was deleted. No other call is touched.
 
-**Checked on every call:** each reported path is walked again from the team's starting area, and its time comes from that walk. It's proved that the walk passes only a legal path of exactly that many ticks, and that every arrival time in a result has such a path.
+The proofs begin with a request and a map that have been read, and end with a message in a client's queue. They don't show that a call finishes.
+
+**Checked on every call.** A call that fails either check ends with `stopped`, and the proofs rely on that.
+- Each reported path is walked again from the team's starting area, and has to take the time that the search found. It's proved that the walk passes only a legal path of exactly that many ticks, and that every arrival's and player's time has such a path.
+- The version and the query that a worker used are compared with those of the open call.
 
 **Only tested:**
-- Against slow, plain versions on random maps: that arrivals and the first contact are the earliest possible, which contacts and sightlines are reported, and who has cover.
-- Who is favored, and that a symmetric map's contacts favor neither side.
-- With editors that race or stop reading: that a call's results are worked out from the version that it holds, and that an outdated call is told its region.
-- Reading maps and requests, and writing the answers.
+- Against slow, plain versions on drawn maps of up to about 650 cells: that a contact's paths are the unseen ones, where its opponent is put, which later contacts and which sightlines are reported, and who has cover. So are sightlines' order and `length`, and that players can reach their ends.
+- That the results are the same wherever a search pauses.
+- Who is favored at a contact, the verdict, and that a symmetric map's verdicts on arrivals and contacts favor neither side.
+- That a region is the smallest one, and that an edit places the tiles that it names.
+- That every result that's found is queued and sent in order, even with editors that race or stop reading.
+- That a call ends with `stopped` if its worker is canceled, or the built server runs out of memory.
+- Reading maps and requests, and writing the answers as JSON.
