@@ -143,6 +143,17 @@ test "a bad request is refused under its id, and the connection carries on" {
   })
 }
 
+test "two objectives with one name are refused, and the editor's open call carries on" {
+  with_server(() => {
+    upload_long_map()
+    upload = upload_request("m", ["A.B"], `{"ammo":[0,0],"ammo":[2,0]}`)
+    lines = send_all("editor", [arrivals, upload])
+    [error] = lines.filter(line => line.contains(`"error"`)) else panic("expected one error")
+    expect error.starts_with(`{"type":"error","id":0,"code":"bad_request",`)
+    expect types_of(lines).last() == "done"
+  })
+}
+
 test "a line with no id closes the connection" {
   with_server(() => {
     line = each("hello", `{"op":"list"}`, `{"id":"one"}`)
