@@ -154,6 +154,40 @@ test "two objectives with one name are refused, and the editor's open call carri
   })
 }
 
+// Names and values that JSON's grammar allows, though some of its readers refuse them.
+const odd_names: List<Text> = ["op", "map", "objectives", "", `\u006fp`, `\u0000`, `\ud800`]
+
+type OddValue = text(u8) | huge_number | deep_list | null | object(List<(u8, OddValue)>)
+
+fn odd_members(members: [(u8, OddValue)]) -> List<Text> {
+  members.map(((name, value)) => "{odd_text(name)}:{value.json()}")
+}
+
+fn odd_text(choice: u8) -> Text { "\"{odd_names[choice % odd_names.size]}\"" }
+
+fn OddValue.json(self) -> Text {
+  match self {
+    :text(choice) => odd_text(choice)
+    :huge_number => "1e999"
+    :deep_list => "[".repeat(200) + "]".repeat(200)
+    :null => "null"
+    :object(members) => "\{{odd_members(members).join(",")}}"
+  }
+}
+
+test "any JSON object with an id is answered under it, and the connection carries on" (
+  before: List<(u8, OddValue)>,
+  id: Int,
+  after: List<(u8, OddValue)>,
+) {
+  members = odd_members(before) + ["\"id\":{id}"] + odd_members(after)
+  with_server(() => {
+    replies = send_all("editor", ["\{{members.join(",")}}", `{"id":0,"op":"list"}`])
+    expect replies[0].starts_with(`{"type":"error",` + "\"id\":{id},\"code\":\"bad_request\",")
+    expect replies[1..] == [`{"type":"maps","id":0,"names":[]}`]
+  })
+}
+
 test "a line with no id closes the connection" {
   with_server(() => {
     line = each("hello", `{"op":"list"}`, `{"id":"one"}`)
