@@ -25,7 +25,8 @@
 - A wall may cover an objective, which nobody can then reach. Nothing is visible from inside a wall.
 - A player can stand on any tile but a wall, and players don't block each other.
 - Sightlines begin to arrive only once the whole map has been surveyed.
-- An unknown field is refused. A line that isn't JSON with an integer `id` is refused, and closes the connection. A last line with no newline is ignored.
+- An unknown field is refused, and so is a field or an objective that's given twice. If that's the `id`, the error has the last one.
+- A line that isn't JSON with an integer `id` is refused, and closes the connection. A last line with no newline is ignored.
 - The error for an id that's in use has no `id`, so that it isn't taken for the end of the open call.
 - A client that closes its sending side still gets its results, so the calls of one that has left may run until they next have something to send.
 - A call pauses while its client isn't reading. A connection is closed after an hour with no request, or a minute of stalling partway through a request or an answer.

@@ -115,7 +115,10 @@ pub fn Message.line(self) -> Text { "{json.encode(self)}\n" }
 
 // Reads just a request's id, so that a mistake in the rest of it can be answered under that id.
 pub fn read_id(line: [u8]) -> RequestId fails Refusal {
-  json.parse(line).at("id").int() catch e { fail Refusal(:bad_request, e.public_message()) }
+  lenient = json.Options { allow_duplicates: true, keep_deeper_raw: true }
+  json.parse_with(line, lenient).at("id").int() catch e {
+    fail Refusal(:bad_request, e.public_message())
+  }
 }
 
 // An unknown field is refused, or a misspelled option would silently take its default.
