@@ -86,6 +86,29 @@ test "a refused edit places none of its tiles" {
   })
 }
 
+test "a request that names a version is carried out only on that version" {
+  (fields, answer) = each(
+    (`"op":"place","tiles":[{"at":[1,0],"tile":"#"}]`, "stored"),
+    (`"op":"visible","from":[0,0]`, "view"),
+    (`"op":"download"`, "map"),
+    (`"op":"delete"`, "deleted"),
+    (`"op":"arrivals"`, "done"),
+    (`"op":"contacts"`, "done"),
+    (`"op":"sightlines","longer_than":1`, "done"),
+  )
+  start = `{"id":1,"map":"m",` + fields
+  with_server(() => {
+    _ = send_all("editor", [upload_request("m", ["AB"]), upload_request("m", ["A.B"])])
+    for version in [1, 3] {
+      expect refusal_of("{start},\"version\":{version}}")
+        == "stale_version: the map is now at version 2"
+    }
+
+    expect downloaded_rows() == `["A.B"]`
+    expect types_of(send("editor", "{start},\"version\":2}")).last() == answer
+  })
+}
+
 test "editors that place tiles at once don't undo each other's work" {
   with_server(() => {
     _ = send("editor", upload_request("m", ["...AB"]))

@@ -272,7 +272,9 @@ pub fn State.call_count(self, client: ClientId) -> Int {
 }
 
 pub fn State.find_call(self, client: ClientId, id: RequestId) -> Ticket? {
-  claim if result is none {
+  claim if result is some(ticket) {
+    @calls.get(ticket) is some(call) and call.client == client and call.id == id
+  } else {
     every ticket: Ticket {
       if @calls.get(ticket) is some(call) { call.client != client or call.id != id }
     }
@@ -300,6 +302,7 @@ pub fn State.open(edit self, edit tx: Tx, client: ClientId, id: RequestId, query
       and call.id == id
       and call.query == query
       and call.map == query.target().map
+      and (query.target().version is none or query.target().version == call.snapshot.version)
   }
 
   target = query.target()
