@@ -148,6 +148,9 @@ test "a bad map is refused, with the reason" {
     expect refusal_of(upload_request("m", ["A."])) == "bad_map: team b has no starting area"
     expect refusal_of(upload_request("m", ["AB"], `{"flag":[2,0]}`))
       == "bad_request: [2,0] is outside the map"
+    objectives = List.filled_by(65, i => "\"{i}\":[0,0]").join(",")
+    expect refusal_of(upload_request("m", ["AB"], "\{{objectives}}"))
+      == "bad_map: a map has at most 64 objectives"
   })
 }
 
@@ -315,6 +318,17 @@ test "an answer that its limit cuts short says so, and has no verdict" {
     _ = send("editor", upload_request("m", ["A=.B", "####", "A.=B"]))
     expect send("editor", `{"id":1,"op":"contacts","map":"m","limit":1}`)[2..]
       == [`{"type":"done","id":1,"version":1,"count":1,"has_more":true}`]
+  })
+}
+
+test "a limit cuts sightlines short too" {
+  with_server(() => {
+    _ = send("editor", upload_request("m", ["A..#", "####", "B..."]))
+    expect send("editor", `{"id":1,"op":"sightlines","map":"m","longer_than":1,"limit":1}`)[1..]
+      == [
+        `{"type":"sightline","id":1,"version":1,"from":[0,2],"to":[3,2],"length":3}`,
+        `{"type":"done","id":1,"version":1,"count":1,"has_more":true}`,
+      ]
   })
 }
 
