@@ -1,6 +1,8 @@
 # Notes
 
 ## Open questions
+- **Should every line that's too long be reported?** Each cell offers only its longest line, so a lane between two longer ones can be missed with no warning. With a `longer_than` of 30, a line of 39 through a tunnel between two avenues isn't reported. The alternative is to leave out only what `spacing` hides. An empty room of 64 by 64 would then have about 480 results in place of 50, and one of 128 by 128 would pass the limit of 2,000.
+- **Should the verdict on contacts count results?** Ties are all kept, so winning one lane that's three cells wide beats winning two narrow ones. And a `spacing` of 2 in place of 4 gave the verdict to the other side on 26 of 200 random maps. The alternatives are to count places, or to go by the first contact.
 - **Who may connect?** The spec names no users, so there's no sign-in, and every client can read and change every map.
 - **Should maps survive a restart?** The editor has the original, so the server keeps them only in memory.
 - **How fast is a player?** The spec gives no speeds. A step takes 10 ticks, a diagonal one 14, and climbing onto low cover 20 more.

@@ -97,7 +97,16 @@ Only the first contact also promises that no two players can see each other soon
 
 B could be at `[0,0]` at tick 30 along the top row, but A sees that row from tick 20. The second contact is that of the runner who goes unseen along the bottom.
 
-**Sightlines.** Each cell that either team can reach offers its longest line to another such cell.
+**Sightlines.** Each cell that either team can reach offers its longest line to another such cell. So every cell that has a line that's too long is on or near a reported one, and there are no results only if no line is too long.
+
+But the results aren't every such line. One is missed if each of its ends has a longer line elsewhere, even with a `spacing` of 0 and `has_more` false. Here, with a `longer_than` of 3, both sides are reported, and the bottom row, whose length is 4, isn't. Ask again after you shorten the lines that were reported.
+
+    A###B
+    .###.
+    .###.
+    .###.
+    .###.
+    .....
 
 **Spacing.** A line is left out if both of its ends are within `spacing` steps (4 unless you say) of one that was already reported. Contacts that tie in both players' times and in length are all kept, so that a tie never decides who's favored.
 

@@ -37,6 +37,13 @@ test "a line doesn't end where no player can stand" {
   expect described(["..>A..B<.."], 2) == ["[3,0] to [6,0]: 3"]
 }
 
+// README.md warns of this, and NOTES.md asks whether it should change.
+test "a line whose ends both have longer ones is reported only once those are shortened" {
+  side = List<Str>.filled(4, ".###.")
+  expect described(["A###B"] + side + ["....."], 3) == ["[0,0] to [0,5]: 5", "[4,0] to [4,5]: 5"]
+  expect described(["A###B", "....."], 3) == ["[0,1] to [4,1]: 4"]
+}
+
 type Small = Int where 0 <= it <= 5
 
 fn check_against_model(rows: [Text], longer_than: Small, spacing: Small) {
