@@ -4,7 +4,10 @@
 - **Should every line that's too long be reported?** Each cell offers only its longest line, so a lane between two longer ones can be missed with no warning. With a `longer_than` of 30, a line of 39 through a tunnel between two avenues isn't reported. The alternative is to leave out only what `spacing` hides. An empty room of 64 by 64 would then have about 480 results in place of 50, and one of 128 by 128 would pass the limit of 2,000.
 - **Should the verdict on contacts count results?** Ties are all kept, so winning one lane that's three cells wide beats winning two narrow ones. And a `spacing` of 2 in place of 4 gave the verdict to the other side on 26 of 200 random maps. The alternatives are to count places, or to go by the first contact.
 - **Who may connect?** The spec names no users, so there's no sign-in, and every client can read and change every map.
-- **Should maps survive a restart?** The editor has the original, so the server keeps them only in memory.
+- **Should maps survive a restart?** The editor has the original, so the server keeps them only in memory. Versions start again too, so a `version` from before a restart can match a different map. The alternative is to begin from the clock.
+- **Should an upload be able to name a version?** It can't, so it replaces a colleague's edits with no warning. `place` and `delete` can.
+- **Should the calls of a client that has left end at once?** The server can't tell it from one that only closed its sending side, so its calls and its connection last until there's something to send. With 256 MB, two clients that each left 8 slow calls kept everyone out for 33 s. The alternatives are a heartbeat message, or no results for a client that has stopped sending.
+- **Should a call's time or memory be limited?** Neither is, and README.md has the worst that was measured. A limit would end some calls on legal maps with `stopped`.
 - **How fast is a player?** The spec gives no speeds. A step takes 10 ticks, a diagonal one 14, and climbing onto low cover 20 more.
 - **What makes a side favored?** At an objective, it's arriving first. At a sighting, it's being the only one behind low cover, or else being in place first.
 - **Does height affect sight?** A drop only limits movement, since sight has to be mutual.
@@ -30,5 +33,6 @@
 - An unknown field is refused, and so is a field or an objective that's given twice. If that's the `id`, the error has the last one.
 - A line that isn't JSON with an integer `id` is refused, and closes the connection. A last line with no newline is ignored.
 - The error for an id that's in use has no `id`, so that it isn't taken for the end of the open call.
-- A client that closes its sending side still gets its results, so the calls of one that has left may run until they next have something to send.
+- A client that closes its sending side still gets its results. A shutdown may wait up to 4 s for such a client's calls.
+- A call with no results has the verdict `even`, as when there's no objective or the teams can never meet.
 - A call pauses while its client isn't reading. A connection is closed after an hour with no request, or a minute of stalling partway through a request or an answer.

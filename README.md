@@ -80,6 +80,8 @@ A request that's refused gets just an `error`. Its `code` is `bad_request`, `bad
 
 The limits are 256 by 256 cells, 64 objectives, 128 bytes in a name, 1,024 maps, 8 open calls on a connection, 2,000 results from a call, and 4 MiB in a request.
 
+The server takes about 10 connections for each GB of its memory, and tells the rest that it's `full`. That isn't memory set aside for them. On the largest maps, 8 calls at once take 50 to 70 MB, and one `contacts` call on alternating `A` and `B` takes 80 MB. Calls that don't fit end with `stopped`.
+
 ## What the results mean
 
 **Contacts.** Both teams spread from their starting areas at tick 0, along every route at once. A runner stops on coming into sight of a cell that the other team has reached by then, and that's a contact. The opponent is put in the best such cell: one with cover, then the one reached soonest, then the nearest.
@@ -150,6 +152,7 @@ The proofs begin with a request and a map that have been read, and end with a me
 - Against slow, plain versions on drawn maps of up to about 650 cells: that a contact's paths are the unseen ones, where its opponent is put, which later contacts and which sightlines are reported, and who has cover. So are sightlines' order and `length`, and that players can reach their ends.
 - That the results are the same wherever a search pauses.
 - Who is favored at a contact, the verdict, and that a symmetric map's verdicts on arrivals and contacts favor neither side.
+- That a request which names a version is refused on any other.
 - That a region is the smallest one, and that an edit places the tiles that it names.
 - That every result that's found is queued and sent in order, even with editors that race or stop reading.
 - That a call ends with `stopped` if its worker is canceled, or the built server runs out of memory.

@@ -16,7 +16,10 @@ pub const options: listener.Options = listener.Options {
   read_timeout: 60s,
   shutdown_timeout: 4s,
   files_per_connection: 0,
-  memory_per_connection: 48 << 20,  // This covers all of its background calls, on the largest maps.
+
+  // This only sets how many connections fit. On the largest maps, a connection's calls can use
+  // more.
+  memory_per_connection: 48 << 20,
   limits: tasks.Limits { cpu: :per_slice(10s), memory: 32 * max_line_size },
 }
 
@@ -86,7 +89,7 @@ fn send_messages(edit connection: listener.Connection, client: ClientId) {
     connection.send(message.line())
   }
 
-  connection.mark_idle()  // A shutdown doesn't wait for a connection that is between messages.
+  connection.mark_idle()  // A shutdown doesn't wait for the client's next request.
 }
 
 // The listener calls this whenever a connection ends, unless handle_connection returned normally.
