@@ -332,6 +332,18 @@ test "a limit cuts sightlines short too" {
   })
 }
 
+test "a lane between two longer ones counts as more" {
+  with_server(() => {
+    _ = send("editor", upload_request("m", ["A###B"] + List<Str>.filled(4, ".###.") + ["....."]))
+    request = `{"id":1,"op":"sightlines","map":"m","longer_than":3,"spacing":0,"limit":2}`
+    expect send("editor", request)[1..] == [
+      `{"type":"sightline","id":1,"version":1,"from":[0,0],"to":[0,5],"length":5}`,
+      `{"type":"sightline","id":1,"version":1,"from":[4,0],"to":[4,5],"length":5}`,
+      `{"type":"done","id":1,"version":1,"count":2,"has_more":true}`,
+    ]
+  })
+}
+
 test "a client that doesn't read holds up nobody else, and loses nothing" {
   with_server(() => {
     upload_long_map()

@@ -17,8 +17,8 @@ fn sightlines_on(
   }
 }
 
-fn described(rows: [Str], longer_than: Length) -> List<Text> {
-  sightlines_on(grid_of(rows), longer_than, 2)
+fn described(rows: [Str], longer_than: Length, spacing: Spacing = 2) -> List<Text> {
+  sightlines_on(grid_of(rows), longer_than, spacing)
     .map(line => "{line.from} to {line.to}: {line.length}")
 }
 
@@ -37,11 +37,36 @@ test "a line doesn't end where no player can stand" {
   expect described(["..>A..B<.."], 2) == ["[3,0] to [6,0]: 3"]
 }
 
-// README.md warns of this, and NOTES.md asks whether it should change.
-test "a line whose ends both have longer ones is reported only once those are shortened" {
-  side = List<Str>.filled(4, ".###.")
-  expect described(["A###B"] + side + ["....."], 3) == ["[0,0] to [0,5]: 5", "[4,0] to [4,5]: 5"]
+test "a lane is reported even if both of its ends have longer lines" {
+  rows = ["A###B"] + List<Str>.filled(4, ".###.") + ["....."]
+  sides: List<Text> = ["[0,0] to [0,5]: 5", "[4,0] to [4,5]: 5"]
+  expect described(rows, 3, spacing: 0) == sides + ["[0,5] to [4,5]: 4"]
+  expect described(rows, 3, spacing: 4) == sides
   expect described(["A###B", "....."], 3) == ["[0,1] to [4,1]: 4"]
+}
+
+test "every street of a town is reported, after its longer avenues" {
+  rows = List.filled_by(
+    52,
+    y => List
+      .filled_by(32, x => match (x, y) {
+        (0, 0) => "A"
+        (31, 51) => "B"
+        else => if x % 10 < 2 or y % 10 < 2 { "." } else { "#" }
+      })
+      .join(""),
+  )
+
+  avenues = [0, 10, 20, 30].map(x => "[{x},0] to [{x + 1},51]: 51.01")
+  streets = [0, 10, 20, 30, 40, 50].map(y => "[0,{y}] to [31,{y + 1}]: 31.02")
+  expect described(rows.map(row => row[..]), 30, spacing: 4) == avenues + streets
+}
+
+test "lines of one length come in the reading order of their ends" {
+  expect described(["A..", "...", "..B"], 2, spacing: 0)
+    == ["[0,0] to [2,2]: 2.83", "[2,0] to [0,2]: 2.83"]
+  expect described(["A..", ".##", "B##"], 1, spacing: 0)
+    == ["[0,0] to [2,0]: 2", "[0,0] to [0,2]: 2"]
 }
 
 type Small = Int where 0 <= it <= 5
