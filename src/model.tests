@@ -103,6 +103,34 @@ pub fn near_line(rows: [Text], from: Cell, to: Cell, spacing: Int) -> List<Cell>
   )
 }
 
+// Every line that's too long between cells that either team can reach, in the order that they're
+// considered.
+pub fn long_lines(rows: [Text], longer_than: Int) -> List<(Cell, Cell)> {
+  (a, b) = (arrivals(rows, :a), arrivals(rows, :b))
+  reachable = cells(rows).filter(cell => a.has(cell) or b.has(cell))
+  var lines = List<(Cell, Cell)>()
+  for at, from in reachable {
+    for to in reachable[at + 1..] {
+      if length_squared(from, to) > longer_than * longer_than and sees(rows, from, to) {
+        lines.push((from, to))
+      }
+    }
+  }
+
+  lines.sorted_by(((from, to)) => (-length_squared(from, to), from.y, from.x, to.y, to.x))
+}
+
+pub fn sightlines(rows: [Text], longer_than: Int, spacing: Int) -> List<(Cell, Cell)> {
+  var kept = List<(Cell, Cell)>(), strips = List<Set<Cell>>()
+  for (from, to) in long_lines(rows, longer_than) {
+    if strips.any(near => near.has(from) and near.has(to)) { continue }
+    kept.push((from, to))
+    strips.push(Set.of(near_line(rows, from, to, spacing)))
+  }
+
+  kept
+}
+
 pub data Meeting { a: Cell, b: Cell, a_ticks: Int, b_ticks: Int }
 
 pub fn Meeting.rank(self) -> (Int, Int, Int) {

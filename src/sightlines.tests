@@ -71,41 +71,34 @@ test "lines of one length come in the reading order of their ends" {
 
 type Small = Int where 0 <= it <= 5
 
-fn check_against_model(rows: [Text], longer_than: Small, spacing: Small) {
-  reachable = Set.of(model.arrivals(rows, :a).keys() + model.arrivals(rows, :b).keys()).keys()
-  lines = sightlines_on(Grid.parse(rows), u16(longer_than), spacing)
-  expect lines.map(line => -model.length_squared(line.from, line.to)).is_sorted()
-  for line in lines {
-    expect model.sees(rows, line.from, line.to)
-      and reachable.has(line.from)
-      and reachable.has(line.to)
-    expect model.length_squared(line.from, line.to) > longer_than * longer_than
-  }
-
-  strips = lines.map(
+test "every line that's too long lies along a reported one that's at least as long" (
+  seed: u64,
+  longer_than: Small,
+  spacing: Small,
+) {
+  rows = random_rows(seed, 12)
+  strips = sightlines_on(Grid.parse(rows), u16(longer_than), spacing).map(
     line => (
       model.length_squared(line.from, line.to),
-      model.near_line(rows, line.from, line.to, spacing),
+      Set.of(model.near_line(rows, line.from, line.to, spacing)),
     )
   )
-  for at, line in lines {
-    expect not strips[..at].any(((_, near)) => near.has(line.from) and near.has(line.to))
-    expect (line.length - F64(strips[at].0).sqrt()).abs() <= 0.005
-  }
 
-  for from in reachable {
-    seen = reachable.filter(to => model.sees(rows, from, to))
-    longest = seen.map(to => model.length_squared(from, to)).max() else panic("a cell sees itself")
-    expect lines.all(line => line.from != from or model.length_squared(from, line.to) == longest)
-    if longest <= longer_than * longer_than { continue }
-    ends = seen.filter(to => model.length_squared(from, to) == longest)
-    expect strips.any(
-      ((length, near)) => length >= longest and near.has(from) and ends.any(to => near.has(to))
-    )
+  for (from, to) in model.long_lines(rows, longer_than) {
+    needed = model.length_squared(from, to)
+    expect strips.any(((length, near)) => length >= needed and near.has(from) and near.has(to))
   }
 }
 
-test "every cell's longest line is reported, or lies along one that is" (
+fn check_against_model(rows: [Text], longer_than: Small, spacing: Small) {
+  lines = sightlines_on(Grid.parse(rows), u16(longer_than), spacing)
+  expect lines.map(line => (line.from, line.to)) == model.sightlines(rows, longer_than, spacing)
+  for line in lines {
+    expect (line.length - F64(model.length_squared(line.from, line.to)).sqrt()).abs() <= 0.005
+  }
+}
+
+test "sightlines are those that are left when every line is taken in turn" (
   seed: u64,
   longer_than: Small,
   spacing: Small,
@@ -113,7 +106,7 @@ test "every cell's longest line is reported, or lies along one that is" (
   check_against_model(random_rows(seed, 9), longer_than, spacing)
 }
 
-test "so is every cell's on a map that takes more than a turn to survey" {
+test "so are those of a map that takes more than a turn to survey" {
   set_time_limit(120s)
   check_against_model(long_rows(u64(each(0..6)), steps_per_turn), 3, 1)
 }
