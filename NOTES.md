@@ -1,7 +1,6 @@
 # Notes
 
 ## Open questions
-- **Should every line that's too long be reported?** Each cell offers only its longest line, so a lane between two longer ones can be missed with no warning. With a `longer_than` of 30, a line of 39 through a tunnel between two avenues isn't reported. The alternative is to leave out only what `spacing` hides. An empty room of 64 by 64 would then have about 480 results in place of 50, and one of 128 by 128 would pass the limit of 2,000.
 - **Should the verdict on contacts count results?** Ties are all kept, so winning one lane that's three cells wide beats winning two narrow ones. And a `spacing` of 2 in place of 4 gave the verdict to the other side on 26 of 200 random maps. The alternatives are to count places, or to go by the first contact.
 - **Who may connect?** The spec names no users, so there's no sign-in, and every client can read and change every map.
 - **Should maps survive a restart?** The editor has the original, so the server keeps them only in memory. Versions start again too, so a `version` from before a restart can match a different map. The alternative is to begin from the clock.
@@ -20,6 +19,7 @@
 5. When I change the map, every call about the old version ends, and each is told once of a region that holds every changed tile and objective.
 6. An arena that's the same for both teams is never said to favor one.
 7. A sightline's ends see each other, and are farther apart than the length that I asked about.
+8. Unless `has_more` is true, every line that's too long has both ends within `spacing` steps of a reported one that's at least as long.
 
 ## Other rules
 - Any change to a map ends all of its open calls, however far the change is from their results.

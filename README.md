@@ -99,16 +99,9 @@ Only the first contact also promises that no two players can see each other soon
 
 B could be at `[0,0]` at tick 30 along the top row, but A sees that row from tick 20. The second contact is that of the runner who goes unseen along the bottom.
 
-**Sightlines.** Each cell that either team can reach offers its longest line to another such cell. So every cell that has a line that's too long is on or near a reported one, and there are no results only if no line is too long.
+**Sightlines.** Every line that's too long is considered, between any two cells that either team can reach, longest first. `from` is the end that comes first in reading order, and equal lengths go by `from` and then `to`. Only `spacing` and `limit` leave a line out. So unless `has_more` is true, every line that's too long has both ends within `spacing` steps of a reported one that's at least as long.
 
-But the results aren't every such line. One is missed if each of its ends has a longer line elsewhere, even with a `spacing` of 0 and `has_more` false. Here, with a `longer_than` of 3, both sides are reported, and the bottom row, whose length is 4, isn't. Ask again after you shorten the lines that were reported.
-
-    A###B
-    .###.
-    .###.
-    .###.
-    .###.
-    .....
+An open room has many such lines, and a large one can reach the limit. Raise `spacing` or `longer_than` to see all of it.
 
 **Spacing.** A line is left out if both of its ends are within `spacing` steps (4 unless you say) of one that was already reported. Contacts that tie in both players' times and in length are all kept, so that a tie never decides who's favored.
 

@@ -17,6 +17,9 @@ pub fn Cell.distance_squared(self, other: Cell) -> Int {
   dx * dx + dy * dy
 }
 
+// Reading order has the top row first, and goes from left to right.
+pub fn Cell.is_before(self, other: Cell) -> Bool { (@y, @x) < (other.y, other.x) }
+
 pub Cell is Shown {
   fn text(self) -> Text { "[{@x},{@y}]" }
 }

@@ -81,8 +81,9 @@ fn Beam.columns(self, depth: Depth) -> (Int, Int) {
   )
 }
 
-// A stretch of a row that has no wall, and ends at a wall or the grid's edge on both sides.
-data Gap { first: Coordinate, last: Coordinate }
+// A stretch of a row that has no wall, and ends at a wall or the grid's edge on both sides. The
+// fields are small, so that a whole grid's gaps stay in the processor's cache.
+data Gap { first: u8, last: u8 }
 
 // The rays that pass between a gap's ends, at `half_rows` halves of a row from the viewer.
 fn Gap.opening(self, viewer: Cell, half_rows: Along) -> Beam {
@@ -106,7 +107,11 @@ fn row_gaps(grid: Grid, y: Coordinate) -> List<Gap?> {
       end += 1
     }
 
-    if end == first { gaps.push(none) } else { gaps.grow_to(end, Gap { first, last: end - 1 }) }
+    if end == first {
+      gaps.push(none)
+    } else {
+      gaps.grow_to(end, Gap { first: u8(first), last: u8(end - 1) })
+    }
   }
 
   gaps
@@ -134,8 +139,31 @@ pub fn Sight.view(self, viewer: Cell) -> List<Span> {
   gap = @gaps[viewer.y][viewer.x] else return []
   proof starting_in_a_row(@grid, @gaps[viewer.y], gap, viewer)
   var spans: List<Span> = [Span { y: viewer.y, first: gap.first, last: gap.last }]
-  @sweep(viewer, :north, gap.opening(viewer, 1), edit spans)
-  @sweep(viewer, :south, gap.opening(viewer, 1), edit spans)
+  @sweep(viewer, :north, gap.opening(viewer, 1), max_side, edit spans)
+  @sweep(viewer, :south, gap.opening(viewer, 1), max_side, edit spans)
+  spans
+}
+
+// Returns the part of the view that comes after the viewer in reading order, and is at most
+// `max_depth` rows below.
+pub fn Sight.view_onward(self, viewer: Cell, max_depth: Size) -> List<Span> {
+  require @grid.has(viewer)
+
+  claim every cell: Cell {
+    shows(result, cell)
+      == (can_see(@grid, viewer, cell)
+        and viewer.is_before(cell)
+        and cell.y - viewer.y <= max_depth)
+  }
+
+  gap = @gaps[viewer.y][viewer.x] else return []
+  proof starting_in_a_row(@grid, @gaps[viewer.y], gap, viewer)
+  var spans = List<Span>()
+  if viewer.x < gap.last {
+    spans.push(Span { y: viewer.y, first: viewer.x + 1, last: gap.last })
+  }
+
+  @sweep(viewer, :south, gap.opening(viewer, 1), max_depth, edit spans)
   spans
 }
 
@@ -148,8 +176,15 @@ pub proof fn sight_is_mutual(sight: Sight, one: Cell, other: Cell) {
 
 type Heading = north | south
 
-// Adds what's lit by the beam that leaves the viewer's row on one side.
-fn Sight.sweep(self, viewer: Cell, heading: Heading, first_beam: Beam, edit spans: List<Span>) {
+// Adds what's lit by the beam that leaves the viewer's row on one side, for `max_depth` rows.
+fn Sight.sweep(
+  self,
+  viewer: Cell,
+  heading: Heading,
+  first_beam: Beam,
+  max_depth: Size,
+  edit spans: List<Span>,
+) {
   proved require @grid.has(viewer)
   proved require every to: Cell {
     if @grid.has(to) and to.y != viewer.y {
@@ -160,12 +195,12 @@ fn Sight.sweep(self, viewer: Cell, heading: Heading, first_beam: Beam, edit span
   claim every cell: Cell {
     shows(spans, cell)
       == (shows(old spans, cell)
-        or (heading.depth(viewer, cell.y) > 0 and can_see(@grid, viewer, cell)))
+        or (0 < heading.depth(viewer, cell.y) <= max_depth and can_see(@grid, viewer, cell)))
   }
 
   row_count = if heading is :north { viewer.y } else { @grid.height - 1 - viewer.y }
   var beams: List<Beam> = [first_beam], next_beams = List<Beam>()
-  for depth in 1..row_count + 1 {
+  for depth in 1..min(row_count, max_depth) + 1 {
     invariant every to: Cell {
       if @grid.has(to) and heading.depth(viewer, to.y) >= depth {
         is_lit(beams, ray_to(viewer, to)) == is_clear_before(@grid, viewer, to, depth)

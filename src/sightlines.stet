@@ -1,9 +1,9 @@
 // Lines of sight that are too long, between cells that players can reach.
 import bitset { BitSet }
-import ./grid { Cell, Grid, Team }
+import ./grid { Cell, Grid, Team, max_side }
 import ./progress { Progress }
 import ./race { Race }
-import ./sight { Sight, can_see }
+import ./sight { Sight, Span, can_see }
 import ./strip { Spacing, Strip }
 
 const steps_per_turn = 512
@@ -18,16 +18,19 @@ pub spec fn is_too_long(grid: Grid, from: Cell, to: Cell, longer_than: Length) -
   can_see(grid, from, to) and from.distance_squared(to) > longer_than * longer_than
 }
 
+// `from` is the end that comes first in reading order.
 data Line { from: Cell, to: Cell }
 
 fn Line.length_squared(self) -> Int { @from.distance_squared(@to) }
 
 fn Line.is_before(self, other: Line) -> Bool {
-  (-@length_squared(), @from.y, @from.x) < (-other.length_squared(), other.from.y, other.from.x)
+  (-@length_squared(), @from.y, @from.x, @to.y, @to.x)
+    < (-other.length_squared(), other.from.y, other.from.x, other.to.y, other.to.x)
 }
 
-// A search first surveys every cell for its longest line, and then reports them from the longest
-// down.
+// A map can have two billion lines, which are too many to sort. So each cell has just one pending:
+// its longest that no reported line hid when the cell was surveyed. A search first surveys every
+// cell. Then it takes the pending lines from the longest down, and surveys each one's cell again.
 pub type Search {
   pub readonly sight: Frozen<Sight>,
   reachable: BitSet,
@@ -61,48 +64,68 @@ pub fn Search.advance(edit self, steps: Int = steps_per_turn) -> Progress<Sightl
     }
 
     line = @pending.pop(Line.is_before) else return :finished
-    if not @reported.any(strip => strip.has_both(@sight.grid, line.from, line.to)) {
-      return :found(@report(line))
+    is_new = not @is_hidden(line)
+    if is_new {
+      @reported.push(Frozen.of(Strip.around(@sight.grid, line.from, line.to, @spacing)))
     }
+
+    // Every longer line is hidden by now, so there's no need to look further than this one.
+    @survey(line.from, line.length_squared().isqrt())
+    if is_new { return :found(Sightline(line)) }
   }
 
   :working
 }
 
+fn Search.is_hidden(self, line: Line) -> Bool {
+  @reported.any(strip => strip.has_both(@sight.grid, line.from, line.to))
+}
+
 fn Search.survey_next_cell(edit self) {
   from = @sight.grid.cell_at(@surveyed_count)
   @surveyed_count += 1
-  if not @is_reachable(from) { return }
+  if @reachable.has(@sight.grid.index_of(from)) { @survey(from, max_side) }
+}
 
-  line = @longest_line(from)
+fn Search.survey(edit self, from: Cell, max_depth: Size) {
+  line = longest_line(@sight.grid, from, @sight.view_onward(from, max_depth), @new_ends(from))
   if line.length_squared() > Int(@longer_than).pow(2) { @pending.push(line, Line.is_before) }
 }
 
-fn Search.is_reachable(self, cell: Cell) -> Bool { @reachable.has(@sight.grid.index_of(cell)) }
+// Returns the reachable cells to which a line from this one wouldn't be hidden.
+fn Search.new_ends(self, from: Cell) -> BitSet {
+  var ends = copy @reachable
+  for strip in @reported {
+    if strip.has(@sight.grid, from) { ends.remove_all(strip.cells) }
+  }
 
-fn Search.longest_line(self, from: Cell) -> Line {
-  claim result.from == from and (result.to == from or can_see(@sight.grid, from, result.to))
+  ends
+}
 
+// Returns the longest line to a cell of the view that's one of `ends`, or else a line of no length.
+fn longest_line(grid: Grid, from: Cell, view: [Span], ends: BitSet) -> Line {
   var longest = Line { from, to: from }
-  for span in @sight.view(from) {
-    invariant longest.to == from or can_see(@sight.grid, from, longest.to)
 
-    // The farthest reachable cell of a span is its first or its last one.
+  // The far rows go first, since a long line saves searching the spans that can't match it.
+  for span in reverse view {
+    far_x = if from.x - span.first > span.last - from.x { span.first } else { span.last }
+    if from.distance_squared(Cell(far_x, span.y)) < longest.length_squared() { continue }
+
+    // The farthest end in a span is its first or its last one.
+    row_start = grid.index_of(Cell(0, span.y))
     var first = span.first, last = span.last
-    while first < last and not @is_reachable(Cell(first, span.y)) { first += 1 }
-    while first < last and not @is_reachable(Cell(last, span.y)) { last -= 1 }
-    for to in [Cell(first, span.y), Cell(last, span.y)] {
-      if from.distance_squared(to) > longest.length_squared() and @is_reachable(to) {
-        longest.to = to
-      }
+    while first < last and not ends.has(row_start + first) { first += 1 }
+    while first < last and not ends.has(row_start + last) { last -= 1 }
+    for x in [first, last] {
+      line = Line { from, to: Cell(x, span.y) }
+      if ends.has(row_start + x) and line.is_before(longest) { longest = line }
     }
   }
 
   longest
 }
 
-fn Search.report(edit self, line: Line) -> Sightline {
-  @reported.push(Frozen.of(Strip.around(@sight.grid, line.from, line.to, @spacing)))
+fn Sightline.new(line: Line) -> Sightline {
   length = (F64(line.length_squared()).sqrt() * 100.0).round() / 100.0
   Sightline { from: line.from, to: line.to, length }
 }

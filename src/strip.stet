@@ -6,7 +6,7 @@ import ./sight { line_touches }
 
 pub type Spacing = Int where 0 <= it <= max_side
 
-pub type Strip { cells: BitSet }
+pub type Strip { pub readonly cells: BitSet }
 
 // Takes the cells within `spacing` straight steps of the line. The steps go around walls, so that a
 // line doesn't hide one in the next corridor.
@@ -38,6 +38,8 @@ fn cells_on_line(from: Cell, to: Cell) -> List<Cell> {
   cells
 }
 
+pub fn Strip.has(self, grid: Grid, cell: Cell) -> Bool { @cells.has(grid.index_of(cell)) }
+
 pub fn Strip.has_both(self, grid: Grid, one: Cell, other: Cell) -> Bool {
-  @cells.has(grid.index_of(one)) and @cells.has(grid.index_of(other))
+  @has(grid, one) and @has(grid, other)
 }
