@@ -321,6 +321,43 @@ test "an answer that its limit cuts short says so, and has no verdict" {
   })
 }
 
+// Returns the last message of a call for the contacts on map m.
+fn contacts_done(options: Str) -> Text {
+  lines = send("editor", `{"id":1,"op":"contacts","map":"m",` + options + "}")
+  lines.last() else panic("no answer")
+}
+
+test "showing more contacts doesn't change the verdict" {
+  with_server(() => {
+    _ = send("editor", upload_request("m", ["A...#", ".##=B"]))
+    start = `{"type":"done","id":1,"version":1,"count":`
+    ending = `,"has_more":false,"verdict":{"favored":"b",`
+      + `"a":{"results":0,"outright":0,"lead":0},"b":{"results":1,"outright":0,"lead":20}}}`
+    expect contacts_done(`"spacing":4`) == "{start}1{ending}"
+    expect contacts_done(`"spacing":1`) == "{start}2{ending}"
+    expect contacts_done(`"spacing":1,"limit":1`) == start + `1,"has_more":true}`
+  })
+}
+
+test "one wide lane doesn't beat two narrow ones" {
+  with_server(() => {
+    _ = send("editor", upload_request("m", ["A#A#AAA", "=#=#...", ".#.#...", ".#.#===", "B#B#BBB"]))
+    expect contacts_done(`"spacing":4`)
+      == `{"type":"done","id":1,"version":1,"count":5,"has_more":false,"verdict":{"favored":"a",`
+        + `"a":{"results":2,"outright":2,"lead":0},"b":{"results":1,"outright":1,"lead":0}}}`
+  })
+}
+
+test "a lane is one place, however wide it is" {
+  with_server(() => {
+    rows = ["A", ".", "=", "B"].map(symbol => symbol.repeat(12))
+    _ = send("editor", upload_request("m", rows.map(row => row[..])))
+    expect contacts_done(`"spacing":4`)
+      == `{"type":"done","id":1,"version":1,"count":12,"has_more":false,"verdict":{"favored":"b",`
+        + `"a":{"results":0,"outright":0,"lead":0},"b":{"results":1,"outright":1,"lead":0}}}`
+  })
+}
+
 test "a limit cuts sightlines short too" {
   with_server(() => {
     _ = send("editor", upload_request("m", ["A..#", "####", "B..."]))
