@@ -1,6 +1,9 @@
 import random
 import ./arena { Name }
 import ./grid { Cell, Grid }
+import ./model
+import ./samples { arena_of_texts, random_rows, stretched_rows }
+import ./strip { Spacing }
 import ./symmetry { Symmetry }
 
 // The symbols that stand opposite to "AB^v<>.#=".
@@ -71,5 +74,23 @@ test "an arena that's the same for both teams gives them the same score" (
   for query in [Query.arrivals(Target { map: "m" }), :contacts(ContactsQuery { map: "m" })] {
     verdict = verdict_on(arena, query)
     expect verdict.favored is :even and verdict.a == verdict.b
+  }
+}
+
+fn verdict_on_contacts(rows: [Text], spacing: Spacing) -> Verdict {
+  verdict_on(arena_of_texts(rows), :contacts(ContactsQuery { map: "m", spacing }))
+}
+
+test "the spacing that's asked for never changes a verdict" (seed: u64, spacing: Spacing) {
+  rows = random_rows(seed, 30)
+  verdicts = [0, 1, 4, spacing].map(asked => verdict_on_contacts(rows, asked))
+  expect verdicts.all(verdict => verdict == verdicts[0])
+}
+
+test "a verdict on contacts counts each place once" (seed: u64, spacing: Spacing) {
+  for rows in [stretched_rows(seed), random_rows(seed, 11)] {
+    verdict = verdict_on_contacts(rows, spacing)
+    expect [verdict.a, verdict.b].map(score => (score.results, score.outright, score.lead))
+      == model.contact_scores(rows)
   }
 }

@@ -189,15 +189,55 @@ fn drawbacks(rows: [Text], watcher: Visit, target: Cell) -> (Bool, Int, Int) {
 }
 
 pub fn contacts(rows: [Text], spacing: Int) -> List<Meeting> {
-  var kept = List<Meeting>()
+  var kept = Map<Meeting, List<Cell>>()
   for meeting in race(rows).meetings.sorted_by(Meeting.rank) {
-    is_repeat = kept.any(earlier => {
-      near = near_line(rows, earlier.a, earlier.b, spacing)
-      earlier.rank() < meeting.rank() and near.has(meeting.a) and near.has(meeting.b)
-    })
+    is_repeat = kept.any(
+      (earlier, near) => earlier.rank() < meeting.rank() and near.has(meeting.a) and near.has(meeting.b)
+    )
 
-    if not is_repeat { kept.push(meeting) }
+    if not is_repeat { kept[meeting] = near_line(rows, meeting.a, meeting.b, spacing) }
   }
 
-  kept
+  kept.keys()
+}
+
+// The side that a contact favors, if any, and its lead unless it wins outright.
+fn advantage(rows: [Text], meeting: Meeting) -> (Team?, Int?) {
+  match (has_cover(rows, meeting.a, meeting.b), has_cover(rows, meeting.b, meeting.a)) {
+    (true, false) => (:a, none)
+    (false, true) => (:b, none)
+    _ if meeting.a_ticks < meeting.b_ticks => (:a, meeting.b_ticks - meeting.a_ticks)
+    _ if meeting.b_ticks < meeting.a_ticks => (:b, meeting.a_ticks - meeting.b_ticks)
+    else => (none, 0)
+  }
+}
+
+// Groups the contacts that a spacing of 4 gives.
+fn places(rows: [Text]) -> List<List<Meeting>> {
+  all = contacts(rows, 4)
+  near = Map.of(all, meeting => (meeting, near_line(rows, meeting.a, meeting.b, 4)))
+  var found = List<List<Meeting>>()
+  for one in all {
+    beside = all.filter(other => {
+      one.rank() == other.rank()
+        and advantage(rows, one) == advantage(rows, other)
+        and ((near[one].has(other.a) and near[one].has(other.b))
+          or (near[other].has(one.a) and near[other].has(one.b)))
+    })
+
+    joined = found.filter(place => place.any(other => beside.has(other)))
+    found.retain(place => not joined.has(place))
+    found.push(joined.flat_map(place => place) + [one])
+  }
+
+  found
+}
+
+// Each team's results, outright wins and total lead in the verdict on contacts.
+pub fn contact_scores(rows: [Text]) -> List<(Int, Int, Int)> {
+  advantages = places(rows).map(place => advantage(rows, place[0]))
+  Team.all.map(team => {
+    leads = advantages.filter(((side, _)) => side == team).map(((_, lead)) => lead)
+    (leads.size, leads.count(lead => lead is none), leads.sum(lead => lead else 0))
+  })
 }

@@ -33,6 +33,22 @@ pub fn long_rows(seed: u64, cell_count: Int) -> List<Text> {
   }
 }
 
+// Returns a map with wide lanes and starting areas, in which many contacts tie. It's a small map
+// whose columns are each repeated a few times.
+pub fn stretched_rows(seed: u64) -> List<Text> {
+  var rng = random.new(seed)
+  (width, height) = (2 + rng.below(6), 2 + rng.below(6))
+  repeats = List.filled_by(width, _ => 1 + rng.below(4))
+  var rows = drawn_rows(edit rng, width, height).map(row => copy row.bytes)
+  for edit row in rows {
+    for edit tile in row {
+      if tile == '.' and rng.below(3) == 0 { tile = "AB=="[rng.below(4)] }
+    }
+  }
+
+  rows.map(row => List.filled_by(width, x => List.filled(repeats[x], row[x])).flat_map(run => run).utf8_lossy())
+}
+
 fn drawn_rows(edit rng: random.Rng, width: Int, height: Int) -> List<Text> {
   symbols = "#########===^v<>" + ".".repeat(10 + rng.below(80))
   var tiles = List.filled_by(width * height - 2, _ => symbols[rng.below(symbols.size)])
