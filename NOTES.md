@@ -1,7 +1,6 @@
 # Notes
 
 ## Open questions
-- **Should the verdict on contacts count results?** Ties are all kept, so winning one lane that's three cells wide beats winning two narrow ones. And a `spacing` of 2 in place of 4 gave the verdict to the other side on 26 of 200 random maps. The alternatives are to count places, or to go by the first contact.
 - **Who may connect?** The spec names no users, so there's no sign-in, and every client can read and change every map.
 - **Should maps survive a restart?** The editor has the original, so the server keeps them only in memory. Versions start again too, so a `version` from before a restart can match a different map. The alternative is to begin from the clock.
 - **Should an upload be able to name a version?** It can't, so it replaces a colleague's edits with no warning. `place` and `delete` can.
@@ -20,6 +19,7 @@
 6. An arena that's the same for both teams is never said to favor one.
 7. A sightline's ends see each other, and are farther apart than the length that I asked about.
 8. Unless `has_more` is true, every line that's too long has both ends within `spacing` steps of a reported one that's at least as long.
+9. The `spacing` that I ask for never changes a verdict.
 
 ## Other rules
 - Any change to a map ends all of its open calls, however far the change is from their results.
@@ -34,5 +34,6 @@
 - A line that isn't JSON with an integer `id` is refused, and closes the connection. A last line with no newline is ignored.
 - The error for an id that's in use has no `id`, so that it isn't taken for the end of the open call.
 - A client that closes its sending side still gets its results. A shutdown may wait up to 4 s for such a client's calls.
+- A verdict on contacts counts all that a `spacing` of 4 gives, even if that's more than a call may list.
 - A call with no results has the verdict `even`, as when there's no objective or the teams can never meet.
 - A call pauses while its client isn't reading. A connection is closed after an hour with no request, or a minute of stalling partway through a request or an answer.

@@ -107,6 +107,10 @@ An open room has many such lines, and a large one can reach the limit. Raise `sp
 
 **Who is `favored`.** It's the side that arrives first, by a `lead` in ticks, or else `even`. But a side wins outright, with no `lead`, if it alone can reach the objective, or it alone has cover at the contact. The `verdict` of a complete `arrivals` or `contacts` call goes to the side with more results, then more outright wins, then the greater total lead.
 
+**The verdict on contacts** counts places, so its numbers can differ from a count of the list. It always comes from the contacts that a `spacing` of 4 gives, whichever you asked for, and `limit` counts only the listed ones.
+- Two contacts are in one place if they tie in `tick`, earlier time and length, have the same `favored` and `lead`, and both players of either one are within 4 steps of the other's line. A chain of such pairs is one place too.
+- A place adds one to its side's `results`, and adds its outright win or its `lead` once.
+
 ## Speed
 
 These times were measured on 256 by 256 maps, one call at a time. They aren't limits: nothing stops a slow call, and a busy machine or another map may take longer.

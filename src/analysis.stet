@@ -3,7 +3,7 @@
 import ./arena { Arena }
 import ./arrivals
 import ./contacts
-import ./favor { Edge, Verdict }
+import ./favor { Verdict }
 import ./progress { Progress }
 import ./protocol { Body, ContactsQuery, Limit, SightlinesQuery, Summary, Target }
 import ./sightings { can_ever_meet, can_meet_by }
@@ -35,14 +35,20 @@ pub spec fn Query.allows(self, arena: Arena, body: Body) -> Bool {
 
 type Search = arrivals(arrivals.Search) | contacts(contacts.Search) | sightlines(sightlines.Search)
 
-// A sightline favors neither side, so it has no edge.
-fn Search.advance(edit self) -> Progress<(Body, Edge?)> {
+fn Search.advance(edit self) -> Progress<Body> {
   match edit self {
-    :arrivals(search) =>
-      search.advance().map(found => (Body.arrival(found), some(found.edge.value)))
-    :contacts(search) =>
-      search.advance().map(found => (Body.contact(found), some(found.edge.value)))
-    :sightlines(search) => search.advance().map(found => (Body.sightline(found), none))
+    :arrivals(search) => search.advance().map(found => Body.arrival(found))
+    :contacts(search) => search.advance().map(found => Body.contact(found))
+    :sightlines(search) => search.advance().map(found => Body.sightline(found))
+  }
+}
+
+// A sightline favors neither side.
+fn Search.verdict(self) -> Verdict? {
+  match self {
+    :arrivals(search) => search.verdict
+    :contacts(search) => search.verdict()
+    :sightlines(_) => none
   }
 }
 
@@ -52,7 +58,6 @@ pub type Analysis {
   search: Search,
   limit: Limit?,
   count: Size = 0,
-  verdict: Verdict?,
 }
   claim match (@query, @search) {
     (:arrivals(_), :arrivals(search)) =>
@@ -74,8 +79,7 @@ pub fn Analysis.new(arena: Arena, query: Query) -> Analysis uses nothing {
       (:sightlines(sightlines.Search(arena.grid, asked.longer_than, asked.spacing)), asked.limit)
   }
 
-  verdict: Verdict? = if query is :sightlines(_) { none } else { Verdict {} }
-  Analysis { arena: proof_only(arena), query: proof_only(query), search, limit, verdict }
+  Analysis { arena: proof_only(arena), query: proof_only(query), search, limit }
 }
 
 // Takes one turn, and returns what to tell the client, if anything. The last turn returns :done.
@@ -92,13 +96,12 @@ pub fn Analysis.advance(edit self) -> Body? uses nothing {
 
   match take @search.advance() {
     :working => none
-    :finished => :done(Summary { count: @count, has_more: false, verdict: @verdict })
+    :finished => :done(Summary { count: @count, has_more: false, verdict: @search.verdict() })
 
     // Part of the results could favor either side of a fair map, so there's no verdict.
     :found(_) if @count == @limit => :done(Summary { count: @count, has_more: true, verdict: none })
-    :found((body, edge)) => {
+    :found(body) => {
       @count += 1
-      if edit @verdict is some(verdict) and edge is some(found) { verdict.add(found) }
       body
     }
   }

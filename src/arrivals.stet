@@ -1,7 +1,7 @@
 // Each team's earliest arrival at each objective.
 import format { Flat }
 import ./arena { Arena, Name }
-import ./favor { Edge }
+import ./favor { Edge, Verdict }
 import ./grid { Cell, Grid }
 import ./movement { Route, is_fastest }
 import ./progress { Progress }
@@ -67,6 +67,7 @@ pub type Search {
   race: Frozen<Race>,
   objectives: Map<Name, Cell>,
   pub readonly done_count: Size = 0,
+  pub readonly verdict: Verdict = Verdict {},  // on the objectives that are done
 }
   claim @race.is_unbeaten()
 
@@ -100,5 +101,7 @@ pub fn Search.advance(edit self) -> Progress<Arrival> {
   (objective, at) = (@objectives.key_at(@done_count), @objectives.value_at(@done_count))
   @done_count += 1
   (a, b) = (@race.route(:a, at), @race.route(:b, at))
-  :found(Arrival { objective, at, edge: Flat(edge(a, b)), a, b })
+  arrival = Arrival { objective, at, edge: Flat(edge(a, b)), a, b }
+  @verdict.add(arrival.edge.value)
+  :found(arrival)
 }

@@ -1,9 +1,10 @@
 // Where the teams first see each other: the race's sightings, less those that show a place again.
 import format { Flat }
 import ./cover
-import ./favor { Edge }
+import ./favor { Edge, Verdict }
 import ./grid { Cell, Grid, Team }
 import ./movement { Route, Ticks }
+import ./places
 import ./progress { Progress }
 import ./race { Race }
 import ./sight { can_see }
@@ -36,7 +37,8 @@ fn Contact.new(race: Race, sighting: Sighting) -> Contact {
 
   a = player(race, :a, sighting.a, sighting.b)
   b = player(race, :b, sighting.b, sighting.a)
-  Contact { tick: max(a.route.value.ticks, b.route.value.ticks), edge: Flat(edge(a, b)), a, b }
+  tick = max(a.route.value.ticks, b.route.value.ticks)
+  Contact { tick, edge: Flat(sighting.edge(race)), a, b }
 }
 
 data Reported { sighting: Sighting, strip: Frozen<Strip> }
@@ -95,15 +97,10 @@ pub fn Search.advance(edit self, steps: Int = steps_per_turn) -> Progress<Contac
   :working
 }
 
+// Returns the verdict of a search that has finished.
+pub fn Search.verdict(self) -> Verdict { places.verdict(@sightings.race, @sightings.taken) }
+
 fn player(race: Race, team: Team, at: Cell, opponent: Cell) -> Player {
   route = race.route(team, at) else panic("a runner has no route")
   Player { at, has_cover: cover.protects(race.grid, at, opponent), route: Flat(route) }
-}
-
-fn edge(a: Player, b: Player) -> Edge {
-  match (a.has_cover, b.has_cover) {
-    (true, false) => favor.outright(:a)
-    (false, true) => favor.outright(:b)
-    else => favor.by_time(a.route.value.ticks, b.route.value.ticks)
-  }
 }

@@ -1,4 +1,3 @@
-import ./favor { Verdict }
 import ./model
 import ./samples { grid_of, long_rows, random_rows }
 

@@ -192,10 +192,14 @@ pub fn contacts(rows: [Text], spacing: Int) -> List<Meeting> {
   var kept = Map<Meeting, List<Cell>>()
   for meeting in race(rows).meetings.sorted_by(Meeting.rank) {
     is_repeat = kept.any(
-      (earlier, near) => earlier.rank() < meeting.rank() and near.has(meeting.a) and near.has(meeting.b)
+      (earlier, near) => earlier.rank() < meeting.rank()
+        and near.has(meeting.a)
+        and near.has(meeting.b)
     )
 
-    if not is_repeat { kept[meeting] = near_line(rows, meeting.a, meeting.b, spacing) }
+    if not is_repeat {
+      kept[meeting] = near_line(rows, meeting.a, meeting.b, spacing)
+    }
   }
 
   kept.keys()

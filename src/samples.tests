@@ -46,7 +46,12 @@ pub fn stretched_rows(seed: u64) -> List<Text> {
     }
   }
 
-  rows.map(row => List.filled_by(width, x => List.filled(repeats[x], row[x])).flat_map(run => run).utf8_lossy())
+  rows.map(
+    row => List
+      .filled_by(width, x => List.filled(repeats[x], row[x]))
+      .flat_map(run => run)
+      .utf8_lossy()
+  )
 }
 
 fn drawn_rows(edit rng: random.Rng, width: Int, height: Int) -> List<Text> {

@@ -5,6 +5,7 @@
 part proofs/sightings
 
 import ./cover
+import ./favor { Edge }
 import ./frontier { Runner }
 import ./grid { Cell, Grid, Team }
 import ./movement { Route, Ticks, step_ticks }
@@ -78,6 +79,16 @@ fn Sighting.new(runner: Runner, watcher: Runner) -> Sighting {
 
 pub fn Sighting.is_before(self, other: Sighting) -> Bool { @rank < other.rank }
 
+pub fn Sighting.edge(self, race: Race) -> Edge {
+  a_ticks = race.ticks(:a, @a) else panic("a runner hasn't arrived")
+  b_ticks = race.ticks(:b, @b) else panic("a runner hasn't arrived")
+  match (cover.protects(race.grid, @a, @b), cover.protects(race.grid, @b, @a)) {
+    (true, false) => favor.outright(:a)
+    (false, true) => favor.outright(:b)
+    else => favor.by_time(a_ticks, b_ticks)
+  }
+}
+
 pub spec fn Sighting.is_true_of(self, race: Race) -> Bool {
   opaque
   race.ticks(:a, @a) is some(a_ticks)
@@ -93,6 +104,7 @@ pub type Sightings {
   sight: Frozen<Sight>,
   now: Ticks? = 0,  // This is none once the race is over.
   pending: Heap<Sighting> = Heap(),
+  pub readonly taken: List<Sighting> = [],
   pub readonly latest_tick: ProofOnly<Ticks?> = proof_only(none),  // of the last one that was taken
 }
   claim identical(@sight.grid, @race.grid)
@@ -146,6 +158,7 @@ pub fn Sightings.step(edit self) -> Progress<Sighting> {
 fn Sightings.next_settled_sighting(edit self) -> Sighting? {
   if (try @pending.peek()).rank.tick == @now { return none }
   sighting = try @pending.pop(Sighting.is_before)
+  @taken.push(sighting)
   @latest_tick = proof_only(sighting.rank.tick)
   sighting
 }
