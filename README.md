@@ -53,6 +53,8 @@ Two standing players see each other unless the line between their cells' centers
 
 Each line over TCP is one JSON object. A request has an integer `id` of your choosing and an `op`. Its answers have that `id`, a `type`, and the `version` of the map that they describe. Apart from `upload`, a request that names a `map` may add a `version`, and is then refused unless that's the current one.
 
+Versions start again when the server does, so an old one can match a different map. An editor should forget its versions whenever it reconnects.
+
 | Quick call | Fields | Answer |
 |-|-|-|
 | `upload` | `map`, `rows`, optional `objectives` | `stored`, with the rectangle that `changed`, corners included |
