@@ -51,7 +51,7 @@ Two standing players see each other unless the line between their cells' centers
 
 ## Protocol
 
-Each line over TCP is one JSON object. A request has an integer `id` of your choosing and an `op`. Its answers have that `id`, a `type`, and the `version` of the map that they describe. Apart from `upload`, a request that names a `map` may add a `version`, and is then refused unless that's the current one.
+Each line over TCP is one JSON object. A request has an integer `id` of your choosing and an `op`. Its answers have that `id`, a `type`, and the `version` of the map that they describe. A request that names a `map` may add a `version`, and is then refused unless that's the current one. So an `upload` with a `version` can't overwrite a colleague's edits, and gets `no_such_map` if the map is gone. One with no `version` makes the map, or replaces whatever is there.
 
 Versions start again when the server does, so an old one can match a different map. An editor should forget its versions whenever it reconnects.
 

@@ -2,9 +2,8 @@
 import shared_state
 import server/config
 import ./analysis { Query }
-import ./arena { Arena }
 import ./cover
-import ./grid { Cell, Grid }
+import ./grid { Cell }
 import ./outboxes { ClientId }
 import ./protocol {
   CancelResult, Command, Contents, Cursor, Message, Names, Place, RequestId, Stored, Target, Upload,
@@ -43,8 +42,7 @@ fn open(client: ClientId, id: RequestId, query: Query) {
 
 fn upload(id: RequestId, request: Upload) -> Message {
   if not config.has_memory_for_growth() { fail Refusal(:full, "the server is low on memory") }
-  uploaded = Frozen.of(Arena(Grid.parse(request.rows), request.objectives))
-  revision = shared_state.change(Shared, (state, tx) => state.store(edit tx, request.map, uploaded))
+  revision = shared_state.change(Shared, (state, tx) => state.upload(edit tx, request))
   Message(id, revision.version, :stored(Stored { changed: revision.changed }))
 }
 

@@ -89,6 +89,7 @@ test "a refused edit places none of its tiles" {
 test "a request that names a version is carried out only on that version" {
   (fields, answer) = each(
     (`"op":"place","tiles":[{"at":[1,0],"tile":"#"}]`, "stored"),
+    (`"op":"upload","rows":["A=B"]`, "stored"),
     (`"op":"visible","from":[0,0]`, "view"),
     (`"op":"download"`, "map"),
     (`"op":"delete"`, "deleted"),
@@ -106,6 +107,51 @@ test "a request that names a version is carried out only on that version" {
 
     expect downloaded_rows() == `["A.B"]`
     expect types_of(send("editor", "{start},\"version\":2}")).last() == answer
+  })
+}
+
+fn upload_at(version: Int, row: Str) -> Text {
+  `{"id":0,"op":"upload","map":"m",` + "\"version\":{version},\"rows\":[{json.quote(row)}]}"
+}
+
+test "an upload that names a version doesn't overwrite a colleague's edit" {
+  with_server(() => {
+    _ = send("editor", upload_request("m", ["A..B"]))
+    _ = send("colleague", `{"id":1,"op":"place","map":"m","tiles":[{"at":[1,0],"tile":"#"}]}`)
+    for row in ["A.=B", "A#.B", "not a map"] {
+      expect refusal_of(upload_at(1, row)) == "stale_version: the map is now at version 2"
+    }
+
+    expect send("editor", `{"id":0,"op":"download","map":"m"}`)
+      == [`{"type":"map","id":0,"version":2,"rows":["A#.B"],"objectives":{}}`]
+    expect send("editor", upload_at(2, "A#.B")) == [`{"type":"stored","id":0,"version":2}`]
+    expect send("editor", upload_at(2, "A.=B"))
+      == [`{"type":"stored","id":0,"version":3,"changed":{"from":[1,0],"to":[2,0]}}`]
+  })
+}
+
+test "an upload that names a version doesn't make a map, or bring back a deleted one" {
+  with_server(() => {
+    if each(false, true) {
+      _ = send_all("editor", [upload_request("m", ["AB"]), `{"id":1,"op":"delete","map":"m"}`])
+    }
+
+    expect refusal_of(upload_at(1, "AB")) == "no_such_map: no map is named m"
+    expect send("editor", `{"id":1,"op":"list"}`) == [`{"type":"maps","id":1,"names":[]}`]
+  })
+}
+
+test "of the editors that upload over one version at once, only one is stored" {
+  with_server(() => {
+    _ = send("editor", upload_request("m", ["AB"]))
+    rows = ["A.B", "A#B", "A=B"]
+    replies = simulate(only: [], () => {
+      tasks.map_index(3, i => send("editor-{i}", upload_at(1, rows[i]))[0])
+    })
+
+    expect replies.count(reply => reply.contains(`"code":"stale_version"`)) == 2
+    winner = types_of(replies).find("stored") else panic("no upload was stored")
+    expect downloaded_rows() == "[{json.quote(rows[winner])}]"
   })
 }
 
@@ -456,6 +502,7 @@ test "a call outlasts edits that are refused, change nothing or are to another m
     upload_long_map()
     _ = send("editor", block_the_way.replace("255,1", "0,0"))
     _ = send("editor", block_the_way.replace("255,1", "0,1"))
+    _ = send("editor", upload_at(2, "AB"))
     _ = send("editor", upload_request("other", ["AB"]))
     expect types_of(resume("slow", first_bytes)).last() == "done"
   })

@@ -37,10 +37,16 @@ pub type Command =
 
 pub Command is Json { tag = :member("op") }
 
-pub data Upload { map: Name, rows: List<Text>, objectives: Map<Name, Cell> = Map() }
-
 // A request that names a version is refused unless that's the current one.
 pub data Target { map: Name, version: Version? = none }
+
+pub data Upload {
+  map: Name,
+  version: Version? = none,
+  rows: List<Text>,
+  objectives: Map<Name, Cell> = Map(),
+}
+
 pub data Place { map: Name, version: Version? = none, tiles: List<Placement> }
 pub data Cursor { map: Name, version: Version? = none, from: Cell }
 pub data Cancel { call: RequestId }

@@ -6,9 +6,9 @@ import shared_state { SharedState, KeyQueue, Table, Tx, Visitor }
 import tasks
 import ./analysis { Query }
 import ./arena { Arena, Name, Placement }
-import ./grid { Cell }
+import ./grid { Cell, Grid }
 import ./outboxes { ClientId, Outboxes }
-import ./protocol { Body, Message, Outdated, RequestId, Version }
+import ./protocol { Body, Message, Outdated, RequestId, Upload, Version }
 import ./refusal { Refusal }
 import ./region { Region }
 
@@ -192,6 +192,20 @@ pub fn State.store(edit self, edit tx: Tx, name: Name, arena: Frozen<Arena>) -> 
   @outdate_calls(edit tx, name, Outdated { new_version: @last_version, changed })
   @maps.put(name, Snapshot { version: @last_version, arena })
   Revision { version: @last_version, changed }
+}
+
+pub fn State.upload(edit self, edit tx: Tx, request: Upload) -> Revision fails Refusal {
+  // An upload that names a version replaces no other, and doesn't make a new map.
+  claim if request.version is not none
+      and (old self).maps.get(request.map)?.version != request.version {
+    fails
+  }
+
+  // One that's refused changes no map, and ends no call.
+  claim if fails { identical(self, old self) }
+
+  if request.version is not none { _ = @snapshot(request.map, request.version) }
+  @store(edit tx, request.map, Frozen.of(Arena(Grid.parse(request.rows), request.objectives)))
 }
 
 pub fn State.place(
