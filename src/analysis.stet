@@ -65,7 +65,7 @@ pub type Analysis {
     (:contacts(_), :contacts(search)) =>
       identical(search.grid(), @arena.grid) and (@count > 0 or search.latest_tick() is none)
     (:sightlines(query), :sightlines(search)) =>
-      identical(search.sight.grid, @arena.grid) and search.longer_than == query.longer_than
+      identical(search.grid(), @arena.grid) and search.longer_than() == query.longer_than
     else => false
   }
 

@@ -1,9 +1,11 @@
 // Lines of sight that are too long, between cells that players can reach.
+part proofs/sightlines
+
 import bitset { BitSet }
 import ./grid { Cell, Grid, Team, max_side }
 import ./progress { Progress }
 import ./race { Race }
-import ./sight { Sight, Span, can_see }
+import ./sight { Sight, Span, can_see, shows }
 import ./strip { Spacing, Strip }
 
 const steps_per_turn = 512
@@ -28,74 +30,58 @@ fn Line.is_before(self, other: Line) -> Bool {
     < (-other.length_squared(), other.from.y, other.from.x, other.to.y, other.to.x)
 }
 
-// A map can have two billion lines, which are too many to sort. So each cell has just one pending:
-// its longest that no reported line hid when the cell was surveyed. A search first surveys every
-// cell. Then it takes the pending lines from the longest down, and surveys each one's cell again.
-pub type Search {
-  pub readonly sight: Frozen<Sight>,
+// The lines between reachable cells that are too long, and that no reported line hides.
+type Remaining {
+  sight: Frozen<Sight>,
   reachable: BitSet,
-  pub readonly longer_than: Length,
-  spacing: Spacing,
-  surveyed_count: Size = 0,
-  pending: Heap<Line> = Heap(),
-  reported: List<Frozen<Strip>> = [],
+  longer_than: Length,
+  strips: List<Frozen<Strip>> = [],
 }
-  claim every line in @pending.items() {
-    is_too_long(@sight.grid, line.from, line.to, @longer_than)
+
+spec fn Remaining.has(self, line: Line) -> Bool {
+  opaque
+  line.from.is_before(line.to)
+    and is_too_long(@sight.grid, line.from, line.to, @longer_than)
+    and @reachable.has(@sight.grid.index_of(line.from))
+    and @reachable.has(@sight.grid.index_of(line.to))
+    and not @hides(line)
+}
+
+fn Remaining.hides(self, line: Line) -> Bool {
+  @strips.any(strip => strip.has_both(@sight.grid, line.from, line.to))
+}
+
+// Returns the longest of the lines that go from this cell to at most `max_depth` rows below it.
+fn Remaining.longest_from(self, from: Cell, max_depth: Size) -> Line? {
+  proved require @sight.grid.has(from)
+
+  claim if result is some(line) { line.from == from and @has(line) }
+  claim every other: Line {
+    if @has(other) and other.from == from and other.to.y - from.y <= max_depth {
+      result is some(line) and line.length_squared() >= other.length_squared()
+    }
   }
 
-pub fn Search.new(grid: Grid, longer_than: Length, spacing: Spacing) -> Search {
-  claim identical(result.sight.grid, grid) and result.longer_than == longer_than
-
-  race = Race.finished(grid)
-  cells = grid.cells().filter(cell => Team.all.any(team => race.ticks(team, cell) is not none))
-  reachable = BitSet.of(cells.map(cell => grid.index_of(cell)))
-  Search { sight: Frozen.of(Sight(grid)), reachable, longer_than, spacing }
-}
-
-pub fn Search.advance(edit self, steps: Int = steps_per_turn) -> Progress<Sightline> {
-  claim identical(@sight, old @sight) and @longer_than == old @longer_than
-  claim if result is :found(found) { is_too_long(@sight.grid, found.from, found.to, @longer_than) }
-
-  for _ in 0..steps {
-    if @surveyed_count < @sight.grid.cell_count() {
-      @survey_next_cell()
-      continue
-    }
-
-    line = @pending.pop(Line.is_before) else return :finished
-    is_new = not @is_hidden(line)
-    if is_new {
-      @reported.push(Frozen.of(Strip.around(@sight.grid, line.from, line.to, @spacing)))
-    }
-
-    // Every longer line is hidden by now, so there's no need to look further than this one.
-    @survey(line.from, line.length_squared().isqrt())
-    if is_new { return :found(Sightline(line)) }
-  }
-
-  :working
-}
-
-fn Search.is_hidden(self, line: Line) -> Bool {
-  @reported.any(strip => strip.has_both(@sight.grid, line.from, line.to))
-}
-
-fn Search.survey_next_cell(edit self) {
-  from = @sight.grid.cell_at(@surveyed_count)
-  @surveyed_count += 1
-  if @reachable.has(@sight.grid.index_of(from)) { @survey(from, max_side) }
-}
-
-fn Search.survey(edit self, from: Cell, max_depth: Size) {
-  line = longest_line(@sight.grid, from, @sight.view_onward(from, max_depth), @new_ends(from))
-  if line.length_squared() > Int(@longer_than).pow(2) { @pending.push(line, Line.is_before) }
+  if not @reachable.has(@sight.grid.index_of(from)) { return none }
+  line = longest_line(@sight.grid, from, @sight.view_onward(from, max_depth), @ends_from(from))
+  if line.length_squared() > Int(@longer_than).pow(2) { line } else { none }
 }
 
 // Returns the reachable cells to which a line from this one wouldn't be hidden.
-fn Search.new_ends(self, from: Cell) -> BitSet {
+fn Remaining.ends_from(self, from: Cell) -> BitSet {
+  claim every to: Cell {
+    result.has(@sight.grid.index_of(to))
+      == (@reachable.has(@sight.grid.index_of(to)) and not @hides(Line { from, to }))
+  }
+
   var ends = copy @reachable
-  for strip in @reported {
+  for at, strip in @strips {
+    invariant every to: Cell {
+      ends.has(@sight.grid.index_of(to))
+        == (@reachable.has(@sight.grid.index_of(to))
+          and not @strips[..at].any(other => other.has_both(@sight.grid, from, to)))
+    }
+
     if strip.has(@sight.grid, from) { ends.remove_all(strip.cells) }
   }
 
@@ -104,25 +90,142 @@ fn Search.new_ends(self, from: Cell) -> BitSet {
 
 // Returns the longest line to a cell of the view that's one of `ends`, or else a line of no length.
 fn longest_line(grid: Grid, from: Cell, view: [Span], ends: BitSet) -> Line {
-  var longest = Line { from, to: from }
-
-  // The far rows go first, since a long line saves searching the spans that can't match it.
-  for span in reverse view {
-    far_x = if from.x - span.first > span.last - from.x { span.first } else { span.last }
-    if from.distance_squared(Cell(far_x, span.y)) < longest.length_squared() { continue }
-
-    // The farthest end in a span is its first or its last one.
-    row_start = grid.index_of(Cell(0, span.y))
-    var first = span.first, last = span.last
-    while first < last and not ends.has(row_start + first) { first += 1 }
-    while first < last and not ends.has(row_start + last) { last -= 1 }
-    for x in [first, last] {
-      line = Line { from, to: Cell(x, span.y) }
-      if ends.has(row_start + x) and line.is_before(longest) { longest = line }
+  claim result.from == from
+  claim result.to == from or (shows(view, result.to) and ends.has(grid.index_of(result.to)))
+  claim every to: Cell {
+    if shows(view, to) and ends.has(grid.index_of(to)) {
+      from.distance_squared(to) <= result.length_squared()
     }
   }
 
+  var longest = Line { from, to: from }
+
+  // The far rows go first, since a long line saves searching the spans that can't match it.
+  for at, span in reverse view {
+    invariant longest.from == from
+    invariant longest.to == from
+      or (shows(view, longest.to) and ends.has(grid.index_of(longest.to)))
+    invariant every to: Cell {
+      if shows(view[at..], to) and ends.has(grid.index_of(to)) {
+        from.distance_squared(to) <= longest.length_squared()
+      }
+    }
+
+    if from.distance_squared(farthest(from, span)) < longest.length_squared() { continue }
+    trimmed = trim(grid, span, ends) else continue
+    line = Line { from, to: farthest(from, trimmed) }
+    if line.is_before(longest) { longest = line }
+  }
+
   longest
+}
+
+// Returns the span's farthest cell, or the first of two that are as far.
+fn farthest(from: Cell, span: Span) -> Cell {
+  claim result == Cell(span.first, span.y) or result == Cell(span.last, span.y)
+  claim every cell: Cell {
+    if span.has(cell) { from.distance_squared(cell) <= from.distance_squared(result) }
+  } by {
+    wider_is_farther(from, cell, result)
+  }
+
+  Cell(if from.x - span.first >= span.last - from.x { span.first } else { span.last }, span.y)
+}
+
+// Returns the part of a span from its first cell that's one of `ends` to its last.
+fn trim(grid: Grid, span: Span, ends: BitSet) -> Span? {
+  claim every cell: Cell {
+    if span.has(cell) and ends.has(grid.index_of(cell)) { result is some(part) and part.has(cell) }
+  }
+
+  claim if result is some(part) {
+    every cell in [Cell(part.first, part.y), Cell(part.last, part.y)] {
+      span.has(cell) and ends.has(grid.index_of(cell))
+    }
+  }
+
+  row_start = grid.index_of(Cell(0, span.y))
+  var first = span.first, last = span.last
+  while first < last and not ends.has(row_start + first) {
+    invariant every x in span.first..first { not ends.has(row_start + x) }
+
+    first += 1
+  }
+
+  if not ends.has(row_start + first) { return none }
+  while first < last and not ends.has(row_start + last) {
+    invariant every x in last + 1..span.last + 1 { not ends.has(row_start + x) }
+
+    last -= 1
+  }
+
+  Span { y: span.y, first, last }
+}
+
+// A map can have two billion lines, which are too many to sort. So each cell has just one pending:
+// its longest that remained when the cell was surveyed. A search first surveys every cell. Then it
+// takes the pending lines from the longest down, and surveys each one's cell again.
+pub type Search {
+  remaining: Remaining,
+  spacing: Spacing,
+  surveyed_count: Size = 0,
+  pending: Heap<Line> = Heap(),
+}
+  claim every line in @pending.items() { is_too_long(@grid(), line.from, line.to, @longer_than()) }
+
+pub spec fn Search.grid(self) -> Grid { @remaining.sight.grid }
+
+pub spec fn Search.longer_than(self) -> Length { @remaining.longer_than }
+
+pub fn Search.new(grid: Grid, longer_than: Length, spacing: Spacing) -> Search {
+  claim identical(result.grid(), grid) and result.longer_than() == longer_than
+
+  race = Race.finished(grid)
+  cells = grid.cells().filter(cell => Team.all.any(team => race.ticks(team, cell) is not none))
+  reachable = BitSet.of(cells.map(cell => grid.index_of(cell)))
+  Search { remaining: Remaining { sight: Frozen.of(Sight(grid)), reachable, longer_than }, spacing }
+}
+
+pub fn Search.advance(edit self, steps: Int = steps_per_turn) -> Progress<Sightline> {
+  claim identical(@grid(), old @grid()) and @longer_than() == old @longer_than()
+  claim if result is :found(found) { is_too_long(@grid(), found.from, found.to, @longer_than()) }
+
+  for _ in 0..steps {
+    if @surveyed_count < @remaining.sight.grid.cell_count() {
+      @survey_next_cell()
+    } else if @pending.is_empty() {
+      return :finished
+    } else if @take_next_line() is some(line) {
+      return :found(Sightline(line))
+    }
+  }
+
+  :working
+}
+
+fn Search.survey_next_cell(edit self) {
+  proved require @surveyed_count < @grid().cell_count()
+
+  from = @remaining.sight.grid.cell_at(@surveyed_count)
+  @surveyed_count += 1
+  if @remaining.longest_from(from, max_side) is some(line) { @pending.push(line, Line.is_before) }
+}
+
+// Takes the longest pending line, and returns it unless it has been hidden since its survey.
+fn Search.take_next_line(edit self) -> Line? {
+  line = try @pending.pop(Line.is_before)
+  is_new = not @remaining.hides(line)
+  if is_new {
+    strip = Strip.around(@remaining.sight.grid, line.from, line.to, @spacing)
+    @remaining.strips.push(Frozen.of(strip))
+  }
+
+  // No longer line remains, so there's no need to look further than this one.
+  if @remaining.longest_from(line.from, line.length_squared().isqrt()) is some(next) {
+    @pending.push(next, Line.is_before)
+  }
+
+  if is_new { line } else { none }
 }
 
 fn Sightline.new(line: Line) -> Sightline {
