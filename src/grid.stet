@@ -121,6 +121,14 @@ pub fn Grid.cell_count(self) -> Size { @width * @height }
 // Cells are numbered in reading order.
 pub fn Grid.index_of(self, cell: Cell) -> Size { cell.y * @width + cell.x }
 
+pub proof fn Grid.indexes_match(self) {
+  claim every cell: Cell {
+    if @has(cell) {
+      @index_of(cell) < @cell_count() and @cell_at(@index_of(cell)) == cell
+    }
+  }
+}
+
 pub fn Grid.cell_at(self, index: Size) -> Cell { Cell(index % @width, index / @width) }
 
 pub fn Grid.cells(self) -> List<Cell> { List.filled_by(@cell_count(), index => @cell_at(index)) }
