@@ -7,7 +7,7 @@ import ./favor { Verdict }
 import ./progress { Progress }
 import ./protocol { Body, ContactsQuery, Limit, SightlinesQuery, Summary, Target }
 import ./sightings { can_ever_meet, can_meet_by }
-import ./sightlines { is_too_long }
+import ./sightlines { Line, is_too_long, show_all }
 
 pub type Query = arrivals(Target) | contacts(ContactsQuery) | sightlines(SightlinesQuery)
 
@@ -64,13 +64,20 @@ pub type Analysis {
       search.is_on(@arena) and search.done_count == @count and @limit is none
     (:contacts(_), :contacts(search)) =>
       identical(search.grid(), @arena.grid) and (@count > 0 or search.latest_tick() is none)
-    (:sightlines(query), :sightlines(search)) =>
-      identical(search.grid(), @arena.grid) and search.longer_than() == query.longer_than
+    (:sightlines(query), :sightlines(search)) => identical(search.grid(), @arena.grid)
+      and search.longer_than() == query.longer_than
+      and search.spacing == query.spacing
     else => false
   }
 
+// The sightlines that have been found so far.
+pub spec fn Analysis.lines(self) -> [Line] {
+  if @search is :sightlines(search) { search.reported } else { [] }
+}
+
 pub fn Analysis.new(arena: Arena, query: Query) -> Analysis uses nothing {
   claim identical(result.arena, arena) and identical(result.query, query) and result.count == 0
+  claim result.lines().is_empty()
 
   (search, limit): (Search, Limit?) = match query {
     :arrivals(_) => (:arrivals(arrivals.Search(arena)), none)
@@ -92,6 +99,17 @@ pub fn Analysis.advance(edit self) -> Body? uses nothing {
   claim if result is some(:done(summary)) { summary.count == @count }
   claim if old @count == 0 and result is some(:contact(first)) {
     not can_meet_by(@arena.grid, first.tick - 1)
+  }
+
+  // Unless there are more, the sightlines that were returned show every line that's too long.
+  claim if @query is :sightlines(asked) {
+    match result {
+      some(:sightline(line)) =>
+        @lines() == (old self).lines() + [Line { from: line.from, to: line.to }]
+      some(:done(summary)) => summary.has_more
+        or show_all((old self).lines(), @arena.grid, asked.longer_than, asked.spacing)
+      else => @lines() == (old self).lines()
+    }
   }
 
   match take @search.advance() {
