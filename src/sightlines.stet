@@ -122,13 +122,7 @@ fn Remaining.ends_from(self, from: Cell) -> BitSet {
   }
 
   var ends = copy @reachable
-  for at, strip in @strips {
-    invariant every to: Cell {
-      ends.has(@sight.grid.index_of(to))
-        == (@reachable.has(@sight.grid.index_of(to))
-          and not @strips[..at].any(other => other.has_both(@sight.grid, from, to)))
-    }
-
+  for strip in @strips {
     if strip.has(@sight.grid, from) { ends.remove_all(strip.cells) }
   }
 
@@ -148,16 +142,7 @@ fn longest_line(grid: Grid, from: Cell, view: [Span], ends: BitSet) -> Line {
   var longest = Line { from, to: from }
 
   // The far rows go first, since a long line saves searching the spans that can't match it.
-  for at, span in reverse view {
-    invariant longest.from == from
-    invariant longest.to == from
-      or (shows(view, longest.to) and ends.has(grid.index_of(longest.to)))
-    invariant every to: Cell {
-      if shows(view[at..], to) and ends.has(grid.index_of(to)) {
-        from.distance_squared(to) <= longest.length_squared()
-      }
-    }
-
+  for span in reverse view {
     if from.distance_squared(farthest(from, span)) < longest.length_squared() { continue }
     trimmed = trim(grid, span, ends) else continue
     line = Line { from, to: farthest(from, trimmed) }
@@ -193,18 +178,9 @@ fn trim(grid: Grid, span: Span, ends: BitSet) -> Span? {
 
   row_start = grid.index_of(Cell(0, span.y))
   var first = span.first, last = span.last
-  while first < last and not ends.has(row_start + first) {
-    invariant every x in span.first..first { not ends.has(row_start + x) }
-
-    first += 1
-  }
-
+  while first < last and not ends.has(row_start + first) { first += 1 }
   if not ends.has(row_start + first) { return none }
-  while first < last and not ends.has(row_start + last) {
-    invariant every x in last + 1..span.last + 1 { not ends.has(row_start + x) }
-
-    last -= 1
-  }
+  while first < last and not ends.has(row_start + last) { last -= 1 }
 
   Span { y: span.y, first, last }
 }
@@ -256,14 +232,12 @@ fn reachable_cells(grid: Grid) -> BitSet {
     if grid.has(cell) and can_reach(grid, cell) { result.has(grid.index_of(cell)) }
   }
 
-  proof grid.indexes_match()
   race = Race.finished(grid)
   cells = grid.cells().filter(cell => Team.all.any(team => race.ticks(team, cell) is not none))
   prove every cell: Cell {
     if grid.has(cell) and can_reach(grid, cell) { cells.has(cell) }
   } by {
     prove grid.cells()[grid.index_of(cell)] == cell
-    prove race.ticks(:a, cell) is not none or race.ticks(:b, cell) is not none
   }
 
   BitSet.of(cells.map(cell => grid.index_of(cell)))

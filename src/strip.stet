@@ -27,7 +27,6 @@ pub fn Strip.around(grid: Grid, from: Cell, to: Cell, spacing: Spacing) -> Strip
     if grid.has(cell) and result.has(grid, cell) { is_near(grid, from, to, spacing, cell) }
   }
 
-  proof grid.indexes_match()
   var rim = cells_on_line(from, to)
   var cells = BitSet.of(rim.map(cell => grid.index_of(cell)))
   for done in 0..spacing {
@@ -37,8 +36,6 @@ pub fn Strip.around(grid: Grid, from: Cell, to: Cell, spacing: Spacing) -> Strip
       invariant are_near(grid, from, to, done + 1, rim, cells)
 
       grid.each_neighbor(cell, neighbor => {
-        invariant are_near(grid, from, to, done + 1, rim, cells)
-
         is_straight = neighbor.x == cell.x or neighbor.y == cell.y
         if is_straight and not grid.is_wall(neighbor) and cells.add(grid.index_of(neighbor)) {
           rim.push(neighbor)

@@ -37,12 +37,9 @@ proof fn none_is_left(search: Search) {
       line.is_shown_by(search.reported, grid, search.spacing)
     }
   } by {
-    grid.indexes_match()
     spec turned = Line { from: line.to, to: line.from }
     prove turned.length_squared() == line.length_squared()
     prove can_see(grid, line.to, line.from)
     prove search.remaining.began_with(line) or search.remaining.began_with(turned)
-    prove line.is_shown_by(search.reported, grid, search.spacing)
-      or turned.is_shown_by(search.reported, grid, search.spacing)
   }
 }
