@@ -16,6 +16,8 @@ fn main() {
     socket = net.connect("127.0.0.1", port)
     var editor = listener.wrap_outgoing(socket.id(), 60s)
     check_longest_paths(edit editor)
+    check_most_sightlines(edit editor)
+    check_verdict_on_unlisted_contacts(edit editor)
     check_edit_during_a_long_call(edit editor)
     check_half_closed_client(port)
     check_oversized_request(edit editor)
@@ -96,6 +98,32 @@ fn check_longest_paths(edit editor: listener.Connection) {
   }
 
   _ = receive(edit editor, "done")
+}
+
+// The largest open room has two billion lines, and reaches the limit on results.
+fn check_most_sightlines(edit editor: listener.Connection) {
+  upload(edit editor, (x, y) => if y == 0 and x < 2 { "AB"[x] } else { '.' })
+  _ = request(edit editor, `{"id":1,"op":"sightlines","map":"m","longer_than":0}`, "started")
+  lengths = List.filled_by(2000, _ => receive(edit editor, "sightline").at("length").float())
+  if lengths[0] != 360.62 or not lengths.reversed().is_sorted() { panic("wrong lengths") }
+  if receive(edit editor, "done").at("has_more").json() != "true" { panic("no line is left") }
+}
+
+// Each of 51 columns of lanes is one place, with over a hundred contacts that b wins. One shorter
+// contact at the top hides most of those from the list, but not from the verdict.
+fn check_verdict_on_unlisted_contacts(edit editor: listener.Connection) {
+  upload(edit editor, (x, y) => match (x, y) {
+    (126, 0) => 'B'
+    (127 | 128, 0) => '#'
+    _ if x == side - 1 or y % 2 == 1 => '.'
+    else => "A.=B#"[x % 5]
+  })
+
+  var message = request(edit editor, `{"id":1,"op":"contacts","map":"m","spacing":256}`, "started")
+  while message.at("type").text() != "done" { message = json.parse(editor.read_line(4 << 20)) }
+  if message.at("verdict").at("b").json() != `{"results":51,"outright":51,"lead":0}` {
+    panic("wrong verdict: {message.at("verdict").json()}")
+  }
 }
 
 // A picket fence splits each view into many beams, which makes for seconds of work.
