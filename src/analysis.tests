@@ -87,10 +87,27 @@ test "the spacing that's asked for never changes a verdict" (seed: u64, spacing:
   expect verdicts.all(verdict => verdict == verdicts[0])
 }
 
+fn check_against_model(rows: [Text], spacing: Spacing) {
+  verdict = verdict_on_contacts(rows, spacing)
+  expect [verdict.a, verdict.b].map(score => (score.results, score.outright, score.lead))
+    == model.contact_scores(rows)
+}
+
 test "a verdict on contacts counts each place once" (seed: u64, spacing: Spacing) {
-  for rows in [stretched_rows(seed), random_rows(seed, 11)] {
-    verdict = verdict_on_contacts(rows, spacing)
-    expect [verdict.a, verdict.b].map(score => (score.results, score.outright, score.lead))
-      == model.contact_scores(rows)
-  }
+  check_against_model(stretched_rows(seed), spacing)
+  check_against_model(random_rows(seed, 11), spacing)
+}
+
+// Drawn maps seldom have these two cases.
+
+test "two contacts are one place even if only one of them is near the other's line" {
+  check_against_model(["....A.....", ".....#..A.", ".....BB#.."], 4)
+  check_against_model(
+    ["..........B", ".....B....=", ".....=B.B..", "A.....A=...", "...........", "..........A"],
+    4,
+  )
+}
+
+test "a contact that a spacing of 4 leaves out is no part of a place" {
+  check_against_model(["BA.B...", "A.=.=.A"], 0)
 }
