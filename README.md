@@ -82,7 +82,7 @@ A request that's refused gets just an `error`. Its `code` is `bad_request`, `bad
 
 The limits are 256 by 256 cells, 64 objectives, 128 bytes in a name, 1,024 maps, 8 open calls on a connection, 2,000 results from a call, and 4 MiB in a request.
 
-The server takes about 10 connections for each GB of its memory, and tells the rest that it's `full`. That isn't memory set aside for them. On the largest maps, 8 calls at once take 50 to 70 MB, and one `contacts` call on alternating `A` and `B` takes 80 MB. Calls that don't fit end with `stopped`.
+The server takes about 10 connections for each GB of its memory, and tells the rest that it's `full`. That isn't memory set aside for them. On the largest maps, 8 calls at once take 50 to 70 MB, or 170 MB if each finds 2,000 sightlines, and one `contacts` call on alternating `A` and `B` takes 80 MB. Calls that don't fit end with `stopped`.
 
 ## What the results mean
 
@@ -105,7 +105,7 @@ B could be at `[0,0]` at tick 30 along the top row, but A sees that row from tic
 
 An open room has many such lines, and a large one can reach the limit. Raise `spacing` or `longer_than` to see all of it.
 
-**Spacing.** A line is left out if both of its ends are within `spacing` steps (4 unless you say) of one that was already reported. Contacts that tie in both players' times and in length are all kept, so that a tie never decides who's favored.
+**Spacing.** A line is left out if both of its ends are within `spacing` steps (4 unless you say) of one that was already reported. These steps are straight, and go around walls. Contacts that tie in both players' times and in length are all kept, so that a tie never decides who's favored.
 
 **Who is `favored`.** It's the side that arrives first, by a `lead` in ticks, or else `even`. But a side wins outright, with no `lead`, if it alone can reach the objective, or it alone has cover at the contact. The `verdict` of a complete `arrivals` or `contacts` call goes to the side with more results, then more outright wins, then the greater total lead.
 
@@ -121,12 +121,17 @@ These times were measured on 256 by 256 maps, one call at a time. They aren't li
 |-|-|-|
 | `visible` | Any that was tried | 2 to 8 ms |
 | `arrivals` | Any that was tried | 0.1 s or less |
-| `contacts`, `sightlines` | Open or cluttered, with small starting areas | 3 s or less |
-| `contacts`, `sightlines` | A field of scattered pillars | 15 to 20 s |
+| `contacts` | Open or cluttered, with small starting areas | 3 s or less |
+| `contacts` | A field of scattered pillars | 15 to 20 s |
 | `contacts` | The left half all `A`, and the right half all `B` | 30 s |
 | `contacts` | `A` and `B` alternating, with some pillars or low cover | 40 s, the slowest found |
+| `sightlines` | Cluttered, or a town of streets | 1 s or less |
+| `sightlines` | Open | 5 s |
+| `sightlines` | Scattered pillars, or a picket fence | 15 to 25 s |
+| `sightlines` | Open, with a `spacing` of 10 and a `longer_than` of 0 | 25 s |
+| `sightlines` | Pillars or a fence, with a `spacing` of 9 and a `longer_than` of 0 | 60 s, the slowest found |
 
-The time for `contacts` grows with the number of pairs of opposing starting cells that see each other, and it sends no contact until it has looked at them all.
+The time for `contacts` grows with the number of pairs of opposing starting cells that see each other, and it sends no contact until it has looked at them all. Its verdict adds a second at most. `sightlines` is slowest on open ground, with the smallest `spacing` that gets through most of the map before it reaches the limit.
 
 ## What's proved, and what's tested
 
@@ -137,9 +142,11 @@ The time for `contacts` grows with the number of pairs of opposing starting cell
 - A contact's players see each other, and its tick is the later of their times. Each time is the soonest that the team can be in that cell without being seen on the way.
 - Contacts are found earliest first. No two players can see each other before the first one, or at all if there's none.
 - A sightline's ends see each other, and are farther apart than `longer_than`.
+- Unless `has_more` is true, every line that's too long, between cells that either team can reach, has both ends within `spacing` steps of a reported one that's at least as long.
 - If a mirror image or a half turn just swaps the teams, each is as quick to an objective as the other is to its image.
 - What's said above of a view or a result holds for the version of the map that its message names. Every open call holds the current version of the map that it asked for, and results that come after it has ended are dropped.
 - Changing a tile or an objective gives the map a new version, and the region that's worked out holds that cell. Each open call on that map ends with exactly one `outdated`, which has that version and region, or the whole map if it was deleted. No other call is touched.
+- An upload that names a version is refused unless the map is at that version. A refused upload changes no map and ends no call.
 
 The proofs begin with a request and a map that have been read, and end with a message in a client's queue. They don't show that a call finishes.
 
@@ -148,10 +155,10 @@ The proofs begin with a request and a map that have been read, and end with a me
 - The version and the query that a worker used are compared with those of the open call.
 
 **Only tested:**
-- Against slow, plain versions on drawn maps of up to about 650 cells: that a contact's paths are the unseen ones, where its opponent is put, which later contacts and which sightlines are reported, and who has cover. So are sightlines' order and `length`, and that players can reach their ends.
+- Against slow, plain versions on drawn maps of up to about 650 cells: that a contact's paths are the unseen ones, where its opponent is put, which later contacts are reported, and who has cover. So are sightlines' order and `length`, that players can reach their ends, and that those which `spacing` hides are left out.
 - That the results are the same wherever a search pauses.
-- Who is favored at a contact, the verdict, and that a symmetric map's verdicts on arrivals and contacts favor neither side.
-- That a request which names a version is refused on any other.
+- Who is favored at a contact, the verdicts and their places, that `spacing` never changes a verdict, and that a symmetric map's verdicts on arrivals and contacts favor neither side.
+- That a request which names a version is refused on any other, apart from what's proved of uploads. So are the `code` of a refusal, and that an upload on the right version is stored.
 - That a region is the smallest one, and that an edit places the tiles that it names.
 - That every result that's found is queued and sent in order, even with editors that race or stop reading.
 - That a call ends with `stopped` if its worker is canceled, or the built server runs out of memory.
