@@ -14,6 +14,8 @@ None.
 8. Unless `has_more` is true, every line that's too long has both ends within `spacing` steps of a reported one that's at least as long.
 9. The `spacing` that I ask for never changes a verdict.
 10. An upload that names a version never replaces any other version.
+11. An approach has a legal path of exactly its `ticks` and `exposed`, and no legal route within `slack` is less exposed.
+12. No starting cell is exposed sooner than `spawn` says.
 
 ## Other rules
 - Any change to a map ends all of its open calls, however far the change is from their results.
@@ -25,7 +27,8 @@ None.
 - A wall may cover an objective, which nobody can then reach. Nothing is visible from inside a wall.
 - A player can stand on any tile but a wall, and players don't block each other.
 - A drop only limits movement, and doesn't affect sight.
-- Sightlines begin to arrive only once the whole map has been surveyed.
+- Sightlines, and the `spawn` of an `approaches` call, begin to arrive only once the whole map has been surveyed.
+- A runner's starting cell isn't a step, so it never counts toward `exposed`, even if it's exposed at tick 0.
 - An unknown field is refused, and so is a field or an objective that's given twice. If that's the `id`, the error has the last one.
 - A line that isn't JSON with an integer `id` is refused, and closes the connection. A last line with no newline is ignored.
 - The error for an id that's in use has no `id`, so that it isn't taken for the end of the open call.
