@@ -245,3 +245,22 @@ pub fn contact_scores(rows: [Text]) -> List<(Int, Int, Int)> {
     (leads.size, leads.count(lead => lead is none), leads.sum(lead => lead else 0))
   })
 }
+
+// The watcher of each cell in which a player of this team is ever exposed.
+pub fn watchers(rows: [Text], team: Team) -> Map<Cell, Visit> {
+  opponent: Team = if team is :a { :b } else { :a }
+  visits = arrivals(rows, opponent).map((cell, tick) => Visit { team: opponent, cell, tick })
+  var found = Map<Cell, Visit>()
+  for player in cells(rows) {
+    found[player] = visits
+        .sorted_by(
+          visit => (visit.tick, length_squared(visit.cell, player), visit.cell.y, visit.cell.x)
+        )
+        .first_where(
+          visit => sees(rows, player, visit.cell) and not has_cover(rows, player, visit.cell)
+        )
+      else continue
+  }
+
+  found
+}

@@ -1,6 +1,7 @@
 // Maps for the tests of every module.
 import random
 import ./arena { Arena, Name }
+import ./exposure { Exposure }
 import ./grid { Cell, Grid }
 
 pub fn grid_of(rows: [Str]) -> Grid { Grid.parse(rows.map(row => "{row}")) }
@@ -12,6 +13,12 @@ pub fn arena_of(rows: [Str], objectives: [(Str, Cell)] = []) -> Arena {
 }
 
 pub fn arena_of_texts(rows: [Text]) -> Arena { Arena(Grid.parse(rows), Map()) }
+
+pub fn surveyed(grid: Grid) -> Exposure {
+  var exposure = Exposure(grid)
+  while not exposure.is_complete() { exposure.survey_next_row() }
+  exposure
+}
 
 // Returns a map of up to `max_side` rows and columns, from nearly empty to very cluttered.
 pub fn random_rows(seed: u64, max_side: Int) -> List<Text> {

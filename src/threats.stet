@@ -1,0 +1,67 @@
+// The places from which a team can catch a player in the open, and which of them comes first.
+import ./cover
+import ./grid { Cell, Coordinate, Grid, Team }
+import ./movement { Ticks }
+import ./race { Race }
+import ./sight { Span }
+
+const window = 16
+
+// An opponent's earliest arrival at a cell that sees a player who has no cover from it.
+pub data Threat { at: Cell, ticks: Ticks }
+
+fn Threat.is_before(self, other: Threat, player: Cell) -> Bool {
+  if @ticks != other.ticks { return @ticks < other.ticks }
+  (@at.distance_squared(player), @at.y, @at.x)
+    < (other.at.distance_squared(player), other.at.y, other.at.x)
+}
+
+// A team's earliest arrival at a cell, and the soonest in the `window` cells from there eastward.
+data Post { ticks: i32?, soonest_ahead: i32? }
+
+// One team's arrivals, laid out so that a search can skip the ground that it reaches too late.
+pub type Posts { rows: List<List<Post>> }
+
+pub fn Posts.new(race: Race, team: Team) -> Posts {
+  Posts { rows: List.filled_by(race.grid.height, y => row_posts(race, team, y)) }
+}
+
+fn row_posts(race: Race, team: Team, y: Coordinate) -> List<Post> {
+  times =
+    List.filled_by(race.grid.width, x => race.ticks(team, Cell(x, y)).map(ticks => i32(ticks)))
+  List.filled_by(times.size, x => Post {
+    ticks: times[x],
+    soonest_ahead: times[x..].first_items(window).filter_map(ticks => ticks).min(),
+  })
+}
+
+// Returns the threat in a player's view that's reached soonest, then the nearest, then the first in
+// reading order.
+pub fn Posts.first_threat(self, grid: Grid, player: Cell, view: [Span]) -> Threat? {
+  var first: Threat? = none
+  for span in view {
+    row = @rows[span.y]
+    var x: Int = span.first
+    while x <= span.last {
+      post = row[x]
+      if not may_match(post.soonest_ahead, first) {
+        x += window
+        continue
+      }
+
+      if post.ticks is some(ticks) {
+        threat = Threat { at: Cell(x, span.y), ticks }
+        is_better = if first is some(best) { threat.is_before(best, player) } else { true }
+        if is_better and not cover.protects(grid, player, threat.at) { first = threat }
+      }
+
+      x += 1
+    }
+  }
+
+  first
+}
+
+fn may_match(arrival: i32?, threat: Threat?) -> Bool {
+  arrival is some(ticks) and if threat is some(best) { ticks <= best.ticks } else { true }
+}
