@@ -1,5 +1,6 @@
 // The work of one background call, cut into short turns. It sees one version of one map, and has no
 // way to reach another.
+import ./approaches { Finding }
 import ./arena { Arena }
 import ./arrivals
 import ./contacts
@@ -9,11 +10,15 @@ import ./protocol { Body, ContactsQuery, Limit, SightlinesQuery, Summary, Target
 import ./sightings { can_ever_meet, can_meet_by }
 import ./sightlines { Line, is_too_long, show_all }
 
-pub type Query = arrivals(Target) | contacts(ContactsQuery) | sightlines(SightlinesQuery)
+pub type Query =
+  | arrivals(Target)
+  | contacts(ContactsQuery)
+  | sightlines(SightlinesQuery)
+  | approaches(Target)
 
 pub fn Query.target(self) -> Target {
   match self {
-    :arrivals(target) => target
+    :arrivals(target) | :approaches(target) => target
     :contacts(query) => Target { map: query.map, version: query.version }
     :sightlines(query) => Target { map: query.map, version: query.version }
   }
@@ -29,17 +34,29 @@ pub spec fn Query.allows(self, arena: Arena, body: Body) -> Bool {
     (:arrivals(_), :done(summary)) => summary.count == arena.objectives.size
     (:contacts(_), :done(summary)) => summary.count > 0 or not can_ever_meet(arena.grid)
     (:sightlines(_), :done(_)) => true
+    (:approaches(_), :spawn(_) | :done(_)) => true
     else => false
   }
 }
 
-type Search = arrivals(arrivals.Search) | contacts(contacts.Search) | sightlines(sightlines.Search)
+type Search =
+  | arrivals(arrivals.Search)
+  | contacts(contacts.Search)
+  | sightlines(sightlines.Search)
+  | approaches(approaches.Search)
 
 fn Search.advance(edit self) -> Progress<Body> {
   match edit self {
     :arrivals(search) => search.advance().map(found => Body.arrival(found))
     :contacts(search) => search.advance().map(found => Body.contact(found))
     :sightlines(search) => search.advance().map(found => Body.sightline(found))
+    :approaches(search) => search.advance().map(found => body_of(found))
+  }
+}
+
+fn body_of(take finding: Finding) -> Body {
+  match take finding {
+    :spawn(found) => :spawn(found)
   }
 }
 
@@ -49,6 +66,7 @@ fn Search.verdict(self) -> Verdict? {
     :arrivals(search) => search.verdict
     :contacts(search) => search.verdict()
     :sightlines(_) => none
+    :approaches(search) => search.verdict
   }
 }
 
@@ -67,6 +85,7 @@ pub type Analysis {
     (:sightlines(query), :sightlines(search)) => identical(search.grid(), @arena.grid)
       and search.longer_than() == query.longer_than
       and search.spacing == query.spacing
+    (:approaches(_), :approaches(_)) => true
     else => false
   }
 
@@ -84,6 +103,7 @@ pub fn Analysis.new(arena: Arena, query: Query) -> Analysis uses nothing {
     :contacts(asked) => (:contacts(contacts.Search(arena.grid, asked.spacing)), asked.limit)
     :sightlines(asked) =>
       (:sightlines(sightlines.Search(arena.grid, asked.longer_than, asked.spacing)), asked.limit)
+    :approaches(_) => (:approaches(approaches.Search(arena)), none)
   }
 
   Analysis { arena: proof_only(arena), query: proof_only(query), search, limit }

@@ -54,15 +54,6 @@ pub proof fn images_favor_opposite_sides(
   }
 }
 
-fn edge(a: Route?, b: Route?) -> Edge {
-  match (a?.ticks, b?.ticks) {
-    (some(a_ticks), some(b_ticks)) => favor.by_time(a_ticks, b_ticks)
-    (some(_), none) => favor.outright(:a)
-    (none, some(_)) => favor.outright(:b)
-    (none, none) => Edge { favored: :even, lead: none }
-  }
-}
-
 pub type Search {
   race: Frozen<Race>,
   objectives: Map<Name, Cell>,
@@ -101,7 +92,7 @@ pub fn Search.advance(edit self) -> Progress<Arrival> {
   (objective, at) = (@objectives.key_at(@done_count), @objectives.value_at(@done_count))
   @done_count += 1
   (a, b) = (@race.route(:a, at), @race.route(:b, at))
-  arrival = Arrival { objective, at, edge: Flat(edge(a, b)), a, b }
+  arrival = Arrival { objective, at, edge: Flat(favor.by_fewer_ticks(a?.ticks, b?.ticks)), a, b }
   @verdict.add(arrival.edge.value)
   :found(arrival)
 }

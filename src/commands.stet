@@ -25,6 +25,7 @@ pub fn run(client: ClientId, id: RequestId, command: Command) fails Refusal {
     :arrivals(target) => open(client, id, :arrivals(target))
     :contacts(query) => open(client, id, :contacts(query))
     :sightlines(query) => open(client, id, :sightlines(query))
+    :approaches(query) => open(client, id, :approaches(query))
     :cancel(request) => reply(client, cancel(client, id, request.call))
   }
 }

@@ -4,7 +4,7 @@ import ./movement { Ticks }
 
 pub type Favored = a | b | even
 
-// `lead` is how much sooner the favored side arrives. It's none if that side wins outright,
+// `lead` is how many ticks the favored side is ahead by. It's none if that side wins outright,
 // whatever the times.
 pub data Edge { favored: Favored, lead: Ticks? }
 
@@ -14,6 +14,16 @@ pub fn by_time(a: Ticks, b: Ticks) -> Edge {
 
 pub fn outright(team: Team) -> Edge {
   Edge { favored: if team is :a { :a } else { :b }, lead: none }
+}
+
+// A side whose ticks are none loses outright, unless the other's are too.
+pub fn by_fewer_ticks(a: Ticks?, b: Ticks?) -> Edge {
+  match (a, b) {
+    (some(a_ticks), some(b_ticks)) => by_time(a_ticks, b_ticks)
+    (some(_), none) => outright(:a)
+    (none, some(_)) => outright(:b)
+    (none, none) => Edge { favored: :even, lead: none }
+  }
 }
 
 // The results that favor one side. Scores are compared by their fields, in this order.

@@ -96,6 +96,7 @@ test "a request that names a version is carried out only on that version" {
     (`"op":"arrivals"`, "done"),
     (`"op":"contacts"`, "done"),
     (`"op":"sightlines","longer_than":1`, "done"),
+    (`"op":"approaches"`, "done"),
   )
   start = `{"id":1,"map":"m",` + fields
   with_server(() => {
@@ -364,6 +365,24 @@ test "an answer that its limit cuts short says so, and has no verdict" {
     _ = send("editor", upload_request("m", ["A=.B", "####", "A.=B"]))
     expect send("editor", `{"id":1,"op":"contacts","map":"m","limit":1}`)[2..]
       == [`{"type":"done","id":1,"version":1,"count":1,"has_more":true}`]
+  })
+}
+
+const approaches = `{"id":1,"op":"approaches","map":"m"}`
+
+test "a team that's overlooked in its spawn isn't favored for being there first" {
+  with_server(() => {
+    _ = send("editor", upload_request("m", ["AA.........", "##########.", "##########B"]))
+    expect send("editor", approaches) == [
+      `{"type":"started","id":1,"version":1}`,
+      `{"type":"spawn","id":1,"version":1,"favored":"b","lead":70,`
+        + `"a":{"at":[1,0],"tick":20,"watcher":{"at":[10,0],"ticks":20,`
+        + `"path":[[10,2],[10,1],[10,0]]}},`
+        + `"b":{"at":[10,2],"tick":90,"watcher":{"at":[10,0],"ticks":90,`
+        + `"path":[[1,0],[2,0],[3,0],[4,0],[5,0],[6,0],[7,0],[8,0],[9,0],[10,0]]}}}`,
+      `{"type":"done","id":1,"version":1,"count":1,"has_more":false,"verdict":{"favored":"b",`
+        + `"a":{"results":0,"outright":0,"lead":0},"b":{"results":1,"outright":0,"lead":70}}}`,
+    ]
   })
 }
 

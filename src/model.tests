@@ -264,3 +264,11 @@ pub fn watchers(rows: [Text], team: Team) -> Map<Cell, Visit> {
 
   found
 }
+
+// The team's first starting cell to be exposed, and its watcher.
+pub fn overlook(rows: [Text], team: Team) -> (Cell, Visit)? {
+  watchers(rows, team)
+    .map((cell, watcher) => (cell, watcher))
+    .filter(((cell, _)) => rows[cell.y][cell.x] == "AB"[Int(team)])
+    .min_by(((cell, watcher)) => (watcher.tick, length_squared(cell, watcher.cell), cell.y, cell.x))
+}

@@ -10,6 +10,7 @@ import ./refusal { Refusal }
 import ./region { Region }
 import ./sight { Span }
 import ./sightlines { Length, Sightline }
+import ./spawn { Spawn }
 import ./strip { Spacing }
 
 const max_results = 2000
@@ -33,6 +34,7 @@ pub type Command =
   | arrivals(Target)
   | contacts(ContactsQuery)
   | sightlines(SightlinesQuery)
+  | approaches(Target)
   | cancel(Cancel)
 
 pub Command is Json { tag = :member("op") }
@@ -80,6 +82,7 @@ pub type Body =
   | arrival(Arrival)
   | contact(Contact)
   | sightline(Sightline)
+  | spawn(Spawn)
   | done(Summary)
   | outdated(Outdated)
   | canceled
@@ -101,13 +104,15 @@ pub data Outdated { new_version: Version?, changed: Region }
 // Whether this is the last message under its id.
 pub fn Body.ends_call(self) -> Bool {
   match self {
-    :started | :arrival(_) | :contact(_) | :sightline(_) => false
+    :started | :arrival(_) | :contact(_) | :sightline(_) | :spawn(_) => false
     :stored(_) | :map(_) | :deleted | :maps(_) | :view(_) | :cancel_result(_) => true
     :done(_) | :outdated(_) | :canceled | :error(_) => true
   }
 }
 
-pub spec fn Body.is_result(self) -> Bool { self is :arrival(_) | :contact(_) | :sightline(_) }
+pub spec fn Body.is_result(self) -> Bool {
+  self is :arrival(_) | :contact(_) | :sightline(_) | :spawn(_)
+}
 
 pub fn Message.new(id: RequestId?, version: Version?, take body: Body) -> Message {
   Message { id, version, body: Flat(body) }
