@@ -272,3 +272,33 @@ pub fn overlook(rows: [Text], team: Team) -> (Cell, Visit)? {
     .filter(((cell, _)) => rows[cell.y][cell.x] == "AB"[Int(team)])
     .min_by(((cell, watcher)) => (watcher.tick, length_squared(cell, watcher.cell), cell.y, cell.x))
 }
+
+// The exposed ticks, and then the ticks, of the least exposed route to each cell that the team can
+// reach. It tries every step from every cell at every tick.
+pub fn approaches(rows: [Text], team: Team, slack: Int) -> Map<Cell, (Int, Int)> {
+  (fastest, watched) = (arrivals(rows, team), watchers(rows, team))
+  last_tick = (fastest.values().max() else 0) + slack
+  var least = List.filled(last_tick + 1, Map<Cell, Int>()), best = Map<Cell, (Int, Int)>()
+  least[0] = Map.of(fastest.keys().filter(cell => fastest.get(cell) == 0), cell => (cell, 0))
+  for tick in 0..=last_tick {
+    for from, exposed in copy least[tick] {
+      if fastest.get(from) is some(ticks) and tick <= ticks + slack {
+        best[from] = min((exposed, tick), best.get(from) else (exposed, tick))
+      }
+
+      for to in neighbors(rows, from) {
+        ticks = step(rows, from, to) else continue
+        end = tick + ticks
+        if end > last_tick { continue }
+        total = exposed + if is_exposed(watched, to, end) { ticks } else { 0 }
+        least[end][to] = min(total, least[end].get(to) else total)
+      }
+    }
+  }
+
+  best
+}
+
+pub fn is_exposed(watched: Map<Cell, Visit>, cell: Cell, tick: Int) -> Bool {
+  watched.get(cell) is some(watcher) and watcher.tick <= tick
+}
