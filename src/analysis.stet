@@ -6,7 +6,7 @@ import ./arrivals
 import ./contacts
 import ./favor { Verdict }
 import ./progress { Progress }
-import ./protocol { Body, ContactsQuery, Limit, SightlinesQuery, Summary, Target }
+import ./protocol { ApproachesQuery, Body, ContactsQuery, Limit, SightlinesQuery, Summary, Target }
 import ./sightings { can_ever_meet, can_meet_by }
 import ./sightlines { Line, is_too_long, show_all }
 
@@ -14,13 +14,14 @@ pub type Query =
   | arrivals(Target)
   | contacts(ContactsQuery)
   | sightlines(SightlinesQuery)
-  | approaches(Target)
+  | approaches(ApproachesQuery)
 
 pub fn Query.target(self) -> Target {
   match self {
-    :arrivals(target) | :approaches(target) => target
+    :arrivals(target) => target
     :contacts(query) => Target { map: query.map, version: query.version }
     :sightlines(query) => Target { map: query.map, version: query.version }
+    :approaches(query) => Target { map: query.map, version: query.version }
   }
 }
 
@@ -34,7 +35,7 @@ pub spec fn Query.allows(self, arena: Arena, body: Body) -> Bool {
     (:arrivals(_), :done(summary)) => summary.count == arena.objectives.size
     (:contacts(_), :done(summary)) => summary.count > 0 or not can_ever_meet(arena.grid)
     (:sightlines(_), :done(_)) => true
-    (:approaches(_), :spawn(_) | :done(_)) => true
+    (:approaches(_), :spawn(_) | :approach(_) | :done(_)) => true
     else => false
   }
 }
@@ -57,6 +58,7 @@ fn Search.advance(edit self) -> Progress<Body> {
 fn body_of(take finding: Finding) -> Body {
   match take finding {
     :spawn(found) => :spawn(found)
+    :approach(found) => :approach(found)
   }
 }
 
@@ -103,7 +105,7 @@ pub fn Analysis.new(arena: Arena, query: Query) -> Analysis uses nothing {
     :contacts(asked) => (:contacts(contacts.Search(arena.grid, asked.spacing)), asked.limit)
     :sightlines(asked) =>
       (:sightlines(sightlines.Search(arena.grid, asked.longer_than, asked.spacing)), asked.limit)
-    :approaches(_) => (:approaches(approaches.Search(arena)), none)
+    :approaches(asked) => (:approaches(approaches.Search(arena, asked.slack)), none)
   }
 
   Analysis { arena: proof_only(arena), query: proof_only(query), search, limit }

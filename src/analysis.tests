@@ -3,6 +3,7 @@ import ./arena { Name }
 import ./grid { Cell, Grid }
 import ./model
 import ./samples { arena_of_texts, random_rows, stretched_rows }
+import ./stealth { Slack }
 import ./strip { Spacing }
 import ./symmetry { Symmetry }
 
@@ -68,10 +69,15 @@ fn verdict_on(arena: Arena, query: Query) -> Verdict {
 test "an arena that's the same for both teams gives them the same score" (
   seed: u64,
   symmetry: Symmetry,
+  slack: Slack,
 ) {
   arena = fair_arena(seed, symmetry)
   claim symmetry.fits(arena.grid)
-  for query in [Query.arrivals(Target { map: "m" }), :contacts(ContactsQuery { map: "m" })] {
+  for query in [
+    Query.arrivals(Target { map: "m" }),
+    :contacts(ContactsQuery { map: "m" }),
+    :approaches(ApproachesQuery { map: "m", slack }),
+  ] {
     verdict = verdict_on(arena, query)
     expect verdict.favored is :even and verdict.a == verdict.b
   }

@@ -1,6 +1,7 @@
 // What clients and the server say to each other. Each line is one JSON object.
 import format { Flat }
 import json { Json }
+import ./approaches { Approach }
 import ./arena { Name, Placement }
 import ./arrivals { Arrival }
 import ./contacts { Contact }
@@ -11,10 +12,12 @@ import ./region { Region }
 import ./sight { Span }
 import ./sightlines { Length, Sightline }
 import ./spawn { Spawn }
+import ./stealth { Slack }
 import ./strip { Spacing }
 
 const max_results = 2000
 const default_spacing = 4
+const default_slack = 100
 
 // The client chooses a request's id, and every message that answers the request carries it.
 pub type RequestId = Int
@@ -34,7 +37,7 @@ pub type Command =
   | arrivals(Target)
   | contacts(ContactsQuery)
   | sightlines(SightlinesQuery)
-  | approaches(Target)
+  | approaches(ApproachesQuery)
   | cancel(Cancel)
 
 pub Command is Json { tag = :member("op") }
@@ -70,6 +73,8 @@ pub data SightlinesQuery {
   limit: Limit = max_results,
 }
 
+pub data ApproachesQuery { map: Name, version: Version? = none, slack: Slack = default_slack }
+
 pub data Message is Json { id: RequestId? = none, version: Version? = none, body: Flat<Body> }
 
 pub type Body =
@@ -83,6 +88,7 @@ pub type Body =
   | contact(Contact)
   | sightline(Sightline)
   | spawn(Spawn)
+  | approach(Approach)
   | done(Summary)
   | outdated(Outdated)
   | canceled
@@ -104,14 +110,14 @@ pub data Outdated { new_version: Version?, changed: Region }
 // Whether this is the last message under its id.
 pub fn Body.ends_call(self) -> Bool {
   match self {
-    :started | :arrival(_) | :contact(_) | :sightline(_) | :spawn(_) => false
+    :started | :arrival(_) | :contact(_) | :sightline(_) | :spawn(_) | :approach(_) => false
     :stored(_) | :map(_) | :deleted | :maps(_) | :view(_) | :cancel_result(_) => true
     :done(_) | :outdated(_) | :canceled | :error(_) => true
   }
 }
 
 pub spec fn Body.is_result(self) -> Bool {
-  self is :arrival(_) | :contact(_) | :sightline(_) | :spawn(_)
+  self is :arrival(_) | :contact(_) | :sightline(_) | :spawn(_) | :approach(_)
 }
 
 pub fn Message.new(id: RequestId?, version: Version?, take body: Body) -> Message {

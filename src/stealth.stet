@@ -51,7 +51,7 @@ pub type Stealth {
   trail: Trail = Trail(),
 }
 
-pub fn Stealth.new(exposure: Exposure, team: Team, slack: Slack) -> Stealth {
+pub fn Stealth.new(take exposure: Exposure, team: Team, slack: Slack) -> Stealth {
   require exposure.is_complete()
 
   grid = exposure.grid()
