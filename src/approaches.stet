@@ -35,7 +35,7 @@ pub fn Search.advance(edit self) -> Progress<Finding> {
     :surveying(exposure) if not exposure.is_complete() => exposure.survey_next_row()
     :surveying(exposure) => {
       found = Spawn(exposure)
-      @stage = :routing(Stealth(exposure, :a, @slack), Stealth(exposure, :b, @slack))
+      @stage = :routing(Stealth(copy exposure, :a, @slack), Stealth(copy exposure, :b, @slack))
       @verdict.add(found.edge.value)
       return :found(:spawn(found))
     }

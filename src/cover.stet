@@ -1,5 +1,5 @@
 // Low cover doesn't block a standing player's sight, but one who is right behind it can duck.
-import ./grid { Cell, Grid }
+import ./grid { Cell, Grid, max_side }
 import ./sight { Span, line_touches }
 
 // Whether the line to `threat` touches low cover beside `player`. Cover that the threat stands on
@@ -12,6 +12,15 @@ pub fn protects(grid: Grid, player: Cell, threat: Cell) -> Bool {
   })
 
   is_behind_cover and grid.get(player) != :low_cover
+}
+
+// If the player has cover from `threat`, that holds eastward along its row, at least as far as the
+// column that's returned. Each cell beside the player shelters a wedge, and this is where one ends.
+pub fn shelter_end(player: Cell, threat: Cell) -> Int {
+  depth = (threat.y - player.y).abs()
+  if depth <= 1 { return threat.x }  // In these rows, a threat may stand on the cover.
+  ends = [-depth, (-depth).floor_div(3), depth, 3 * depth]
+  player.x + (ends.first_where(end => player.x + end >= threat.x) else max_side)
 }
 
 // Returns the cells of a view in which a player has cover from the viewer.

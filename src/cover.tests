@@ -17,3 +17,16 @@ test "cover agrees with a walk along the line" (seed: u64) {
     }
   }
 }
+
+test "cover lasts to the end of its shelter" {
+  (player, beside) = (Cell(12, 4), Cell(each(11..=13), each(3..=5)))
+  var grid = grid_of(List<Str>.filled(9, "........................."))
+  grid.set(beside, :low_cover)
+  for threat in grid.cells().filter(cell => protects(grid, player, cell)) {
+    end = shelter_end(player, threat)
+    expect end >= threat.x
+    for x in threat.x..=min(end, grid.width - 1) {
+      expect protects(grid, player, Cell(x, threat.y))
+    }
+  }
+}

@@ -44,15 +44,19 @@ pub fn Posts.first_threat(self, grid: Grid, player: Cell, view: [Span]) -> Threa
     var x: Int = span.first
     while x <= span.last {
       post = row[x]
-      if not may_match(post.soonest_ahead, first) {
+      nearest = Cell(player.x.clamp(x, x + window - 1), span.y)
+      if not would_be_first(player, nearest, post.soonest_ahead, first) {
         x += window
         continue
       }
 
-      if post.ticks is some(ticks) {
-        threat = Threat { at: Cell(x, span.y), ticks }
-        is_better = if first is some(best) { threat.is_before(best, player) } else { true }
-        if is_better and not cover.protects(grid, player, threat.at) { first = threat }
+      at = Cell(x, span.y)
+      if post.ticks is some(ticks) and would_be_first(player, at, ticks, first) {
+        if cover.protects(grid, player, at) {
+          x = cover.shelter_end(player, at)
+        } else {
+          first = Threat { at, ticks }
+        }
       }
 
       x += 1
@@ -62,6 +66,7 @@ pub fn Posts.first_threat(self, grid: Grid, player: Cell, view: [Span]) -> Threa
   first
 }
 
-fn may_match(arrival: i32?, threat: Threat?) -> Bool {
-  arrival is some(ticks) and if threat is some(best) { ticks <= best.ticks } else { true }
+inline fn would_be_first(player: Cell, at: Cell, arrival: i32?, first: Threat?) -> Bool {
+  ticks = arrival else return false
+  if first is some(other) { Threat { at, ticks }.is_before(other, player) } else { true }
 }
