@@ -797,6 +797,54 @@ fn check_sightlines(rows: [Text], spacing: Int, version: Int) {
   expect search.advance(Int.max_value()) is :finished
 }
 
+fn check_watcher(rows: [Text], watcher: json.Node, expected: model.Visit) {
+  expect cell_from(watcher.at("at")) == expected.cell
+  expect walked_ticks(rows, expected.team, watcher, expected.cell) == expected.tick
+}
+
+// Walks a run's path in the model, and returns its exposed ticks and its ticks.
+fn walked_cost(rows: [Text], team: Team, run: json.Node, goal: Cell) -> (Int, Int) {
+  (path, watched) = (run.at("path").list(cell_from), model.watchers(rows, team))
+  var tick = 0, exposed = 0, exposed_at = List<Cell>()
+  for at in 1..path.size {
+    ticks = model.step(rows, path[at - 1], path[at]) else panic("the step isn't legal")
+    tick += ticks
+    if model.is_exposed(watched, path[at], tick) {
+      exposed += ticks
+      exposed_at.push(path[at])
+    }
+  }
+
+  expect run.at("exposed").int() == exposed and run.at("exposed_at").list(cell_from) == exposed_at
+  if exposed_at.first() is some(first) {
+    check_watcher(rows, run.at("watcher"), watched.get(first) else panic("no watcher"))
+  } else {
+    expect run.get("watcher") is none
+  }
+
+  (exposed, walked_ticks(rows, team, run, goal))
+}
+
+fn check_approaches(rows: [Text], objectives: [Cell], slack: Int, version: Int) {
+  results = results_of(approaches.replace("}", ",\"slack\":{slack}}"), version)
+  expect results[1..].map(result => cell_from(result.at("at"))) == objectives
+  for team in Team.all {
+    if model.overlook(rows, team) is some((at, watcher)) {
+      overlook = results[0].at(team.name)
+      expect cell_from(overlook.at("at")) == at and overlook.at("tick").int() == watcher.tick
+      check_watcher(rows, overlook.at("watcher"), watcher)
+    } else {
+      expect results[0].root().get(team.name) is none
+    }
+
+    expected = model.approaches(rows, team, slack)
+    for at, result in results[1..] {
+      cost = result.root().get(team.name).map(run => walked_cost(rows, team, run, objectives[at]))
+      expect cost == expected.get(objectives[at])
+    }
+  }
+}
+
 type SmallSpacing = Int where 0 <= it <= 2
 
 test "each version of a drawn map gets its own results" (seed: u32, spacing: SmallSpacing) {
@@ -809,6 +857,7 @@ test "each version of a drawn map gets its own results" (seed: u32, spacing: Sma
       check_arrivals(rows, objectives, version)
       check_contacts(rows, spacing, version)
       check_sightlines(rows, spacing, version)
+      check_approaches(rows, objectives, 20 * spacing, version)
     }
   })
 }

@@ -46,6 +46,29 @@ test "no route within the slack is less exposed, or as exposed and quicker" (
   check_against_model(stretched_rows(seed), team, slack % 40)
 }
 
+// Team B's players are penned in above and below, and each sees only the far side of the corridor.
+// So every change of side costs a few ticks and saves a few, which drawn maps seldom offer.
+const slalom: List<Text> = [
+  "###B###B###B###B###B##",
+  "###^###^###^###^###^##",
+  "###=###=###=###=###=##",
+  "A.....................",
+  "#.....................",
+  "#####=###=###=###=####",
+  "#####v###v###v###v####",
+  "#####B###B###B###B####",
+]
+
+test "a slalom agrees with the model, at every slack that matters" {
+  check_against_model(slalom, :a, each(0..40))
+}
+
+test "each detour is taken once there's slack for it" {
+  detours = each(0..=4)
+  expect cost(slalom.map(row => row[..]), 8 * detours, Cell(21, 3))
+    == (210 + 8 * detours, 40 - 10 * detours)
+}
+
 test "the runs are the same wherever a search pauses" (seed: u64, team: Team, slack: Slack) {
   grid = Grid.parse(random_rows(seed, 12))
   (paused, unpaused) = (finished(grid, team, slack, 1), finished(grid, team, slack, 1 << 30))

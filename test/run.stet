@@ -16,9 +16,14 @@ fn main() {
     socket = net.connect("127.0.0.1", port)
     var editor = listener.wrap_outgoing(socket.id(), 60s)
     check_longest_paths(edit editor)
+    check_most_approaches(edit editor)
     check_most_sightlines(edit editor)
     check_verdict_on_unlisted_contacts(edit editor)
-    check_edit_during_a_long_call(edit editor)
+    check_edit_during_a_long_call(edit editor, `{"id":1,"op":"approaches","map":"m"}`)
+    check_edit_during_a_long_call(
+      edit editor,
+      `{"id":1,"op":"sightlines","map":"m","longer_than":9}`,
+    )
     check_half_closed_client(port)
     check_oversized_request(edit editor)
   })
@@ -98,6 +103,38 @@ fn check_longest_paths(edit editor: listener.Connection) {
   }
 
   _ = receive(edit editor, "done")
+
+  // Team B is always a step ahead, so it can watch every step of the way.
+  _ = request(edit editor, `{"id":1,"op":"approaches","map":"m","slack":500}`, "started")
+  _ = receive(edit editor, "spawn")
+  for x in 0..64 {
+    steps = 128 * 255 + 127 * 2 - x
+    if receive(edit editor, "approach").at("a").at("exposed").int() != 10 * steps {
+      panic("wrong exposure")
+    }
+  }
+
+  _ = receive(edit editor, "done")
+}
+
+// Every cell sees every other, and half of them have cover on all sides. So a runner is safe on the
+// floor until the other team can be beside it, and is exposed on each piece of cover.
+fn check_most_approaches(edit editor: listener.Connection) {
+  upload(edit editor, (x, y) => match (x, y) {
+    (0, 254) => 'A'
+    (255, 1) => 'B'
+    else => ".="[(x + y) % 2]
+  })
+
+  _ = request(edit editor, `{"id":1,"op":"approaches","map":"m","slack":500}`, "started")
+  _ = receive(edit editor, "spawn")
+  for x in 0..64 {
+    if receive(edit editor, "approach").at("a").at("exposed").int() != 30 * x.ceil_div(2) {
+      panic("wrong exposure")
+    }
+  }
+
+  _ = receive(edit editor, "done")
 }
 
 // The largest open room has two billion lines, and reaches the limit on results.
@@ -127,7 +164,7 @@ fn check_verdict_on_unlisted_contacts(edit editor: listener.Connection) {
 }
 
 // A picket fence splits each view into many beams, which makes for seconds of work.
-fn check_edit_during_a_long_call(edit editor: listener.Connection) {
+fn check_edit_during_a_long_call(edit editor: listener.Connection, call: Str) {
   upload(edit editor, (x, y) => match (x, y) {
     (0, 0) => 'A'
     (255, 255) => 'B'
@@ -135,7 +172,7 @@ fn check_edit_during_a_long_call(edit editor: listener.Connection) {
     else => '.'
   })
 
-  _ = request(edit editor, `{"id":1,"op":"sightlines","map":"m","longer_than":9}`, "started")
+  _ = request(edit editor, call, "started")
   for _ in 0..5 {
     _ = request(edit editor, `{"id":2,"op":"visible","map":"m","from":[9,9]}`, "view")
   }
