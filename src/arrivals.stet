@@ -15,17 +15,7 @@ pub spec fn Arrival.is_true_of(self, arena: Arena) -> Bool {
   arena.objectives.get(@objective) == @at
     and is_fastest(@a, arena.grid, :a, @at)
     and is_fastest(@b, arena.grid, :b, @at)
-    and (@edge.value.favored is :a) == beats(@a, @b)
-    and (@edge.value.favored is :b) == beats(@b, @a)
-    and if @a is some(a) and @b is some(b) {
-      @edge.value.lead is some(lead) and lead == (a.ticks - b.ticks).abs()
-    } else {
-      @edge.value.lead is none
-    }
-}
-
-spec fn beats(one: Route?, other: Route?) -> Bool {
-  one is some(route) and if other is some(rival) { route.ticks < rival.ticks } else { true }
+    and @edge.value.goes_to_fewer(@a?.ticks, @b?.ticks)
 }
 
 // On a symmetric map, each team is as quick to an objective as the other is to its image.

@@ -17,6 +17,15 @@ pub fn protects(grid: Grid, player: Cell, threat: Cell) -> Bool {
 // If the player has cover from `threat`, that holds eastward along its row, at least as far as the
 // column that's returned. Each cell beside the player shelters a wedge, and this is where one ends.
 pub fn shelter_end(player: Cell, threat: Cell) -> Int {
+  claim result >= threat.x
+  claim every grid: Grid {
+    every other: Cell {
+      if protects(grid, player, threat) and other.y == threat.y and threat.x <= other.x <= result {
+        protects(grid, player, other)
+      }
+    }
+  }
+
   depth = (threat.y - player.y).abs()
   if depth <= 1 { return threat.x }  // In these rows, a threat may stand on the cover.
   ends = [-depth, (-depth).floor_div(3), depth, 3 * depth]

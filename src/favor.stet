@@ -16,6 +16,22 @@ pub fn outright(team: Team) -> Edge {
   Edge { favored: if team is :a { :a } else { :b }, lead: none }
 }
 
+// Whether the side with fewer ticks is favored, by the difference, or outright if the other has
+// none.
+pub spec fn Edge.goes_to_fewer(self, a: Ticks?, b: Ticks?) -> Bool {
+  (@favored is :a) == beats(a, b)
+    and (@favored is :b) == beats(b, a)
+    and if a is some(a_ticks) and b is some(b_ticks) {
+      @lead is some(lead) and lead == (a_ticks - b_ticks).abs()
+    } else {
+      @lead is none
+    }
+}
+
+spec fn beats(one: Ticks?, other: Ticks?) -> Bool {
+  one is some(ticks) and if other is some(rival) { ticks < rival } else { true }
+}
+
 // A side whose ticks are none loses outright, unless the other's are too.
 pub fn by_fewer_ticks(a: Ticks?, b: Ticks?) -> Edge {
   match (a, b) {

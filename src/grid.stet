@@ -133,6 +133,20 @@ pub fn Grid.cell_at(self, index: Size) -> Cell { Cell(index % @width, index / @w
 
 pub fn Grid.cells(self) -> List<Cell> { List.filled_by(@cell_count(), index => @cell_at(index)) }
 
+pub fn Grid.starts(self, team: Team) -> List<Cell> {
+  claim every cell: Cell { result.has(cell) == (@get(cell) == team.start) }
+
+  cells = @cells()
+  prove every cell: Cell {
+    if @has(cell) { cells.has(cell) }
+  } by {
+    @indexes_match()
+    prove cells[@index_of(cell)] == cell
+  }
+
+  cells.filter(cell => @get(cell) == team.start)
+}
+
 // Visits the cells that share an edge or a corner with `cell`.
 pub fn Grid.each_neighbor(self, cell: Cell, visit: fn(Cell)) {
   for y in max(cell.y - 1, 0)..min(cell.y + 2, @height) {

@@ -100,6 +100,47 @@ pub spec fn Route.is_legal(self, grid: Grid, team: Team, goal: Cell) -> Bool {
     and path_ticks(grid, @path) == @ticks
 }
 
+// Whether some legal route of the team gets to `goal` in exactly this time.
+pub spec fn can_arrive(grid: Grid, team: Team, goal: Cell, ticks: Int) -> Bool {
+  opaque
+  any route: Route { route.is_legal(grid, team, goal) and route.ticks == ticks }
+}
+
+pub proof fn arrives_at_once(grid: Grid, team: Team, start: Cell) {
+  require grid.get(start) == team.start
+
+  claim can_arrive(grid, team, start, 0)
+
+  prove Route { ticks: 0, path: [start] }.is_legal(grid, team, start)
+}
+
+pub proof fn arrives_a_step_later(grid: Grid, team: Team, from: Cell, to: Cell, ticks: i32) {
+  require can_arrive(grid, team, from, ticks)
+
+  claim if step_ticks(grid, from, to) is some(step) {
+    can_arrive(grid, team, to, Int(ticks) + step)
+  }
+
+  if step_ticks(grid, from, to) is some(step) {
+    prove every route: Route {
+      if route.is_legal(grid, team, from) and route.ticks == ticks {
+        can_arrive(grid, team, to, Int(ticks) + step)
+      }
+    } by {
+      steps_take_time(grid, route.path)
+      spec path = route.path + [to]
+      prove path[..path.size - 1] == route.path
+      prove Route { ticks: Int(ticks) + step, path }.is_legal(grid, team, to)
+    }
+  }
+}
+
+pub proof fn steps_take_time(grid: Grid, path: [Cell]) {
+  claim if path_ticks(grid, path) is some(ticks) { 0 <= ticks and path.size <= ticks + 1 }
+
+  if path.size > 1 { steps_take_time(grid, path[..path.size - 1]) }
+}
+
 // Whether `found` is a legal route that no other beats, or is none because no route is legal.
 pub spec fn is_fastest(found: Route?, grid: Grid, team: Team, goal: Cell) -> Bool {
   (if found is some(route) { route.is_legal(grid, team, goal) } else { true })

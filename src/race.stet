@@ -1,7 +1,7 @@
 // Both teams leave their starting areas at tick 0, and spread over the grid in order of time.
 import ./frontier { Frontier, Runner }
 import ./grid { Cell, Grid, Team }
-import ./movement { Route, Ticks, step_ticks }
+import ./movement { Route, Ticks, can_arrive, step_ticks }
 
 pub type Race { pub readonly grid: Grid, pub readonly frontier: Frontier }
   claim every team: Team {
@@ -60,15 +60,25 @@ pub fn Race.at_start(grid: Grid) -> Race {
 // Returns the race after both teams have gone everywhere that they can.
 pub fn Race.finished(grid: Grid) -> Race {
   claim identical(result.grid, grid)
-  claim result.is_unbeaten()
+  claim result.is_unbeaten() and result.is_attained()
 
   var race = Race.at_start(grid)
+  prove every runner: Runner {
+    if race.frontier.has(runner) { can_arrive(grid, runner.team, runner.cell, runner.ticks) }
+  } by {
+    movement.arrives_at_once(grid, runner.team, runner.cell)
+  }
+
   loop {
+    invariant race.is_attained()
     invariant every other: Runner {
       if race.frontier.has(other) { race.frontier.is_waiting(other) or race.has_run_on(other) }
     }
 
-    race.run_on(race.next_runner() else break)
+    runner = race.next_runner() else break
+    spec paused = race
+    race.run_on(runner)
+    proof stays_attained(paused, race, runner)
   }
 
   prove every team: Team {
@@ -92,6 +102,32 @@ pub spec fn Race.is_unbeaten(self) -> Bool {
         if route.is_legal(@grid, team, goal) { @frontier.has_reached(team, goal, route.ticks) }
       }
     }
+  }
+}
+
+// Whether each of the race's times is that of a legal route.
+pub spec fn Race.is_attained(self) -> Bool {
+  every runner: Runner {
+    if @frontier.has(runner) { can_arrive(@grid, runner.team, runner.cell, runner.ticks) }
+  }
+}
+
+proof fn stays_attained(before: Race, after: Race, runner: Runner) {
+  require before.is_attained(), before.frontier.has(runner), identical(after.grid, before.grid)
+  require has_only_stepped(before.grid, before.frontier, after.frontier, runner)
+
+  claim after.is_attained()
+
+  prove every other: Runner {
+    if after.frontier.has(other) { can_arrive(after.grid, other.team, other.cell, other.ticks) }
+  } by {
+    movement.arrives_a_step_later(
+      after.grid,
+      runner.team,
+      runner.cell,
+      other.cell,
+      i32(runner.ticks),
+    )
   }
 }
 

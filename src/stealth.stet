@@ -55,8 +55,7 @@ pub fn Stealth.new(take exposure: Exposure, team: Team, slack: Slack) -> Stealth
   require exposure.is_complete()
 
   grid = exposure.grid()
-  starts = grid.cells().filter(cell => grid.get(cell) == team.start)
-  runners = starts.map(cell => Runner { cell, ticks: 0, exposed: 0, from: none })
+  runners = grid.starts(team).map(cell => Runner { cell, ticks: 0, exposed: 0, from: none })
   best = List.filled(grid.height, List<Best?>.filled(grid.width, none))
   Stealth { exposure, team, slack, best, queue: Heap.of(runners, Runner.is_before) }
 }
