@@ -32,10 +32,12 @@ pub spec fn Query.allows(self, arena: Arena, body: Body) -> Bool {
     (:contacts(_), :contact(contact)) => contact.is_true_of(arena.grid)
     (:sightlines(query), :sightline(line)) =>
       is_too_long(arena.grid, line.from, line.to, query.longer_than)
+    (:approaches(_), :spawn(spawn)) => spawn.is_true_of(arena.grid)
+    (:approaches(query), :approach(approach)) => approach.is_true_of(arena, query.slack)
     (:arrivals(_), :done(summary)) => summary.count == arena.objectives.size
     (:contacts(_), :done(summary)) => summary.count > 0 or not can_ever_meet(arena.grid)
     (:sightlines(_), :done(_)) => true
-    (:approaches(_), :spawn(_) | :approach(_) | :done(_)) => true
+    (:approaches(_), :done(summary)) => summary.count == arena.objectives.size + 1
     else => false
   }
 }
@@ -87,7 +89,8 @@ pub type Analysis {
     (:sightlines(query), :sightlines(search)) => identical(search.grid(), @arena.grid)
       and search.longer_than() == query.longer_than
       and search.spacing == query.spacing
-    (:approaches(_), :approaches(_)) => true
+    (:approaches(query), :approaches(search)) =>
+      search.is_on(@arena, query.slack) and search.found_count() == @count and @limit is none
     else => false
   }
 

@@ -5,13 +5,21 @@ import ./exposure { Exposure }
 import ./favor { Edge, Verdict }
 import ./grid { Cell }
 import ./progress { Progress }
+import ./run { Run }
 import ./spawn { Spawn }
-import ./stealth { Run, Slack, Stealth }
+import ./stealth { Slack, Stealth, is_least_exposed }
 
 const steps_per_turn = 65_536
 
 // A team that can't reach the objective has no run.
 pub data Approach { objective: Name, at: Cell, edge: Flat<Edge>, a: Run?, b: Run? }
+
+pub spec fn Approach.is_true_of(self, arena: Arena, slack: Slack) -> Bool {
+  arena.objectives.get(@objective) == @at
+    and is_least_exposed(@a, slack, arena.grid, :a, @at)
+    and is_least_exposed(@b, slack, arena.grid, :b, @at)
+    and @edge.value.goes_to_fewer(@a?.exposed, @b?.exposed)
+}
 
 pub type Finding = spawn(Spawn) | approach(Approach)
 
@@ -25,12 +33,43 @@ pub type Search {
   pub readonly verdict: Verdict = Verdict {},  // on what has been found
 }
 
+pub spec fn Search.is_on(self, arena: Arena, slack: Slack) -> Bool {
+  identical(@objectives, arena.objectives) and @slack == slack and match @stage {
+    :surveying(exposure) => identical(exposure.grid(), arena.grid) and @done_count == 0
+    :routing(a, b) => a.is_on(arena.grid, :a, slack) and b.is_on(arena.grid, :b, slack)
+  }
+}
+
+// The spawn counts as one.
+pub spec fn Search.found_count(self) -> Int {
+  @done_count + if @stage is :routing(_, _) { 1 } else { 0 }
+}
+
 pub fn Search.new(arena: Arena, slack: Slack) -> Search {
+  claim result.is_on(arena, slack) and result.found_count() == 0
+
   Search { objectives: arena.objectives, slack, stage: :surveying(Exposure(arena.grid)) }
 }
 
 // Finds the spawn, and then each objective's approach, in the order that they were uploaded.
 pub fn Search.advance(edit self) -> Progress<Finding> {
+  claim every arena: Arena {
+    every slack: Slack {
+      if (old self).is_on(arena, slack) {
+        @is_on(arena, slack) and match result {
+          :found(:spawn(found)) => found.is_true_of(arena.grid) and @found_count() == 1
+          :found(:approach(found)) => found.is_true_of(arena, slack)
+            and arena.objectives.position(found.objective) == @found_count() - 2
+          :finished => @found_count() == arena.objectives.size + 1
+          :working => true
+        }
+      }
+    }
+  }
+
+  // No result is left out or given twice.
+  claim @found_count() == (old self).found_count() + if result is :found(_) { 1 } else { 0 }
+
   match edit @stage {
     :surveying(exposure) if not exposure.is_complete() => exposure.survey_next_row()
     :surveying(exposure) => {

@@ -1,5 +1,5 @@
-import ./grid { Grid }
 import ./model
+import ./movement { Ticks }
 import ./samples { grid_of, random_rows, stretched_rows, surveyed }
 
 fn finished(grid: Grid, team: Team, slack: Slack, steps: Int = 1000) -> Stealth {
