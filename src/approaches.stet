@@ -1,13 +1,20 @@
 // Who is exposed in their own spawn, and on the way to each objective.
+part proofs/approaches
+
 import format { Flat }
 import ./arena { Arena, Name }
-import ./exposure { Exposure }
+import ./exposure { Exposure, is_exposed, threatens }
 import ./favor { Edge, Verdict }
-import ./grid { Cell }
+import ./grid { Cell, Grid, Team }
+import ./movement { Route, path_ticks }
 import ./progress { Progress }
-import ./run { Run }
+import ./run { Run, exposed_ticks }
 import ./spawn { Spawn }
-import ./stealth { Slack, Stealth, is_least_exposed }
+import ./stealth { Slack, Stealth, is_least_exposed, is_within }
+import ./symmetry {
+  Symmetry, cover_has_an_image, images_pair_up, paths_take_as_long, route_has_an_image,
+  sight_has_an_image, steps_take_as_long,
+}
 
 const steps_per_turn = 65_536
 
@@ -19,6 +26,44 @@ pub spec fn Approach.is_true_of(self, arena: Arena, slack: Slack) -> Bool {
     and is_least_exposed(@a, slack, arena.grid, :a, @at)
     and is_least_exposed(@b, slack, arena.grid, :b, @at)
     and @edge.value.goes_to_fewer(@a?.exposed, @b?.exposed)
+}
+
+// On a symmetric map, the spawn favors neither side.
+pub proof fn symmetric_spawns_are_even(grid: Grid, symmetry: Symmetry, found: Spawn) {
+  require symmetry.fits(grid), found.is_true_of(grid)
+
+  claim found.edge.value.favored is :even
+
+  if found.a is some(first) {
+    exposure_has_an_image(symmetry, grid, :a, first.at, first.tick)
+  }
+
+  if found.b is some(first) {
+    exposure_has_an_image(symmetry, grid, :b, first.at, first.tick)
+  }
+}
+
+// Each team is as exposed on the way to an objective as the other is on the way to its image.
+pub proof fn images_favor_opposite_sides(
+  arena: Arena,
+  symmetry: Symmetry,
+  slack: Slack,
+  one: Approach,
+  other: Approach,
+) {
+  require symmetry.fits(arena.grid), other.at == symmetry.cell(arena.grid, one.at)
+  require one.is_true_of(arena, slack), other.is_true_of(arena, slack)
+
+  claim one.a?.exposed == other.b?.exposed and one.b?.exposed == other.a?.exposed
+  claim (one.edge.value.favored is :a) == (other.edge.value.favored is :b)
+  claim (one.edge.value.favored is :b) == (other.edge.value.favored is :a)
+  claim one.edge.value.lead == other.edge.value.lead
+
+  images_pair_up(symmetry, arena.grid, one.at)
+  image_does_as_well(symmetry, arena.grid, slack, :a, one.at, one.a, other.b)
+  image_does_as_well(symmetry, arena.grid, slack, :b, one.at, one.b, other.a)
+  image_does_as_well(symmetry, arena.grid, slack, :a, other.at, other.a, one.b)
+  image_does_as_well(symmetry, arena.grid, slack, :b, other.at, other.b, one.a)
 }
 
 pub type Finding = spawn(Spawn) | approach(Approach)

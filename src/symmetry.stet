@@ -1,6 +1,8 @@
 // What it means for an arena to be the same for both teams. Only proofs use this.
+import ./cover { protects }
 import ./grid { Cell, Grid, Team, Tile }
 import ./movement { Route, path_ticks, step_ticks }
+import ./sight { can_see, line_touches }
 
 // A mirror image or a half turn. The diagonals are those of a square map.
 pub type Symmetry = east_west | north_south | half_turn | falling_diagonal | rising_diagonal
@@ -69,7 +71,7 @@ pub proof fn route_has_an_image(
   )
 }
 
-proof fn paths_take_as_long(symmetry: Symmetry, grid: Grid, path: [Cell], image: [Cell]) {
+pub proof fn paths_take_as_long(symmetry: Symmetry, grid: Grid, path: [Cell], image: [Cell]) {
   require symmetry.fits(grid), image.size == path.size
   require every at, cell in path { image[at] == symmetry.cell(grid, cell) }
 
@@ -82,7 +84,7 @@ proof fn paths_take_as_long(symmetry: Symmetry, grid: Grid, path: [Cell], image:
   }
 }
 
-proof fn steps_take_as_long(symmetry: Symmetry, grid: Grid, from: Cell, to: Cell) {
+pub proof fn steps_take_as_long(symmetry: Symmetry, grid: Grid, from: Cell, to: Cell) {
   require symmetry.fits(grid)
 
   claim if step_ticks(grid, from, to) is some(ticks) {
@@ -90,4 +92,58 @@ proof fn steps_take_as_long(symmetry: Symmetry, grid: Grid, from: Cell, to: Cell
   } by {
     cases symmetry
   }
+}
+
+pub proof fn images_pair_up(symmetry: Symmetry, grid: Grid, cell: Cell) {
+  require symmetry.fits(grid)
+
+  spec image = symmetry.cell(grid, cell)
+  claim symmetry.cell(grid, image) == cell and grid.has(image) == grid.has(cell)
+}
+
+proof fn lines_touch_alike(symmetry: Symmetry, grid: Grid, from: Cell, to: Cell, cell: Cell) {
+  require symmetry.fits(grid), grid.has(from), grid.has(to), grid.has(cell)
+
+  claim line_touches(from, to, cell) == line_touches(
+    symmetry.cell(grid, from),
+    symmetry.cell(grid, to),
+    symmetry.cell(grid, cell),
+  ) by {
+    cases symmetry
+  }
+}
+
+pub proof fn sight_has_an_image(symmetry: Symmetry, grid: Grid, from: Cell, to: Cell) {
+  require symmetry.fits(grid), can_see(grid, from, to)
+
+  spec from_image = symmetry.cell(grid, from)
+  spec to_image = symmetry.cell(grid, to)
+  claim can_see(grid, from_image, to_image)
+
+  prove every cell: Cell {
+    if grid.is_wall(cell) { not line_touches(from_image, to_image, cell) }
+  } by {
+    images_pair_up(symmetry, grid, cell)
+    prove grid.is_wall(symmetry.cell(grid, cell))
+    lines_touch_alike(symmetry, grid, from, to, symmetry.cell(grid, cell))
+  }
+}
+
+pub proof fn cover_has_an_image(symmetry: Symmetry, grid: Grid, player: Cell, threat: Cell) {
+  require symmetry.fits(grid), grid.has(player), grid.has(threat)
+
+  claim protects(grid, player, threat)
+      == protects(grid, symmetry.cell(grid, player), symmetry.cell(grid, threat)) by {
+    cases symmetry
+  }
+
+  spec x = player.x + (threat.x - player.x).sign()
+  spec y = player.y + (threat.y - player.y).sign()
+  prove every cell in [player, Cell(x, player.y), Cell(player.x, y), Cell(x, y)] {
+    (grid.get(cell) == :low_cover) == (grid.get(symmetry.cell(grid, cell)) == :low_cover)
+  }
+
+  lines_touch_alike(symmetry, grid, player, threat, Cell(x, player.y))
+  lines_touch_alike(symmetry, grid, player, threat, Cell(player.x, y))
+  lines_touch_alike(symmetry, grid, player, threat, Cell(x, y))
 }
