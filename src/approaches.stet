@@ -13,7 +13,7 @@ import ./spawn { Spawn }
 import ./stealth { Slack, Stealth, is_least_exposed, is_within }
 import ./symmetry {
   Symmetry, cover_has_an_image, images_pair_up, paths_take_as_long, route_has_an_image,
-  sight_has_an_image, steps_take_as_long,
+  sight_has_an_image,
 }
 
 const steps_per_turn = 65_536
@@ -59,7 +59,6 @@ pub proof fn images_favor_opposite_sides(
   claim (one.edge.value.favored is :b) == (other.edge.value.favored is :a)
   claim one.edge.value.lead == other.edge.value.lead
 
-  images_pair_up(symmetry, arena.grid, one.at)
   image_does_as_well(symmetry, arena.grid, slack, :a, one.at, one.a, other.b)
   image_does_as_well(symmetry, arena.grid, slack, :b, one.at, one.b, other.a)
   image_does_as_well(symmetry, arena.grid, slack, :a, other.at, other.a, one.b)

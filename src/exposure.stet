@@ -4,7 +4,7 @@ import format { Flat }
 import ./cover
 import ./frontier { Runner }
 import ./grid { Cell, Grid, Team }
-import ./movement { Route, Ticks, can_arrive }
+import ./movement { Route, Ticks }
 import ./race { Race }
 import ./sight { Sight, can_see }
 import ./threats { Posts, Threat }
@@ -63,7 +63,6 @@ proof fn is_exposed_from_then_on(found: Threat?, race: Race, team: Team, cell: C
 
   if found is some(threat) {
     prove race.frontier.has(Runner { team: team.opponent(), cell: threat.at, ticks: threat.ticks })
-    prove can_arrive(race.grid, team.opponent(), threat.at, threat.ticks)
   }
 }
 

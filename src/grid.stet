@@ -140,7 +140,6 @@ pub fn Grid.starts(self, team: Team) -> List<Cell> {
   prove every cell: Cell {
     if @has(cell) { cells.has(cell) }
   } by {
-    @indexes_match()
     prove cells[@index_of(cell)] == cell
   }
 

@@ -129,7 +129,6 @@ pub proof fn arrives_a_step_later(grid: Grid, team: Team, from: Cell, to: Cell, 
     } by {
       steps_take_time(grid, route.path)
       spec path = route.path + [to]
-      prove path[..path.size - 1] == route.path
       prove Route { ticks: Int(ticks) + step, path }.is_legal(grid, team, to)
     }
   }

@@ -70,6 +70,7 @@ pub fn Race.finished(grid: Grid) -> Race {
   }
 
   loop {
+    // Each new time is one legal step on from an earlier one.
     invariant race.is_attained()
     invariant every other: Runner {
       if race.frontier.has(other) { race.frontier.is_waiting(other) or race.has_run_on(other) }

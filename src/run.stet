@@ -51,9 +51,6 @@ pub fn Run.along(exposure: Exposure, team: Team, route: Route) -> Run {
     invariant path_ticks(grid, path[..at]) == ticks
     invariant exposed == exposed_ticks(grid, team, path[..at])
     invariant exposed_at == exposed_cells(grid, team, path[..at])
-    invariant every cell in exposed_at {
-      any tick: Ticks { is_exposed(grid, team, cell, tick) }
-    }
 
     step = step_ticks(grid, path[at - 1], path[at]) else panic("a step isn't legal")
     ticks += step

@@ -76,7 +76,6 @@ pub fn Stealth.new(take exposure: Exposure, team: Team, slack: Slack) -> Stealth
   starts = course.exposure.grid().starts(team)
   var runners = Runners(course.exposure.grid())
   for at, cell in starts {
-    invariant runners.moved.is_empty() and are_in_time(course, runners)
     invariant every start in starts[..at] { runners.has_match(start, 0, 0) }
 
     proof starts_in_time(course, cell)
@@ -115,7 +114,6 @@ fn run_on(course: Course, edit runners: Runners, runner: Runner, mark: Mark) {
   Cell { x: from_x, y: from_y } = runner.cell
   for y in max(from_y - 1, 0)..min(from_y + 2, grid.height) {
     for x in max(from_x - 1, 0)..min(from_x + 2, grid.width) {
-      invariant runners.moved == old runners.moved and runners.keep_up_with(old runners)
       invariant are_in_time(course, runners)
       invariant every to: Cell {
         if (to.y, to.x) < (y, x) { has_stepped(course, runners, runner, to) }

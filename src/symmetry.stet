@@ -84,7 +84,7 @@ pub proof fn paths_take_as_long(symmetry: Symmetry, grid: Grid, path: [Cell], im
   }
 }
 
-pub proof fn steps_take_as_long(symmetry: Symmetry, grid: Grid, from: Cell, to: Cell) {
+proof fn steps_take_as_long(symmetry: Symmetry, grid: Grid, from: Cell, to: Cell) {
   require symmetry.fits(grid)
 
   claim if step_ticks(grid, from, to) is some(ticks) {
@@ -123,8 +123,6 @@ pub proof fn sight_has_an_image(symmetry: Symmetry, grid: Grid, from: Cell, to: 
   prove every cell: Cell {
     if grid.is_wall(cell) { not line_touches(from_image, to_image, cell) }
   } by {
-    images_pair_up(symmetry, grid, cell)
-    prove grid.is_wall(symmetry.cell(grid, cell))
     lines_touch_alike(symmetry, grid, from, to, symmetry.cell(grid, cell))
   }
 }

@@ -83,18 +83,9 @@ pub fn Posts.first_threat(self, grid: Grid, player: Cell, view: [Span]) -> Threa
 
   var first: Threat? = none
   for done, span in view {
-    invariant if first is some(threat) {
-      shows(view, threat.at) and @threat_ticks(grid, player, threat.at) == threat.ticks
-    }
-
-    invariant every cell: Cell {
-      if shows(view[..done], cell) { is_no_later(first, @threat_ticks(grid, player, cell)) }
-    }
-
     row = @rows[span.y]
     var x: Int = span.first
     while x <= span.last {
-      invariant x >= span.first
       invariant if first is some(threat) {
         shows(view, threat.at) and @threat_ticks(grid, player, threat.at) == threat.ticks
       }

@@ -39,9 +39,10 @@ proof fn paths_are_as_exposed(
   if last > 0 and path_ticks(grid, path) is some(tick) {
     paths_are_as_exposed(symmetry, grid, team, path[..last], image[..last])
     paths_take_as_long(symmetry, grid, path, image)
-    steps_take_as_long(symmetry, grid, path[last - 1], path[last])
     images_pair_up(symmetry, grid, path[last])
     exposure_has_an_image(symmetry, grid, team, path[last], tick)
+
+    // The image of the image is the path again, so it's exposed nowhere that the path isn't.
     exposure_has_an_image(symmetry, grid, team.opponent(), image[last], tick)
   }
 }
@@ -70,17 +71,12 @@ proof fn image_does_as_well(
       path: route.path.map(cell => symmetry.cell(grid, cell)),
     }
 
-    prove is_within(route, slack, grid, team, goal)
     paths_take_as_long(symmetry, grid, route.path, image.path)
     paths_are_as_exposed(symmetry, grid, team, route.path, image.path)
-    prove image.is_legal(grid, rival, image_goal)
-    images_pair_up(symmetry, grid, goal)
     prove every other: Route {
       if other.is_legal(grid, rival, image_goal) { image.ticks <= other.ticks + slack }
     } by {
       route_has_an_image(symmetry, grid, rival, image_goal, other)
     }
-
-    prove is_within(image, slack, grid, rival, image_goal)
   }
 }

@@ -46,7 +46,6 @@ proof fn starts_in_time(course: Course, start: Cell) {
 
   if race.ticks(course.team, start) is some(fastest) {
     prove race.frontier.has(frontier.Runner { team: course.team, cell: start, ticks: fastest })
-    prove movement.can_arrive(race.grid, course.team, start, fastest)
     prove every route: Route {
       if route.is_legal(race.grid, course.team, start) { route.ticks >= 0 }
     } by {
@@ -64,7 +63,6 @@ proof fn was_in_time(course: Course, from: Cell, to: Cell, ticks: Int, step: Int
 
   spec race = course.exposure.race.value
   if race.ticks(course.team, from) is some(fastest) {
-    prove race.frontier.has(frontier.Runner { team: course.team, cell: from, ticks: fastest })
     movement.arrives_a_step_later(race.grid, course.team, from, to, i32(fastest))
     prove race.frontier.has_reached(course.team, to, fastest + step)
   }
