@@ -39,4 +39,8 @@ test "each cell has the model's watcher" (seed: u64) {
   check_against_model(stretched_rows(seed))
 }
 
+test "a tie is broken the same way in every column" {
+  check_against_model(["B".repeat(40), each("AB", "BA").repeat(20), "B".repeat(40)])
+}
+
 test "no watcher is skipped on a long map" (seed: u64) { check_against_model(long_rows(seed, 100)) }

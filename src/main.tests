@@ -5,6 +5,7 @@ import tasks
 import server/scenarios { checkpoint, close, send_sigterm, write_bytes, write_bytes_until }
 import ./grid { Cell, Grid, Team }
 import ./model
+import ./protocol
 import ./samples { random_rows }
 import ./sightlines
 
@@ -502,6 +503,10 @@ test "teams that are exposed alike are even" {
       == `{"type":"done","count":2,"has_more":false,"verdict":{"favored":"even",`
         + `"a":{"results":0,"outright":0,"lead":0},"b":{"results":0,"outright":0,"lead":0}}}`
   })
+}
+
+test "the slack is 100 unless it's given" {
+  expect protocol.read_command(approaches) is :approaches(query) and query.slack == 100
 }
 
 test "approaches take a slack from 0 to 500, and no limit or spacing" {
