@@ -1,6 +1,6 @@
 # Where Teams First Meet
 
-A server that tells a level designer whether an arena is fair. An editor uploads a grid and asks what's visible from the cursor. Background calls stream each team's earliest arrival at the objectives, the places where the teams first see each other, and sightlines that are too long. Changing the map ends the calls about the old one.
+A server that tells a level designer whether an arena is fair. An editor uploads a grid and asks what's visible from the cursor. Background calls stream each team's earliest arrival at the objectives, the places where the teams first see each other, sightlines that are too long, and who's exposed in their spawn and on the way to each objective. Changing the map ends the calls about the old one.
 
     stet build
     tmp/main --listen 127.0.0.1:9000
@@ -70,6 +70,9 @@ Versions start again when the server does, so an old one can match a different m
 | `arrivals` | `map` | An `arrival` for each `objective`, with the `ticks` and `path` of teams `a` and `b`. A team that can't get there is left out |
 | `contacts` | `map`, optional `spacing` and `limit` | A `contact` for each first sighting, earliest first |
 | `sightlines` | `map`, `longer_than` (in whole cells), optional `spacing` and `limit` | A `sightline` with `from`, `to` and `length`, longest first |
+| `approaches` | `map`, optional `slack` | One `spawn`, and then an `approach` for each `objective`, in the order of `arrivals` |
+
+`spacing` is a whole number of steps from 0 to 256, and 4 unless you say. `slack` is a whole number of ticks from 0 to 500, and 100 unless you say.
 
 A background call answers `started`, then its results, and then one of these. Other calls' messages may come in between.
 
@@ -82,7 +85,7 @@ A request that's refused gets just an `error`. Its `code` is `bad_request`, `bad
 
 The limits are 256 by 256 cells, 64 objectives, 128 bytes in a name, 1,024 maps, 8 open calls on a connection, 2,000 results from a call, and 4 MiB in a request.
 
-The server takes about 10 connections for each GB of its memory, and tells the rest that it's `full`. That isn't memory set aside for them. On the largest maps, 8 calls at once take 50 to 70 MB, or 170 MB if each finds 2,000 sightlines, and one `contacts` call on alternating `A` and `B` takes 80 MB. Calls that don't fit end with `stopped`.
+The server takes about 10 connections for each GB of its memory, and tells the rest that it's `full`. That isn't memory set aside for them. On the largest maps, 8 calls at once take 50 to 70 MB, or 170 MB if each finds 2,000 sightlines, and one `contacts` call on alternating `A` and `B` takes 80 MB. One `approaches` call takes 20 to 40 MB, and 8 take 100 to 180 MB. With a `slack` of 500, the most found was 80 MB for one, and 550 MB for 8. Calls that don't fit end with `stopped`.
 
 ## What the results mean
 
@@ -105,9 +108,27 @@ B could be at `[0,0]` at tick 30 along the top row, but A sees that row from tic
 
 An open room has many such lines, and a large one can reach the limit. Raise `spacing` or `longer_than` to see all of it.
 
+**Exposure.** A player in a cell is *exposed* at a tick if, by that tick or on it, the other team can reach a cell that sees the player, and against which the player has no cover. Opponents take their fastest routes, seen or not, and may wait, or stand in the player's own cell. The `watcher` is the one of those cells that's reached soonest, then the nearest, then the first in reading order. It has `at`, `ticks` and `path`.
+
+**The spawn** has, for each of `a` and `b`, the earliest `tick` at which any of the team's starting cells is exposed, that cell as `at`, and its `watcher`. Of cells that tie, it's the one nearest its watcher, then the first in reading order. A team that's never exposed there is left out.
+
+**Approaches.** A runner leaves any starting cell at tick 0, and never waits. A step is exposed if the runner is exposed in the cell that it ends on, at the tick that it ends, and all of its ticks then count. Of the legal routes that take at most `slack` ticks more than the team's fastest, an approach gives one with the fewest exposed ticks, and then the fewest ticks. The same map and `slack` always give the same one.
+
+Each of `a` and `b` has `ticks`, `path`, `exposed` (in ticks), `exposed_at` (the cells that its exposed steps end on), and the `watcher` of the first of those, if there's one. A team that can't get there is left out. On this map, with a flag at `[2,1]`, A's fastest route is along the bottom, and is exposed for all of its 30 ticks:
+
+    ...###
+    .#.###
+    A....B
+
+With a `slack` of 20 or more, A goes round the top, which takes 50 ticks with only 20 exposed.
+
 **Spacing.** A line is left out if both of its ends are within `spacing` steps (4 unless you say) of one that was already reported. These steps are straight, and go around walls. Contacts that tie in both players' times and in length are all kept, so that a tie never decides who's favored.
 
-**Who is `favored`.** It's the side that arrives first, by a `lead` in ticks, or else `even`. But a side wins outright, with no `lead`, if it alone can reach the objective, or it alone has cover at the contact. The `verdict` of a complete `arrivals` or `contacts` call goes to the side with more results, then more outright wins, then the greater total lead.
+**Who is `favored`.** It's the side that arrives first, by a `lead` in ticks, or else `even`. But a side wins outright, with no `lead`, if it alone can reach the objective, or it alone has cover at the contact.
+
+A spawn favors the side that's exposed later, and an approach the side with fewer exposed ticks, even if it arrives later. The `lead` is the difference. A side wins outright if it alone is never exposed in its spawn, or alone can reach the objective. If both teams are left out of a result, it's `even` with no `lead`.
+
+The `verdict` of a complete `arrivals`, `contacts` or `approaches` call goes to the side with more results, then more outright wins, then the greater total lead.
 
 **The verdict on contacts** counts places, so its numbers can differ from a count of the list. It always comes from the contacts that a `spacing` of 4 gives, whichever you asked for, and `limit` counts only the listed ones.
 - Two contacts are in one place if they tie in `tick`, earlier time and length, have the same `favored` and `lead`, and both players of either one are within 4 steps of the other's line. A chain of such pairs is one place too.
@@ -130,8 +151,16 @@ These times were measured on 256 by 256 maps, one call at a time. They aren't li
 | `sightlines` | Scattered pillars, or a picket fence | 15 to 25 s |
 | `sightlines` | Open, with a `spacing` of 10 and a `longer_than` of 0 | 25 s |
 | `sightlines` | Pillars or a fence, with a `spacing` of 9 and a `longer_than` of 0 | 60 s, the slowest found |
+| `approaches` | Cluttered, or one winding corridor | 2 s or less |
+| `approaches` | Open, with or without low cover | 5 s |
+| `approaches` | Scattered pillars, or picket fences | 20 to 25 s |
+| `approaches` | Scattered pillars, with low cover on every other cell | 30 s, the slowest found at the usual `slack` |
+| `approaches` | Dozens of small detours and then open ground, with a `slack` of 500 | 20 s |
+| `approaches` | The same with pillars | 40 s, the slowest found |
 
 The time for `contacts` grows with the number of pairs of opposing starting cells that see each other, and it sends no contact until it has looked at them all. Its verdict adds a second at most. `sightlines` is slowest on open ground, with the smallest `spacing` that gets through most of the map before it reaches the limit.
+
+`approaches` spends most of its time taking the view from every cell, before it sends the spawn. The number of objectives hardly matters, and `slack` only does where many detours each save a little exposure.
 
 ## What's proved, and what's tested
 
@@ -143,7 +172,11 @@ The time for `contacts` grows with the number of pairs of opposing starting cell
 - Contacts are found earliest first. No two players can see each other before the first one, or at all if there's none.
 - A sightline's ends see each other, and are farther apart than `longer_than`.
 - Unless `has_more` is true, every line that's too long, between cells that either team can reach, has both ends within `spacing` steps of a reported one that's at least as long.
-- If a mirror image or a half turn just swaps the teams, each is as quick to an objective as the other is to its image.
+- A spawn's cell is one of the team's starting cells, and is exposed at its `tick`. None is exposed sooner, or at all if the team is left out.
+- An approach's path is legal and within `slack`, and has exactly its `ticks`, `exposed` and `exposed_at`. No legal route within `slack` is less exposed, or as exposed and quicker, and a team is left out only if it has no route.
+- A watcher has a legal path of exactly its `ticks`, sees a player who has no cover from it, and is there as soon as any such opponent can be. These proofs of exposure take the server's word for who has cover, which is only tested.
+- The side that's favored in a spawn or an approach, and its lead, follow from those ticks.
+- If a mirror image or a half turn just swaps the teams, each is as quick to an objective as the other is to its image, and as exposed on the way. The spawn is then `even`.
 - What's said above of a view or a result holds for the version of the map that its message names. Every open call holds the current version of the map that it asked for, and results that come after it has ended are dropped.
 - Changing a tile or an objective gives the map a new version, and the region that's worked out holds that cell. Each open call on that map ends with exactly one `outdated`, which has that version and region, or the whole map if it was deleted. No other call is touched.
 - An upload that names a version is refused unless the map is at that version. A refused upload changes no map and ends no call.
@@ -151,13 +184,14 @@ The time for `contacts` grows with the number of pairs of opposing starting cell
 The proofs begin with a request and a map that have been read, and end with a message in a client's queue. They don't show that a call finishes.
 
 **Checked on every call.** A call that fails either check ends with `stopped`, and the proofs rely on that.
-- Each reported path is walked again from the team's starting area, and has to take the time that the search found. It's proved that the walk passes only a legal path of exactly that many ticks, and that every arrival's and player's time has such a path.
+- Each reported path is walked again from the team's starting area, and has to take the time that the search found. An approach's also has to be as exposed as the search found. It's proved that the walk passes only a legal path of exactly that many ticks, and that the time of every arrival, player, watcher and approach has such a path.
 - The version and the query that a worker used are compared with those of the open call.
 
 **Only tested:**
 - Against slow, plain versions on drawn maps of up to about 650 cells: that a contact's paths are the unseen ones, where its opponent is put, which later contacts are reported, and who has cover. So are sightlines' order and `length`, that players can reach their ends, and that those which `spacing` hides are left out.
-- That the results are the same wherever a search pauses.
-- Who is favored at a contact, the verdicts and their places, that `spacing` never changes a verdict, and that a symmetric map's verdicts on arrivals and contacts favor neither side.
+- Against such versions too, on maps of up to about 250 cells: which watcher, and which starting cell, is taken of those that tie in time.
+- That the results are the same wherever a search pauses, and so that a map and a `slack` always give the same approach.
+- Who is favored at a contact, the verdicts and their places, that `spacing` never changes a verdict, and that a symmetric map's verdicts on arrivals, contacts and approaches favor neither side.
 - That a request which names a version is refused on any other, apart from what's proved of uploads. So are the `code` of a refusal, and that an upload on the right version is stored.
 - That a region is the smallest one, and that an edit places the tiles that it names.
 - That every result that's found is queued and sent in order, even with editors that race or stop reading.

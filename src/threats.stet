@@ -96,6 +96,7 @@ pub fn Posts.first_threat(self, grid: Grid, player: Cell, view: [Span]) -> Threa
         }
       }
 
+      // No cell of the window can do better than its soonest arrival at its nearest cell.
       post = row[x]
       nearest = Cell(player.x.clamp(x, x + window - 1), span.y)
       if not would_be_first(player, nearest, post.soonest_ahead, first) {
