@@ -1,7 +1,7 @@
 # Notes
 
 ## Open questions
-None.
+- Can a player who stands in smoke be seen from afar? The smoke ticket says only that smoke hides what's *behind* it, and that a player in it sees at arm's length. If they could be seen from farther than they see, rule 1 would break. So a cell of smoke is seen only from itself and the four cells that share a side with it.
 
 ## Rules that must always hold
 1. If I can see a standing player, that player can see me, and nobody sees through a wall.
@@ -16,6 +16,9 @@ None.
 10. An upload that names a version never replaces any other version.
 11. An approach has a legal path of exactly its `ticks` and `exposed`, and no legal route within `slack` is less exposed.
 12. No starting cell is exposed sooner than `spawn` says.
+13. Nobody sees through smoke.
+14. Turning floor into smoke never changes the ticks of an arrival.
+15. A map with no smoke gets the answers that it would if there were no such tile.
 
 ## Other rules
 - Any change to a map ends all of its open calls, however far the change is from their results.
@@ -26,6 +29,8 @@ None.
 - Versions count up across all maps, and start again when the server does.
 - A wall may cover an objective, which nobody can then reach. Nothing is visible from inside a wall.
 - A player can stand on any tile but a wall, and players don't block each other.
+- Smoke is a tile like any other, so placing it on a starting cell, low cover, a drop or a wall replaces that, and can change an arrival. Rule 14 is about `.`.
+- Players who are diagonal neighbors don't see each other if any of the four cells around their corner is smoke, so they can pass each other with no contact.
 - A drop only limits movement, and doesn't affect sight.
 - Sightlines, and the `spawn` of an `approaches` call, begin to arrive only once the whole map has been surveyed.
 - A runner's starting cell isn't a step, so it never counts toward `exposed`, even if it's exposed at tick 0.
