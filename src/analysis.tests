@@ -7,13 +7,13 @@ import ./stealth { Slack }
 import ./strip { Spacing }
 import ./symmetry { Symmetry }
 
-// The symbols that stand opposite to "AB^v<>.#=".
+// The symbols that stand opposite to "AB^v<>.#=~".
 table opposites(symmetry: Symmetry) -> Str {
-  :east_west        => "BA^v><.#="
-  :north_south      => "BAv^<>.#="
-  :half_turn        => "BAv^><.#="
-  :falling_diagonal => "BA<>^v.#="
-  :rising_diagonal  => "BA><v^.#="
+  :east_west        => "BA^v><.#=~"
+  :north_south      => "BAv^<>.#=~"
+  :half_turn        => "BAv^><.#=~"
+  :falling_diagonal => "BA<>^v.#=~"
+  :rising_diagonal  => "BA><v^.#=~"
 }
 
 fn image(symmetry: Symmetry, corner: Cell, cell: Cell) -> Cell {
@@ -36,17 +36,18 @@ fn fair_arena(seed: u64, symmetry: Symmetry) -> Arena {
   var cells = List.filled_by(width * height, i => Cell(i % width, i / width))
   rng.shuffle(edit cells)
 
-  symbols = "#########===^v<>" + ".".repeat(10 + rng.below(80))
+  smoke = "~".repeat([0, 0, 5, 40][rng.below(4)])
+  symbols = "#########===^v<>" + ".".repeat(10 + rng.below(80)) + smoke
   var rows = List.filled(height, List.filled(width, u8(' '))), starts_left = 1 + rng.below(3)
   for cell in cells {
     if rows[cell.y][cell.x] != ' ' { continue }
     opposite = image(symmetry, corner, cell)
-    choices = if cell == opposite { "..#=" } else if starts_left > 0 { "A" } else { symbols[..] }
+    choices = if cell == opposite { "..#=~" } else if starts_left > 0 { "A" } else { symbols[..] }
     symbol = choices[rng.below(choices.size)]
     if symbol == 'A' { starts_left -= 1 }
     rows[cell.y][cell.x] = symbol
     rows[opposite.y][opposite.x] =
-      opposites(symmetry)["AB^v<>.#=".find(symbol) else panic("not a tile")]
+      opposites(symmetry)["AB^v<>.#=~".find(symbol) else panic("not a tile")]
   }
 
   var places =

@@ -128,7 +128,7 @@ test "a map that's the same for both teams favors neither" (
   spacing: SmallSpacing,
 ) {
   west = random_rows(seed, 12).map(row => row.replace("B", "#"))
-  (symbols, opposites) = ("A<>^v.#=", if is_turned { "B><v^.#=" } else { "B><^v.#=" })
+  (symbols, opposites) = ("A<>^v.#=~", if is_turned { "B><v^.#=~" } else { "B><^v.#=~" })
   rows = List.filled_by(west.size, y => {
     source = west[if is_turned { west.size - 1 - y } else { y }].bytes.reversed()
     west[y]

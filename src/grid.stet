@@ -34,6 +34,7 @@ pub table Tile | symbol: Char {
   floor        | '.'
   wall         | '#'
   low_cover    | '='
+  smoke        | '~'
   drop_north   | '^'
   drop_south   | 'v'
   drop_west    | '<'

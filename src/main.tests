@@ -737,6 +737,39 @@ test "answers aren't mixed when editors change a map and use an id again, all at
   })
 }
 
+// Smoke
+
+test "smoke is stored, and a diagonal step goes through it to an objective" {
+  with_server(() => {
+    _ = send("editor", upload_request("m", ["A~.", "~~.", "..B"], `{"flag":[1,1]}`))
+    expect downloaded_rows() == `["A~.","~~.","..B"]`
+    expect send("editor", arrivals)[1]
+      == `{"type":"arrival","id":1,"version":1,"objective":"flag","at":[1,1],"favored":"even",`
+        + `"lead":0,"a":{"ticks":14,"path":[[0,0],[1,1]]},"b":{"ticks":14,"path":[[2,2],[1,1]]}}`
+  })
+}
+
+fn place_request(at: Cell, tile: Str) -> Text {
+  `{"id":9,"op":"place","map":"m","tiles":[{"at":` + "{at},\"tile\":{json.quote(tile)}}]}"
+}
+
+test "placing or removing smoke is a change, and ends an open call" {
+  with_server(() => {
+    upload_long_map()
+    changed = `"changed":{"from":[3,0],"to":[3,0]}}`
+    for (tile, version) in [("~", 2), (".", 3)] {
+      first_bytes = send_and_stall("slow", [arrivals])
+      _ = send("editor", `{"id":3,"op":"list"}`)
+      stored = `{"type":"stored","id":9,"version":` + "{version}"
+      expect send("editor", place_request(Cell(3, 0), tile)) == ["{stored},{changed}"]
+      expect send("editor", place_request(Cell(3, 0), tile)) == ["{stored}}"]
+      expect resume("slow", first_bytes).last()
+        == `{"type":"outdated","id":1,"version":`
+          + "{version - 1},\"new_version\":{version},{changed}"
+    }
+  })
+}
+
 // The proofs end at a message, so these tests read the JSON that's written for it.
 
 fn cell_from(pair: json.Node) -> Cell { Cell(pair.item(0).int(), pair.item(1).int()) }

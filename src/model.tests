@@ -55,11 +55,11 @@ pub fn has_cover(rows: [Text], player: Cell, threat: Cell) -> Bool {
 
 pub fn step(rows: [Text], from: Cell, to: Cell) -> Int? {
   allowed = match (to.x - from.x, to.y - from.y) {
-    (1, 0) => ".AB=>"
-    (-1, 0) => ".AB=<"
-    (0, 1) => ".AB=v"
-    (0, -1) => ".AB=^"
-    (1 | -1, 1 | -1) => ".AB"
+    (1, 0) => ".~AB=>"
+    (-1, 0) => ".~AB=<"
+    (0, 1) => ".~AB=v"
+    (0, -1) => ".~AB=^"
+    (1 | -1, 1 | -1) => ".~AB"
     else => return none
   }
 
@@ -69,7 +69,7 @@ pub fn step(rows: [Text], from: Cell, to: Cell) -> Int? {
     }
   }
 
-  if allowed == ".AB" { 14 } else if rows[to.y][to.x] == '=' { 30 } else { 10 }
+  if allowed == ".~AB" { 14 } else if rows[to.y][to.x] == '=' { 30 } else { 10 }
 }
 
 // Tries every step from every cell that's been reached, until no time improves.

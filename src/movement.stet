@@ -10,7 +10,7 @@ pub type Ticks = Int
 // Whether a player may enter or leave a tile by a straight step of `dx` columns and `dy` rows.
 fn allows(tile: Tile, dx: Int, dy: Int) -> Bool {
   match tile {
-    :floor | :start_a | :start_b | :low_cover => true
+    :floor | :smoke | :start_a | :start_b | :low_cover => true
     :wall => false
     :drop_north => dy == -1
     :drop_south => dy == 1
@@ -19,7 +19,9 @@ fn allows(tile: Tile, dx: Int, dy: Int) -> Bool {
   }
 }
 
-fn is_flat(grid: Grid, cell: Cell) -> Bool { grid.get(cell) is some(:floor | :start_a | :start_b) }
+fn is_flat(grid: Grid, cell: Cell) -> Bool {
+  grid.get(cell) is some(:floor | :smoke | :start_a | :start_b)
+}
 
 spec fn drop_toward(from: Cell, to: Cell) -> Tile {
   if to.y < from.y { return :drop_north }
@@ -55,7 +57,7 @@ pub fn step_ticks(grid: Grid, from: Cell, to: Cell) -> Ticks? {
 
   // A straight step is open wherever there's no wall, and no drop that points another way.
   claim if (to.x - from.x).abs() + (to.y - from.y).abs() == 1 and every cell in [from, to] {
-    grid.get(cell) is some(:floor | :start_a | :start_b | :low_cover)
+    grid.get(cell) is some(:floor | :smoke | :start_a | :start_b | :low_cover)
       or grid.get(cell) == drop_toward(from, to)
   } {
     result == if grid.get(to) == :low_cover { 30 } else { 10 }
@@ -64,7 +66,7 @@ pub fn step_ticks(grid: Grid, from: Cell, to: Cell) -> Ticks? {
   // A diagonal one needs floor all around the corner that it crosses.
   claim if (to.x - from.x).abs() == 1 and (to.y - from.y).abs() == 1 {
     spec is_open = every cell in [from, to, Cell(from.x, to.y), Cell(to.x, from.y)] {
-      grid.get(cell) is some(:floor | :start_a | :start_b)
+      grid.get(cell) is some(:floor | :smoke | :start_a | :start_b)
     }
 
     result == if is_open { some(14) } else { none }

@@ -20,6 +20,12 @@ test "a diagonal step needs flat ground on both sides" {
   expect crossing(["A#", "#B"]) is none
 }
 
+test "smoke is crossed as floor is" {
+  expect crossing(["A~B"]) == 20
+  expect crossing([each("A~", "A."), each("~B", ".B")]) == 14
+  expect crossing(["A~>~B"]) == 40 and crossing(["A~=~B"]) == 60
+}
+
 test "a drop is crossed only the way that it points" {
   expect crossing(["A>B"]) == 20 and crossing(["B<A"]) == 20
   expect crossing(["A", "v", "B"]) == 20 and crossing(["B", "^", "A"]) == 20
@@ -45,6 +51,13 @@ test "every arrival is the earliest, and has a route of that many ticks" (seed: 
     expect race.ticks(team, cell) == expected.get(cell)
     expect race.route(team, cell)?.ticks == expected.get(cell)
   }
+}
+
+test "turning floor into smoke changes no arrival" (seed: u64, team: Team) {
+  rows = random_rows(seed, 20)
+  clear = Race.finished(Grid.parse(rows.map(row => row.replace("~", "."))))
+  smoky = Race.finished(Grid.parse(each(rows, rows.map(row => row.replace(".", "~")))))
+  for cell in model.cells(rows) { expect smoky.route(team, cell) == clear.route(team, cell) }
 }
 
 // If no step improves on any time, no path does.

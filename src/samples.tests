@@ -67,5 +67,12 @@ fn drawn_rows(edit rng: random.Rng, width: Int, height: Int) -> List<Text> {
   for at in 0..min(rng.below(3), tiles.size) { tiles[at] = "AB"[rng.below(2)] }
   tiles.extend("AB")
   rng.shuffle(edit tiles)
+
+  // Half of the maps have no smoke. In the rest, it covers from a little of the floor to most.
+  smoke_percent = [0, 0, 0, 5, 20, 70][rng.below(6)]
+  for edit tile in tiles {
+    if tile == '.' and rng.below(100) < smoke_percent { tile = '~' }
+  }
+
   tiles.chunks(width).map(row => row.utf8_lossy())
 }

@@ -30,7 +30,7 @@ spec fn Symmetry.tile(self, tile: Tile) -> Tile {
   }
 
   match tile {
-    :floor | :wall | :low_cover => tile
+    :floor | :wall | :low_cover | :smoke => tile
     :start_a => :start_b
     :start_b => :start_a
     :drop_north => drops.0
