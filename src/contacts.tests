@@ -31,6 +31,11 @@ test "the side that's in place first is favored, unless only the other has cover
   expect described([".=...B", ".#####", "A#####"]) == ["20: [0,0] sees [5,0], a outright"]
 }
 
+test "diagonal neighbors don't see each other past smoke" {
+  expect described(["A~", "#B"]).sorted()
+    == ["10: [0,0] sees [1,0], a by 10", "10: [1,0] sees [1,1], b by 10"]
+}
+
 test "a smaller spacing can list a contact that favors the other side" {
   rows: List<Str> = ["A...#", ".##=B"]
   expect described(rows) == ["20: [2,0] sees [4,1], b by 20", "40: [0,0] sees [3,0], a by 40"]

@@ -117,6 +117,8 @@ pub fn Grid.set(edit self, cell: Cell, tile: Tile) fails Refusal {
 
 pub fn Grid.is_wall(self, cell: Cell) -> Bool { @get(cell) == :wall }
 
+pub fn Grid.blocks_sight(self, cell: Cell) -> Bool { @get(cell) is some(:wall | :smoke) }
+
 pub fn Grid.cell_count(self) -> Size { @width * @height }
 
 // Cells are numbered in reading order.

@@ -770,6 +770,65 @@ test "placing or removing smoke is a change, and ends an open call" {
   })
 }
 
+test "smoke breaks a long lane, and leaves its times as they were" {
+  with_server(() => {
+    _ = send("editor", upload_request("m", ["A.....B"], `{"flag":[5,0]}`))
+    long_lines = `{"id":1,"op":"sightlines","map":"m","longer_than":3}`
+    expect results_of(long_lines, 1).map(line => (line.at("from").json(), line.at("to").json()))
+      == [("[0,0]", "[6,0]")]
+    expect first_arrival_ticks(1) == [50, 10]
+
+    expect send("editor", place_request(Cell(3, 0), "~"))
+      == [`{"type":"stored","id":9,"version":2,"changed":{"from":[3,0],"to":[3,0]}}`]
+    expect results_of(long_lines, 2).is_empty()
+    expect first_arrival_ticks(2) == [50, 10]
+  })
+}
+
+fn first_arrival_ticks(version: Int) -> List<Int> {
+  results = results_of(arrivals, version)
+  Team.all.map(team => results[0].at(team.name).at("ticks").int())
+}
+
+test "smoke hides what's behind it, even where a line only touches its corner" {
+  with_server(() => {
+    _ = send("editor", upload_request("m", ["A~.", "...", "..B"]))
+    expect send("editor", `{"id":1,"op":"visible","map":"m","from":[0,0]}`)
+      == [`{"type":"view","id":1,"version":1,"spans":[[0,0,1],[1,0,0],[2,0,1]],"covered":[]}`]
+  })
+}
+
+test "a view from smoke has only what's at arm's length, and nobody in it is covered" {
+  with_server(() => {
+    _ = send("editor", upload_request("m", ["A.#..", ".=~~.", "....B"]))
+    expect send("editor", `{"id":1,"op":"visible","map":"m","from":[2,1]}`)
+      == [`{"type":"view","id":1,"version":1,"spans":[[1,1,3],[2,2,2]],"covered":[]}`]
+  })
+}
+
+test "teams in smoke meet at arm's length, with no cover" {
+  with_server(() => {
+    _ = send("editor", upload_request("m", ["A~~~~B"]))
+    expect results_of(`{"id":1,"op":"contacts","map":"m"}`, 1).map(result => result.root().json())
+      == [
+        `{"type":"contact","id":1,"version":1,"tick":20,"favored":"even","lead":0,`
+          + `"a":{"at":[2,0],"has_cover":false,"ticks":20,"path":[[0,0],[1,0],[2,0]]},`
+          + `"b":{"at":[3,0],"has_cover":false,"ticks":20,"path":[[5,0],[4,0],[3,0]]}}`,
+      ]
+  })
+}
+
+test "a runner in smoke is exposed only once an opponent can be at arm's length" {
+  with_server(() => {
+    expect approaches_on(["A~~~~B"], `{"flag":[2,0]}`)[1]
+      == `{"type":"approach","objective":"flag","at":[2,0],"favored":"a","lead":10,`
+        + `"a":{"ticks":20,"path":[[0,0],[1,0],[2,0]],"exposed":10,"exposed_at":[[2,0]],`
+        + `"watcher":{"at":[3,0],"ticks":20,"path":[[5,0],[4,0],[3,0]]}},`
+        + `"b":{"ticks":30,"path":[[5,0],[4,0],[3,0],[2,0]],"exposed":20,`
+        + `"exposed_at":[[3,0],[2,0]],"watcher":{"at":[2,0],"ticks":20,"path":[[0,0],[1,0],[2,0]]}}}`
+  })
+}
+
 // The proofs end at a message, so these tests read the JSON that's written for it.
 
 fn cell_from(pair: json.Node) -> Cell { Cell(pair.item(0).int(), pair.item(1).int()) }

@@ -43,7 +43,13 @@ fn cells_on_line(from: Cell, to: Cell) -> List<Cell> {
 }
 
 pub fn sees(rows: [Text], from: Cell, to: Cell) -> Bool {
-  all_on_line(from, to, cell => rows[cell.y][cell.x] != '#')
+  is_in_smoke = rows[from.y][from.x] == '~' or rows[to.y][to.x] == '~'
+  if is_in_smoke and length_squared(from, to) > 1 { return false }
+  all_on_line(from, to, cell => match rows[cell.y][cell.x] {
+    '#' => false
+    '~' => cell == from or cell == to
+    else => true
+  })
 }
 
 pub fn has_cover(rows: [Text], player: Cell, threat: Cell) -> Bool {

@@ -13,10 +13,25 @@ pub fn line_touches(from: Cell, to: Cell, cell: Cell) -> Bool {
     and 2 * offset.abs() <= dx.abs() + dy.abs()
 }
 
+// Whether the line touches no wall and no smoke, even at its ends.
+pub spec fn is_clear(grid: Grid, from: Cell, to: Cell) -> Bool {
+  every cell: Cell {
+    not (grid.blocks_sight(cell) and line_touches(from, to, cell))
+  }
+}
+
+// Whether two players are in one cell, or in cells that share a side.
+pub fn is_at_arms_length(grid: Grid, from: Cell, to: Cell) -> Bool {
+  (to.x - from.x).abs() + (to.y - from.y).abs() <= 1
+    and not grid.is_wall(from)
+    and not grid.is_wall(to)
+}
+
+// A player in smoke sees only at arm's length, and is seen only from there, since sight is mutual.
 pub spec fn can_see(grid: Grid, from: Cell, to: Cell) -> Bool {
   grid.has(from)
     and grid.has(to)
-    and every cell: Cell { not (grid.is_wall(cell) and line_touches(from, to, cell)) }
+    and (is_clear(grid, from, to) or is_at_arms_length(grid, from, to))
 }
 
 // The cells of row `y` from column `first` to column `last`, inclusive.
@@ -81,8 +96,8 @@ fn Beam.columns(self, depth: Depth) -> (Int, Int) {
   )
 }
 
-// A stretch of a row that has no wall, and ends at a wall or the grid's edge on both sides. The
-// fields are small, so that a whole grid's gaps stay in the processor's cache.
+// A stretch of a row that has no wall or smoke, and ends at one of those or the grid's edge on both
+// sides. The fields are small, so that a whole grid's gaps stay in the processor's cache.
 data Gap { first: u8, last: u8 }
 
 // The rays that pass between a gap's ends, at `half_rows` halves of a row from the viewer.
@@ -93,7 +108,7 @@ fn Gap.opening(self, viewer: Cell, half_rows: Along) -> Beam {
   }
 }
 
-// Returns the gap that each cell of a row is in, or none for a wall.
+// Returns the gap that each cell of a row is in, or none for a wall or smoke.
 fn row_gaps(grid: Grid, y: Coordinate) -> List<Gap?> {
   claim result.size == grid.width and are_gaps_of(result, grid, y)
 
@@ -101,8 +116,8 @@ fn row_gaps(grid: Grid, y: Coordinate) -> List<Gap?> {
   while gaps.size < grid.width {
     first = gaps.size
     var end = first
-    while end < grid.width and not grid.is_wall(Cell(end, y)) {
-      invariant every x in first..end { not grid.is_wall(Cell(x, y)) }
+    while end < grid.width and not grid.blocks_sight(Cell(end, y)) {
+      invariant every x in first..end { not grid.blocks_sight(Cell(x, y)) }
 
       end += 1
     }
@@ -136,11 +151,9 @@ pub fn Sight.view(self, viewer: Cell) -> List<Span> {
 
   claim every cell: Cell { shows(result, cell) == can_see(@grid, viewer, cell) }
 
-  gap = @gaps[viewer.y][viewer.x] else return []
-  proof starting_in_a_row(@grid, @gaps[viewer.y], gap, viewer)
-  var spans: List<Span> = [Span { y: viewer.y, first: gap.first, last: gap.last }]
-  @sweep(viewer, :north, gap.opening(viewer, 1), max_side, edit spans)
-  @sweep(viewer, :south, gap.opening(viewer, 1), max_side, edit spans)
+  var spans: List<Span> = [@own_span(viewer) else return []]
+  @look(viewer, :north, max_side, edit spans)
+  @look(viewer, :south, max_side, edit spans)
   spans
 }
 
@@ -156,14 +169,10 @@ pub fn Sight.view_onward(self, viewer: Cell, max_depth: Size) -> List<Span> {
         and cell.y - viewer.y <= max_depth)
   }
 
-  gap = @gaps[viewer.y][viewer.x] else return []
-  proof starting_in_a_row(@grid, @gaps[viewer.y], gap, viewer)
+  own = @own_span(viewer) else return []
   var spans = List<Span>()
-  if viewer.x < gap.last {
-    spans.push(Span { y: viewer.y, first: viewer.x + 1, last: gap.last })
-  }
-
-  @sweep(viewer, :south, gap.opening(viewer, 1), max_depth, edit spans)
+  if viewer.x < own.last { spans.push(Span { ..own, first: viewer.x + 1 }) }
+  @look(viewer, :south, max_depth, edit spans)
   spans
 }
 
@@ -174,7 +183,51 @@ pub proof fn sight_is_mutual(sight: Sight, one: Cell, other: Cell) {
   claim shows(sight.view(one), other) == shows(sight.view(other), one)
 }
 
+// Returns what the viewer sees of their own row, or none from inside a wall.
+fn Sight.own_span(self, viewer: Cell) -> Span? {
+  proved require @grid.has(viewer)
+
+  claim (result is none) == @grid.is_wall(viewer)
+  claim every cell: Cell {
+    (result is some(span) and span.has(cell))
+      == (cell.y == viewer.y and can_see(@grid, viewer, cell))
+  }
+
+  if @grid.is_wall(viewer) { return none }
+  Cell { x, y } = viewer
+  first = if x > 0 and not @grid.is_wall(Cell(x - 1, y)) { x - 1 } else { x }
+  last = if x + 1 < @grid.width and not @grid.is_wall(Cell(x + 1, y)) { x + 1 } else { x }
+  gap = @gaps[y][x] else return Span { y, first, last }
+  proof starting_in_a_row(@grid, @gaps[y], gap, viewer)
+  Span { y, first: min(first, gap.first), last: max(last, gap.last) }
+}
+
 type Heading = north | south
+
+// Adds what the viewer sees on one side of their row, for `max_depth` rows.
+fn Sight.look(self, viewer: Cell, heading: Heading, max_depth: Size, edit spans: List<Span>) {
+  proved require @grid.has(viewer)
+
+  claim every cell: Cell {
+    shows(spans, cell)
+      == (shows(old spans, cell)
+        or (0 < heading.depth(viewer, cell.y) <= max_depth and can_see(@grid, viewer, cell)))
+  }
+
+  y = if heading is :north { viewer.y - 1 } else { viewer.y + 1 }
+  if max_depth == 0 or not 0 <= y < @grid.height { return }
+
+  // No beam goes into or out of smoke, so the sweep leaves out a neighbor if either cell has any.
+  ahead = Cell(viewer.x, y)
+  is_smoky = @grid.get(viewer) == :smoke or @grid.get(ahead) == :smoke
+  if is_smoky and is_at_arms_length(@grid, viewer, ahead) {
+    spans.push(Span { y, first: viewer.x, last: viewer.x })
+  }
+
+  gap = @gaps[viewer.y][viewer.x] else return
+  proof starting_in_a_row(@grid, @gaps[viewer.y], gap, viewer)
+  @sweep(viewer, heading, gap.opening(viewer, 1), max_depth, edit spans)
+}
 
 // Adds what's lit by the beam that leaves the viewer's row on one side, for `max_depth` rows.
 fn Sight.sweep(
@@ -195,7 +248,9 @@ fn Sight.sweep(
   claim every cell: Cell {
     shows(spans, cell)
       == (shows(old spans, cell)
-        or (0 < heading.depth(viewer, cell.y) <= max_depth and can_see(@grid, viewer, cell)))
+        or (0 < heading.depth(viewer, cell.y) <= max_depth
+          and @grid.has(cell)
+          and is_clear(@grid, viewer, cell)))
   }
 
   row_count = if heading is :north { viewer.y } else { @grid.height - 1 - viewer.y }
@@ -210,7 +265,9 @@ fn Sight.sweep(
     invariant every cell: Cell {
       shows(spans, cell)
         == (shows(old spans, cell)
-          or (0 < heading.depth(viewer, cell.y) < depth and can_see(@grid, viewer, cell)))
+          or (0 < heading.depth(viewer, cell.y) < depth
+            and @grid.has(cell)
+            and is_clear(@grid, viewer, cell)))
     }
 
     if beams.is_empty() { break }

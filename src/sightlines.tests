@@ -37,6 +37,11 @@ test "a line doesn't end where no player can stand" {
   expect described(["..>A..B<.."], 2) == ["[3,0] to [6,0]: 3"]
 }
 
+test "a line into smoke is only one cell long" {
+  expect described(["A~~B"], 1).is_empty()
+  expect described(["A~", "#B"], 0, spacing: 0) == ["[0,0] to [1,0]: 1", "[1,0] to [1,1]: 1"]
+}
+
 test "a lane is reported even if both of its ends have longer lines" {
   rows = ["A###B"] + List<Str>.filled(4, ".###.") + ["....."]
   sides: List<Text> = ["[0,0] to [0,5]: 5", "[4,0] to [4,5]: 5"]

@@ -2,7 +2,7 @@
 import ./cover { protects }
 import ./grid { Cell, Grid, Team, Tile }
 import ./movement { Route, path_ticks, step_ticks }
-import ./sight { can_see, line_touches }
+import ./sight { can_see, is_clear, line_touches }
 
 // A mirror image or a half turn. The diagonals are those of a square map.
 pub type Symmetry = east_west | north_south | half_turn | falling_diagonal | rising_diagonal
@@ -121,7 +121,9 @@ pub proof fn sight_has_an_image(symmetry: Symmetry, grid: Grid, from: Cell, to: 
   claim can_see(grid, from_image, to_image)
 
   prove every cell: Cell {
-    if grid.is_wall(cell) { not line_touches(from_image, to_image, cell) }
+    if is_clear(grid, from, to) and grid.blocks_sight(cell) {
+      not line_touches(from_image, to_image, cell)
+    }
   } by {
     lines_touch_alike(symmetry, grid, from, to, symmetry.cell(grid, cell))
   }

@@ -1,6 +1,6 @@
-// Why a sweep finds exactly the cells that `can_see` allows. Each cell has one ray from the viewer.
-// That ray stays in a beam for as long as it enters and leaves each row within one gap, and that's
-// the same as touching no wall in the row.
+// Why a sweep finds exactly the cells that `is_clear` allows. Each cell has one ray from the
+// viewer. That ray stays in a beam for as long as it enters and leaves each row within one gap, and
+// that's the same as touching no wall in the row. Smoke counts as a wall throughout.
 part of sight
 
 // Rays and beams
@@ -34,10 +34,10 @@ spec fn are_whole(gaps: [Gap?]) -> Bool {
 
 spec fn are_gaps_of(gaps: [Gap?], grid: Grid, y: Coordinate) -> Bool {
   gaps.size <= grid.width and are_whole(gaps) and every x in 0..gaps.size {
-    (gaps[x] is none) == grid.is_wall(Cell(x, y))
+    (gaps[x] is none) == grid.blocks_sight(Cell(x, y))
       and if gaps[x] is some(gap) {
-        (gap.first == 0 or grid.is_wall(Cell(gap.first - 1, y)))
-          and (gap.last + 1 >= grid.width or grid.is_wall(Cell(gap.last + 1, y)))
+        (gap.first == 0 or grid.blocks_sight(Cell(gap.first - 1, y)))
+          and (gap.last + 1 >= grid.width or grid.blocks_sight(Cell(gap.last + 1, y)))
       } else {
         true
       }
@@ -97,7 +97,7 @@ proof fn enters_inside_gap(row: Row, gap: Gap) {
 spec fn is_clear_in_row(grid: Grid, viewer: Cell, to: Cell, y: Int) -> Bool {
   opaque
   every cell: Cell {
-    not (cell.y == y and grid.is_wall(cell) and line_touches(viewer, to, cell))
+    not (cell.y == y and grid.blocks_sight(cell) and line_touches(viewer, to, cell))
   }
 }
 
@@ -183,7 +183,7 @@ proof fn staying_in_a_gap(grid: Grid, gaps: [Gap?], viewer: Cell, to: Cell, x: I
       touches_or_passes(viewer, to, Cell(gap.last + 1, y))
     } else {
       prove every cell: Cell {
-        if cell.y == y and grid.is_wall(cell) { not line_touches(viewer, to, cell) }
+        if cell.y == y and grid.blocks_sight(cell) { not line_touches(viewer, to, cell) }
       } by {
         touches_or_passes(viewer, to, cell)
         passes_in_order(viewer, to, cell.x, gap.first - 1, y)
@@ -227,7 +227,7 @@ proof fn starting_in_a_row(grid: Grid, gaps: [Gap?], gap: Gap, viewer: Cell) {
 
   claim every to: Cell {
     if grid.has(to) and to.y == viewer.y {
-      (gap.first <= to.x <= gap.last) == can_see(grid, viewer, to)
+      (gap.first <= to.x <= gap.last) == is_clear(grid, viewer, to)
     }
   }
 
@@ -250,7 +250,7 @@ spec fn is_clear_before(grid: Grid, viewer: Cell, to: Cell, depth: Int) -> Bool 
   opaque
   every cell: Cell {
     not ((cell.y - viewer.y).abs() < depth
-      and grid.is_wall(cell)
+      and grid.blocks_sight(cell)
       and line_touches(viewer, to, cell))
   }
 }
@@ -261,7 +261,7 @@ proof fn one_row_further(grid: Grid, row: Row, heading: Heading) {
 
   claim every to: Cell {
     if grid.has(to) and to.y == row.y {
-      can_see(grid, row.viewer, to)
+      is_clear(grid, row.viewer, to)
         == (is_clear_before(grid, row.viewer, to, row.depth) and row.shows(to))
     }
   } by {
