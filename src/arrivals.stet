@@ -2,8 +2,8 @@
 import format { Flat }
 import ./arena { Arena, Name }
 import ./favor { Edge, Verdict }
-import ./grid { Cell, Grid }
-import ./movement { Route, is_fastest }
+import ./grid { Cell, Grid, Team }
+import ./movement { Route, adds_only_smoke, is_fastest, smoke_slows_no_path }
 import ./progress { Progress }
 import ./race { Race }
 import ./symmetry { Symmetry, route_has_an_image }
@@ -41,6 +41,22 @@ pub proof fn images_favor_opposite_sides(
 
   if other.b is some(route) {
     route_has_an_image(symmetry, arena.grid, :b, other.at, route)
+  }
+}
+
+// Turning floor into smoke never changes the ticks of an arrival.
+pub proof fn smoke_changes_no_arrival(before: Arena, after: Arena, one: Arrival, other: Arrival) {
+  require adds_only_smoke(before.grid, after.grid), other.at == one.at
+  require one.is_true_of(before), other.is_true_of(after)
+
+  claim one.a?.ticks == other.a?.ticks and one.b?.ticks == other.b?.ticks
+
+  prove every team: Team {
+    every route: Route {
+      route.is_legal(before.grid, team, one.at) == route.is_legal(after.grid, team, one.at)
+    }
+  } by {
+    smoke_slows_no_path(before.grid, after.grid, route.path)
   }
 }
 

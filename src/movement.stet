@@ -142,6 +142,22 @@ pub proof fn steps_take_time(grid: Grid, path: [Cell]) {
   if path.size > 1 { steps_take_time(grid, path[..path.size - 1]) }
 }
 
+// Whether the second grid is the first, with any amount of its floor turned into smoke.
+pub spec fn adds_only_smoke(before: Grid, after: Grid) -> Bool {
+  every cell: Cell {
+    after.get(cell) == before.get(cell)
+      or (before.get(cell) == :floor and after.get(cell) == :smoke)
+  }
+}
+
+pub proof fn smoke_slows_no_path(before: Grid, after: Grid, path: [Cell]) {
+  require adds_only_smoke(before, after)
+
+  claim path_ticks(after, path) == path_ticks(before, path)
+
+  if path.size > 1 { smoke_slows_no_path(before, after, path[..path.size - 1]) }
+}
+
 // Whether `found` is a legal route that no other beats, or is none because no route is legal.
 pub spec fn is_fastest(found: Route?, grid: Grid, team: Team, goal: Cell) -> Bool {
   (if found is some(route) { route.is_legal(grid, team, goal) } else { true })

@@ -183,6 +183,37 @@ pub proof fn sight_is_mutual(sight: Sight, one: Cell, other: Cell) {
   claim shows(sight.view(one), other) == shows(sight.view(other), one)
 }
 
+// No wall is on the line to a cell that's in view, and no smoke is between its ends.
+pub proof fn nobody_sees_through(sight: Sight, from: Cell, to: Cell, cell: Cell) {
+  require sight.grid.has(from), shows(sight.view(from), to), line_touches(from, to, cell)
+
+  claim sight.grid.get(cell) != :wall
+  claim if sight.grid.get(cell) == :smoke { cell == from or cell == to }
+}
+
+// A player in smoke sees their own cell, and each that shares a side with it and isn't a wall.
+pub proof fn smoke_leaves_arms_length(sight: Sight, viewer: Cell, cell: Cell) {
+  require sight.grid.get(viewer) == :smoke
+
+  spec (dx, dy) = (cell.x - viewer.x, cell.y - viewer.y)
+  claim shows(sight.view(viewer), cell)
+    == ((dx, dy) is (0, -1 | 0 | 1) | (-1 | 1, 0)
+      and sight.grid.get(cell) is some(tile)
+      and tile != :wall)
+}
+
+// Where a line touches no smoke, only a wall blocks it.
+pub proof fn smoke_hides_nothing_else(sight: Sight, from: Cell, to: Cell) {
+  require sight.grid.has(from), sight.grid.has(to)
+  require every cell: Cell {
+    not (sight.grid.get(cell) == :smoke and line_touches(from, to, cell))
+  }
+
+  claim shows(sight.view(from), to) == every cell: Cell {
+    not (sight.grid.get(cell) == :wall and line_touches(from, to, cell))
+  }
+}
+
 // Returns what the viewer sees of their own row, or none from inside a wall.
 fn Sight.own_span(self, viewer: Cell) -> Span? {
   proved require @grid.has(viewer)
