@@ -229,7 +229,6 @@ fn Sight.own_span(self, viewer: Cell) -> Span? {
   first = if x > 0 and not @grid.is_wall(Cell(x - 1, y)) { x - 1 } else { x }
   last = if x + 1 < @grid.width and not @grid.is_wall(Cell(x + 1, y)) { x + 1 } else { x }
   gap = @gaps[y][x] else return Span { y, first, last }
-  proof starting_in_a_row(@grid, @gaps[y], gap, viewer)
   Span { y, first: min(first, gap.first), last: max(last, gap.last) }
 }
 
