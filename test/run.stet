@@ -18,6 +18,7 @@ fn main() {
     check_longest_paths(edit editor)
     check_most_approaches(edit editor)
     check_most_sightlines(edit editor)
+    check_most_smoke(edit editor)
     check_verdict_on_unlisted_contacts(edit editor)
     check_edit_during_a_long_call(edit editor, `{"id":1,"op":"approaches","map":"m"}`)
     check_edit_during_a_long_call(
@@ -144,6 +145,37 @@ fn check_most_sightlines(edit editor: listener.Connection) {
   lengths = List.filled_by(2000, _ => receive(edit editor, "sightline").at("length").float())
   if lengths[0] != 360.62 or not lengths.reversed().is_sorted() { panic("wrong lengths") }
   if receive(edit editor, "done").at("has_more").json() != "true" { panic("no line is left") }
+}
+
+// The teams start along opposite edges, and all of the ground between them is smoke.
+fn check_most_smoke(edit editor: listener.Connection) {
+  upload(edit editor, (x, _) => if x == 0 { 'A' } else if x == side - 1 { 'B' } else { '~' })
+  view = request(edit editor, `{"id":1,"op":"visible","map":"m","from":[9,9]}`, "view")
+  if view.at("spans").json() != "[[8,9,9],[9,8,10],[10,9,9]]" { panic("wrong view") }
+
+  _ = request(edit editor, `{"id":1,"op":"contacts","map":"m"}`, "started")
+  for _ in 0..side {
+    if receive(edit editor, "contact").at("tick").int() != 1270 { panic("wrong tick") }
+  }
+
+  _ = receive(edit editor, "done")
+
+  // The only long lines are down the two starting areas.
+  _ = request(edit editor, `{"id":1,"op":"sightlines","map":"m","longer_than":1}`, "started")
+  for _ in 0..2 {
+    if receive(edit editor, "sightline").at("length").float() != 255.0 { panic("wrong length") }
+  }
+
+  _ = receive(edit editor, "done")
+
+  // Team B is exposed from the middle of the map on.
+  _ = request(edit editor, `{"id":1,"op":"approaches","map":"m","slack":500}`, "started")
+  _ = receive(edit editor, "spawn")
+  for x in 0..64 {
+    if receive(edit editor, "approach").at("lead").int() != 10 * (129 - x) { panic("wrong lead") }
+  }
+
+  _ = receive(edit editor, "done")
 }
 
 // Each of 51 columns of lanes is one place, with over a hundred contacts that b wins. One shorter
