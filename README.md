@@ -43,11 +43,14 @@ A cell is `[x,y]`, and `[0,0]` is the top left.
 | `A` `B` | Floor in a team's starting area. Each team needs at least one |
 | `#` | A wall |
 | `=` | Low cover. A step onto it takes 20 more ticks |
+| `~` | Smoke. It's floor to a runner, and hides what's behind it |
 | `^` `v` `<` `>` | A drop, which is entered and left only the way that it points |
 
-A straight step takes 10 ticks. A diagonal one takes 14, and needs floor on all four cells around the corner that it crosses.
+A straight step takes 10 ticks. A diagonal one takes 14, and needs floor or smoke on all four cells around the corner that it crosses.
 
-Two standing players see each other unless the line between their cells' centers touches a wall, even at a corner. A player *has cover* if that line touches low cover in a neighboring cell, unless the opponent stands on that cell or the player stands on low cover.
+Two standing players see each other unless the line between their cells' centers touches a wall or smoke, even at a corner. The exception is at *arm's length*: players in one cell, or in cells that share a side, always see each other. So a player in smoke sees only that far, and is seen only from there.
+
+A player *has cover* if the line touches low cover in a neighboring cell, unless the opponent stands on that cell or the player stands on low cover. Smoke isn't cover.
 
 ## Protocol
 
@@ -122,7 +125,7 @@ Each of `a` and `b` has `ticks`, `path`, `exposed` (in ticks), `exposed_at` (the
 
 With a `slack` of 20 or more, A goes round the top, which takes 50 ticks with only 20 exposed.
 
-**Spacing.** A line is left out if both of its ends are within `spacing` steps (4 unless you say) of one that was already reported. These steps are straight, and go around walls. Contacts that tie in both players' times and in length are all kept, so that a tie never decides who's favored.
+**Spacing.** A line is left out if both of its ends are within `spacing` steps (4 unless you say) of one that was already reported. These steps are straight, and go around walls and through smoke. Contacts that tie in both players' times and in length are all kept, so that a tie never decides who's favored.
 
 **Who is `favored`.** It's the side that arrives first, by a `lead` in ticks, or else `even`. But a side wins outright, with no `lead`, if it alone can reach the objective, or it alone has cover at the contact.
 
@@ -150,13 +153,15 @@ These times were measured on 256 by 256 maps, one call at a time. They aren't li
 | `sightlines` | Open | 5 s |
 | `sightlines` | Scattered pillars, or a picket fence | 15 to 25 s |
 | `sightlines` | Open, with a `spacing` of 10 and a `longer_than` of 0 | 25 s |
-| `sightlines` | Pillars or a fence, with a `spacing` of 9 and a `longer_than` of 0 | 60 s, the slowest found |
+| `sightlines` | Pillars or a fence, with a `spacing` of 9 and a `longer_than` of 0 | 60 to 85 s, the slowest found |
 | `approaches` | Cluttered, or one winding corridor | 2 s or less |
 | `approaches` | Open, with or without low cover | 5 s |
 | `approaches` | Scattered pillars, or picket fences | 20 to 25 s |
 | `approaches` | Scattered pillars, with low cover on every other cell | 30 s, the slowest found at the usual `slack` |
 | `approaches` | Dozens of small detours and then open ground, with a `slack` of 500 | 20 s |
 | `approaches` | The same with pillars | 40 s, the slowest found |
+
+Scattered smoke takes about as long as pillars or a fence in the same cells. On a map that's nearly all smoke, a call takes 3 s or less, or up to 15 s for `contacts` between thousands of starting cells.
 
 The time for `contacts` grows with the number of pairs of opposing starting cells that see each other, and it sends no contact until it has looked at them all. Its verdict adds a second at most. `sightlines` is slowest on open ground, with the smallest `spacing` that gets through most of the map before it reaches the limit.
 
@@ -165,9 +170,11 @@ The time for `contacts` grows with the number of pairs of opposing starting cell
 ## What's proved, and what's tested
 
 **Proved**, for every map:
-- Sight is mutual. A view has exactly the cells whose line touches no wall.
+- Sight is mutual. A view has exactly the cells whose line touches no wall or smoke, and those at arm's length that aren't walls. Nothing is seen from inside a wall.
+- Nobody sees through smoke, and a player in it sees just what's at arm's length. Where a line touches no smoke, only a wall blocks it.
 - A legal step never jumps, enters a wall, cuts a wall's corner or goes the wrong way over a drop. Each step that's described under Maps is legal, and takes the time given there.
 - No legal route beats an arrival, and a team is left out only if it has no route. The side that's favored there, and its lead, follow from those times.
+- Turning any amount of floor (`.`) into smoke never changes the ticks of an arrival, or whether a team gets there.
 - A contact's players see each other, and its tick is the later of their times. Each time is the soonest that the team can be in that cell without being seen on the way.
 - Contacts are found earliest first. No two players can see each other before the first one, or at all if there's none.
 - A sightline's ends see each other, and are farther apart than `longer_than`.
@@ -190,6 +197,7 @@ The proofs begin with a request and a map that have been read, and end with a me
 **Only tested:**
 - Against slow, plain versions on drawn maps of up to about 650 cells: that a contact's paths are the unseen ones, where its opponent is put, which later contacts are reported, and who has cover. So are sightlines' order and `length`, that players can reach their ends, and that those which `spacing` hides are left out.
 - Against such versions too, on maps of up to about 250 cells: which watcher, and which starting cell, is taken of those that tie in time.
+- That the steps of `spacing` go through smoke, and that smoke gives no cover.
 - That the results are the same wherever a search pauses, and so that a map and a `slack` always give the same approach.
 - Who is favored at a contact, the verdicts and their places, that `spacing` never changes a verdict, and that a symmetric map's verdicts on arrivals, contacts and approaches favor neither side.
 - That a request which names a version is refused on any other, apart from what's proved of uploads. So are the `code` of a refusal, and that an upload on the right version is stored.
