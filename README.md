@@ -170,38 +170,57 @@ The time for `contacts` grows with the number of pairs of opposing starting cell
 ## What's proved, and what's tested
 
 **Proved**, for every map:
+
+*Sight*
 - Sight is mutual. A view has exactly the cells whose line touches no wall or smoke, and those at arm's length that aren't walls. Nothing is seen from inside a wall.
 - Nobody sees through smoke, and a player in it sees just what's at arm's length. Where a line touches no smoke, only a wall blocks it.
+
+*Running*
 - A legal step never jumps, enters a wall, cuts a wall's corner or goes the wrong way over a drop. Each step that's described under Maps is legal, and takes the time given there.
-- No legal route beats an arrival, and a team is left out only if it has no route. The side that's favored there, and its lead, follow from those times.
+- No legal route beats an arrival, and a team is left out only if it has no route.
 - Turning any amount of floor (`.`) into smoke never changes the ticks of an arrival, or whether a team gets there.
+
+*Contacts and sightlines*
 - A contact's players see each other, and its tick is the later of their times. Each time is the soonest that the team can be in that cell without being seen on the way.
-- Contacts are found earliest first. No two players can see each other before the first one, or at all if there's none.
+- Contacts are found earliest first. No two opponents can see each other before the first one, or at all if there's none.
 - A sightline's ends see each other, and are farther apart than `longer_than`.
-- Unless `has_more` is true, every line that's too long, between cells that either team can reach, has both ends within `spacing` steps of a reported one that's at least as long.
+- Unless `has_more` is true, every line that's too long, between cells that either team can reach, has both ends within `spacing` steps of a found one that's at least as long.
+
+*Exposure*
 - A spawn's cell is one of the team's starting cells, and is exposed at its `tick`. None is exposed sooner, or at all if the team is left out.
-- An approach's path is legal and within `slack`, and has exactly its `ticks`, `exposed` and `exposed_at`. No legal route within `slack` is less exposed, or as exposed and quicker, and a team is left out only if it has no route.
-- A watcher has a legal path of exactly its `ticks`, sees a player who has no cover from it, and is there as soon as any such opponent can be. These proofs of exposure take the server's word for who has cover, which is only tested.
-- The side that's favored in a spawn or an approach, and its lead, follow from those ticks.
-- If a mirror image or a half turn just swaps the teams, each is as quick to an objective as the other is to its image, and as exposed on the way. The spawn is then `even`.
-- What's said above of a view or a result holds for the version of the map that its message names. Every open call holds the current version of the map that it asked for, and results that come after it has ended are dropped.
-- Changing a tile or an objective gives the map a new version, and the region that's worked out holds that cell. Each open call on that map ends with exactly one `outdated`, which has that version and region, or the whole map if it was deleted. No other call is touched.
+- An approach is within `slack`, and its `exposed` and `exposed_at` are those of its path. No legal route within `slack` is less exposed, or as exposed and quicker. A team is left out only if it has no route.
+- A watcher sees the player, who has no cover from it. No opponent can do that sooner.
+
+*Fairness*
+- In an arrival, a spawn or an approach, `favored` and `lead` follow from the ticks, as described above.
+- Take a map whose mirror image or half turn just swaps the teams. Its spawn is `even`. Team a is as quick to an objective, and as exposed on the way, as team b is to the matching objective.
+
+*Versions*
+- A view or a result is true of the version that its message names. An open call is always on its map's current version, and gets no results after it has ended.
+- Changing a tile or an objective gives the map a new version. Each open call on that map ends with exactly one `outdated`, which has the new version and a region that holds every changed cell. If the map was deleted, the region is all of it. No other call is touched.
 - An upload that names a version is refused unless the map is at that version. A refused upload changes no map and ends no call.
 
-The proofs begin with a request and a map that have been read, and end with a message in a client's queue. They don't show that a call finishes.
+**Where the proofs stop.**
+- They begin with a request and a map that have already been read. They don't show that a call finishes.
+- They show that each result that's queued for a client is true, but not that every result is queued. So the order of contacts, the first contact, and that no long line is missed are proved of what the search finds. That you get all of it, in order, is only tested.
+- Who has cover is only tested. The proofs about exposure take the server's word for it.
 
-**Checked on every call.** A call that fails either check ends with `stopped`, and the proofs rely on that.
-- Each reported path is walked again from the team's starting area, and has to take the time that the search found. An approach's also has to be as exposed as the search found. It's proved that the walk passes only a legal path of exactly that many ticks, and that the time of every arrival, player, watcher and approach has such a path.
-- The version and the query that a worker used are compared with those of the open call.
+**Checked on every call.** A call that fails either check ends with `stopped`, and the proofs above rely on that.
+- Every reported time comes with a legal path of exactly that many ticks, for an arrival, a contact's player, a watcher or an approach. The server walks each path again before sending it, and checks an approach's exposure too. It's proved that no wrong path passes this check, and only tested that the search never offers one.
+- A result was worked out for the same version and query as the call that it's sent to.
 
 **Only tested:**
-- Against slow, plain versions on drawn maps of up to about 650 cells: that a contact's paths are the unseen ones, where its opponent is put, which later contacts are reported, and who has cover. So are sightlines' order and `length`, that players can reach their ends, and that those which `spacing` hides are left out.
-- Against such versions too, on maps of up to about 250 cells: which watcher, and which starting cell, is taken of those that tie in time.
-- That the steps of `spacing` go through smoke, and that smoke gives no cover.
+- Against slow, plain versions on drawn maps of up to about 650 cells:
+  - Who has cover.
+  - That a contact's paths are the unseen ones, where its opponent is put, and which later contacts are reported.
+  - The order and `length` of sightlines, that players can reach their ends, and that those which `spacing` hides are left out.
+- Against such versions on maps of up to about 250 cells: which watcher, and which starting cell, is taken of those that tie in time.
+- That the steps of `spacing` go through smoke and stay on the map, and that smoke gives no cover.
+- That `has_more` is true only when `limit` cut the results short.
 - That the results are the same wherever a search pauses, and so that a map and a `slack` always give the same approach.
-- Who is favored at a contact, the verdicts and their places, that `spacing` never changes a verdict, and that a symmetric map's verdicts on arrivals, contacts and approaches favor neither side.
-- That a request which names a version is refused on any other, apart from what's proved of uploads. So are the `code` of a refusal, and that an upload on the right version is stored.
-- That a region is the smallest one, and that an edit places the tiles that it names.
-- That every result that's found is queued and sent in order, even with editors that race or stop reading.
-- That a call ends with `stopped` if its worker is canceled, or the built server runs out of memory.
+- Who is favored at a contact, and every `verdict`. That includes how places are counted, that `spacing` never changes a verdict, and that a symmetric map's verdicts favor neither side.
+- That requests other than `upload` are refused if they name an old version, that an upload on the right version is stored, and the `code` of each refusal.
+- That `changed` is the smallest region, and that an edit places the tiles that it names.
+- That results are all sent, in order, even with editors that race or stop reading.
+- That a call ends with `stopped` if the server can't finish it, as when it runs out of memory.
 - Reading maps and requests, and writing the answers as JSON.
