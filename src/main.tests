@@ -829,6 +829,84 @@ test "a runner in smoke is exposed only once an opponent can be at arm's length"
   })
 }
 
+// Broken maps
+
+const contacts = `{"id":1,"op":"contacts","map":"m"}`
+
+// Returns the count, the unreachable objectives and the verdict's `favored` from a call's `done`.
+fn outcome_of(request: Str) -> (Int, List<Text>?, Text) {
+  done = json.parse(send("editor", request).last() else panic("no answer"))
+  unreachable = done.root().get("unreachable").map(names => names.list(name => name.text()))
+  (done.at("count").int(), unreachable, done.at("verdict").at("favored").text())
+}
+
+test "sealing off the flag doesn't make an unfair map even" {
+  with_server(() => {
+    _ = send("editor", upload_request("m", ["A....B", "#.####", "#.####"], `{"flag":[1,2]}`))
+    expect send("editor", arrivals).last()
+      == `{"type":"done","id":1,"version":1,"count":1,"has_more":false,"verdict":{"favored":"a",`
+        + `"a":{"results":1,"outright":0,"lead":30},"b":{"results":0,"outright":0,"lead":0}}}`
+
+    _ = send("editor", place_request(Cell(1, 1), "#"))
+    start = `{"type":"done","id":1,"version":2,"count":`
+    ending = `,"has_more":false,"unreachable":["flag"],"verdict":{"favored":"undecided",`
+      + `"a":{"results":0,"outright":0,"lead":0},"b":{"results":0,"outright":0,"lead":0}}}`
+    expect send("editor", arrivals)[1..] == [
+      `{"type":"arrival","id":1,"version":2,"objective":"flag","at":[1,2],"favored":"even"}`,
+      "{start}1{ending}",
+    ]
+    expect send("editor", approaches).last() == "{start}2{ending}"
+    expect outcome_of(contacts) == (1, none, "even")
+  })
+}
+
+test "teams that can't meet or reach the flag are undecided" {
+  with_server(() => {
+    _ = send("editor", upload_request("m", ["A.#.B"], `{"flag":[2,0]}`))
+    for spacing in [0, 4] {
+      expect outcome_of(contacts.replace("}", ",\"spacing\":{spacing}}")) == (0, none, "undecided")
+    }
+
+    expect outcome_of(arrivals) == (1, some(["flag"]), "undecided")
+    expect outcome_of(approaches) == (2, some(["flag"]), "undecided")
+  })
+}
+
+test "a side that's ahead is still favored when other objectives are out of reach" {
+  with_server(() => {
+    upload =
+      upload_request("m", ["A...B", "#####", "..#.."], `{"bomb":[0,2],"flag":[1,0],"vault":[2,2]}`)
+    _ = send("editor", upload)
+    expect send("editor", arrivals).last()
+      == `{"type":"done","id":1,"version":1,"count":3,"has_more":false,`
+        + `"unreachable":["bomb","vault"],"verdict":{"favored":"a",`
+        + `"a":{"results":1,"outright":0,"lead":20},"b":{"results":0,"outright":0,"lead":0}}}`
+
+    _ = send("editor", upload.replace("[1,0]", "[2,0]"))
+    expect outcome_of(arrivals) == (3, some(["bomb", "vault"]), "undecided")
+  })
+}
+
+test "a fair map is even, except in a call that has no results" {
+  with_server(() => {
+    _ = send("editor", upload_request("m", ["A...B"], `{"flag":[2,0]}`))
+    expect outcome_of(arrivals) == (1, none, "even")
+    expect outcome_of(contacts) == (1, none, "even")
+    expect outcome_of(approaches) == (2, none, "even")
+
+    _ = send("editor", upload_request("m", ["A...B"]))
+    expect outcome_of(arrivals) == (0, none, "undecided")
+    expect outcome_of(approaches) == (1, none, "even")
+  })
+}
+
+test "an objective that only one team can reach isn't unreachable" {
+  with_server(() => {
+    _ = send("editor", upload_request("m", ["A.#.B"], `{"east":[3,0],"west":[1,0]}`))
+    expect outcome_of(arrivals) == (2, none, "even")
+  })
+}
+
 // The proofs end at a message, so these tests read the JSON that's written for it.
 
 fn cell_from(pair: json.Node) -> Cell { Cell(pair.item(0).int(), pair.item(1).int()) }
