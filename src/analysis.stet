@@ -1,10 +1,11 @@
 // The work of one background call, cut into short turns. It sees one version of one map, and has no
 // way to reach another.
 import ./approaches { Finding }
-import ./arena { Arena }
+import ./arena { Arena, Name }
 import ./arrivals
 import ./contacts
 import ./favor { Verdict }
+import ./movement { is_unreachable }
 import ./progress { Progress }
 import ./protocol { ApproachesQuery, Body, ContactsQuery, Limit, SightlinesQuery, Summary, Target }
 import ./sightings { can_ever_meet, can_meet_by }
@@ -35,11 +36,31 @@ pub spec fn Query.allows(self, arena: Arena, body: Body) -> Bool {
     (:approaches(_), :spawn(spawn)) => spawn.is_true_of(arena.grid)
     (:approaches(query), :approach(approach)) => approach.is_true_of(arena, query.slack)
     (:arrivals(_), :done(summary)) => summary.count == arena.objectives.size
-    (:contacts(_), :done(summary)) => summary.count > 0 or not can_ever_meet(arena.grid)
+      and owns_up_to(summary, unreachable_names(arena, arena.objectives.size))
+    (:contacts(_), :done(summary)) =>
+      (summary.count > 0 or not can_ever_meet(arena.grid)) and owns_up_to(summary, [])
     (:sightlines(_), :done(_)) => true
     (:approaches(_), :done(summary)) => summary.count == arena.objectives.size + 1
+      and owns_up_to(summary, unreachable_names(arena, arena.objectives.size))
     else => false
   }
+}
+
+// Those of the first `count` objectives that neither team can reach, in order.
+spec fn unreachable_names(arena: Arena, count: Int) -> [Name] {
+  if count <= 0 { return [] }
+  earlier = unreachable_names(arena, count - 1)
+  if count <= arena.objectives.size
+      and is_unreachable(arena.grid, arena.objectives.value_at(count - 1)) {
+    earlier + [arena.objectives.key_at(count - 1)]
+  } else {
+    earlier
+  }
+}
+
+// Whether a summary is `even` only if it has results, and no objective is out of reach.
+spec fn owns_up_to(summary: Summary, unreachable: [Name]) -> Bool {
+  if summary.verdict?.favored is some(:even) { summary.count > 0 and unreachable.is_empty() }
 }
 
 type Search =

@@ -1,6 +1,7 @@
 // These tests run the real main on a simulated network and clock, so a wait takes no time and a
 // race can be repeated.
 import json
+import random
 import tasks
 import server/scenarios { checkpoint, close, send_sigterm, write_bytes, write_bytes_until }
 import ./grid { Cell, Grid, Team }
@@ -833,12 +834,17 @@ test "a runner in smoke is exposed only once an opponent can be at arm's length"
 
 const contacts = `{"id":1,"op":"contacts","map":"m"}`
 
+fn done_of(request: Str) -> json.Doc {
+  json.parse(send("editor", request).last() else panic("no answer"))
+}
+
 // Returns the count, the unreachable objectives and the verdict's `favored` from a call's `done`.
-fn outcome_of(request: Str) -> (Int, List<Text>?, Text) {
-  done = json.parse(send("editor", request).last() else panic("no answer"))
+fn outcome_in(done: json.Doc) -> (Int, List<Text>?, Text) {
   unreachable = done.root().get("unreachable").map(names => names.list(name => name.text()))
   (done.at("count").int(), unreachable, done.at("verdict").at("favored").text())
 }
+
+fn outcome_of(request: Str) -> (Int, List<Text>?, Text) { outcome_in(done_of(request)) }
 
 test "sealing off the flag doesn't make an unfair map even" {
   with_server(() => {
@@ -904,6 +910,42 @@ test "an objective that only one team can reach isn't unreachable" {
   with_server(() => {
     _ = send("editor", upload_request("m", ["A.#.B"], `{"east":[3,0],"west":[1,0]}`))
     expect outcome_of(arrivals) == (2, none, "even")
+  })
+}
+
+// Checks a call's `done` against its own scores, and the objectives that it should name.
+fn check_done(request: Str, unreachable: List<Text>) {
+  done = done_of(request)
+  [a, b] = Team.all.map(team => {
+    score = done.at("verdict").at(team.name)
+    (score.at("results").int(), score.at("outright").int(), score.at("lead").int())
+  }) else panic("there are two teams")
+
+  (count, named, favored) = outcome_in(done)
+  tie = if count > 0 and unreachable.is_empty() { "even" } else { "undecided" }
+  expect favored == if a > b { "a" } else if b > a { "b" } else { tie }
+  expect named == if unreachable.is_empty() { none } else { some(unreachable) }
+}
+
+test "a drawn map's unreachable objectives are named in order, and it isn't even" (seed: u64) {
+  var rng = random.new(seed)
+  with_server(() => {
+    for _ in 0..5 {
+      rows = random_rows(u64(rng.below(1 << 32)), 6)
+      cells = model.cells(rows)
+      reached = Team.all.map(team => model.arrivals(rows, team))
+      var objectives = Map<Text, (Int, Int)>(), unreachable = List<Text>()
+      for name in ["vault", "bomb", "hill", "flag"].first_items(rng.below(5)) {
+        cell = cells[rng.below(cells.size)]
+        objectives[name] = (cell.x, cell.y)
+        if not reached.any(ticks => ticks.has(cell)) { unreachable.push(name) }
+      }
+
+      _ = send("editor", upload_request("m", rows.map(row => row[..]), json.encode(objectives)))
+      check_done(arrivals, unreachable)
+      check_done(approaches, unreachable)
+      check_done(contacts, [])
+    }
   })
 }
 

@@ -166,6 +166,13 @@ pub spec fn is_fastest(found: Route?, grid: Grid, team: Team, goal: Cell) -> Boo
     }
 }
 
+// Whether neither team has a legal route to `goal`.
+pub spec fn is_unreachable(grid: Grid, goal: Cell) -> Bool {
+  every route: Route {
+    not route.is_legal(grid, :a, goal) and not route.is_legal(grid, :b, goal)
+  }
+}
+
 // Walks a path and times it. Returns none unless it leads from the team's starting area to `goal`.
 pub fn walk(grid: Grid, team: Team, path: [Cell], goal: Cell) -> Route? {
   claim if result is some(route) { route.is_legal(grid, team, goal) }
