@@ -19,6 +19,7 @@
 13. Nobody sees through smoke.
 14. Turning floor into smoke never changes the ticks of an arrival.
 15. A map with no smoke gets the answers that it would if there were no such tile.
+16. If neither team can reach an objective, a complete `arrivals` or `approaches` call names it, and its verdict isn't `even`.
 
 ## Other rules
 - Any change to a map ends all of its open calls, however far the change is from their results.
@@ -41,5 +42,5 @@
 - A verdict on contacts counts all that a `spacing` of 4 gives, even if that's more than a call may list.
 - The calls of a client that has left run on, and keep its connection's place, until there's something to send.
 - A call has no limit on its time or its memory.
-- A call with no results has the verdict `even`, as when there's no objective or the teams can never meet.
+- A `spawn` is a result even if it leaves both teams out. So with no objectives, `approaches` is `even` for teams that can never meet, while `contacts` is `undecided`.
 - A call pauses while its client isn't reading. A connection is closed after an hour with no request, or a minute of stalling partway through a request or an answer.

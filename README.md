@@ -79,7 +79,7 @@ Versions start again when the server does, so an old one can match a different m
 
 A background call answers `started`, then its results, and then one of these. Other calls' messages may come in between.
 
-- `done` has the `count` of results. `has_more` is true if `limit` cut them short.
+- `done` has the `count` of results. `has_more` is true if `limit` cut them short. For `arrivals` and `approaches`, `unreachable` names the objectives that neither team can reach, in the order of the results. It's left out if there are none.
 - `outdated` means that someone changed the map. It has the rectangle that `changed`, and the `new_version` unless the map was deleted.
 - `canceled` follows your `cancel`.
 - `error` has a `message` and the `code` `stopped`, if the server couldn't finish, as when it runs out of memory.
@@ -131,7 +131,7 @@ With a `slack` of 20 or more, A goes round the top, which takes 50 ticks with on
 
 A spawn favors the side that's exposed later, and an approach the side with fewer exposed ticks, even if it arrives later. The `lead` is the difference. A side wins outright if it alone is never exposed in its spawn, or alone can reach the objective. If both teams are left out of a result, it's `even` with no `lead`.
 
-The `verdict` of a complete `arrivals`, `contacts` or `approaches` call goes to the side with more results, then more outright wins, then the greater total lead.
+The `verdict` of a complete `arrivals`, `contacts` or `approaches` call goes to the side with more results, then more outright wins, then the greater total lead. A tie is `even`, or `undecided` if the call has `unreachable` or no results at all. A single result is never `undecided`.
 
 **The verdict on contacts** counts places, so its numbers can differ from a count of the list. It always comes from the contacts that a `spacing` of 4 gives, whichever you asked for, and `limit` counts only the listed ones.
 - Two contacts are in one place if they tie in `tick`, earlier time and length, have the same `favored` and `lead`, and both players of either one are within 4 steps of the other's line. A chain of such pairs is one place too.
@@ -193,6 +193,7 @@ The time for `contacts` grows with the number of pairs of opposing starting cell
 
 *Fairness*
 - In an arrival, a spawn or an approach, `favored` and `lead` follow from the ticks, as described above.
+- The `done` of `arrivals` and `approaches` names exactly the objectives to which neither team has a legal route, in order. A verdict is never `even` if its call names one, or has no results.
 - Take a map whose mirror image or half turn just swaps the teams. Its spawn is `even`. Team a is as quick to an objective, and as exposed on the way, as team b is to the matching objective.
 
 *Versions*
@@ -218,7 +219,7 @@ The time for `contacts` grows with the number of pairs of opposing starting cell
 - That the steps of `spacing` go through smoke and stay on the map, and that smoke gives no cover.
 - That `has_more` is true only when `limit` cut the results short.
 - That the results are the same wherever a search pauses, and so that a map and a `slack` always give the same approach.
-- Who is favored at a contact, and every `verdict`. That includes how places are counted, that `spacing` never changes a verdict, and that a symmetric map's verdicts favor neither side.
+- Who is favored at a contact, and the rest of every `verdict`. That includes when it's `undecided`, how places are counted, that `spacing` never changes a verdict, and that a symmetric map's verdicts favor neither side.
 - That requests other than `upload` are refused if they name an old version, that an upload on the right version is stored, and the `code` of each refusal.
 - That `changed` is the smallest region, and that an edit places the tiles that it names.
 - That results are all sent, in order, even with editors that race or stop reading.

@@ -58,9 +58,14 @@ spec fn unreachable_names(arena: Arena, count: Int) -> [Name] {
   }
 }
 
-// Whether a summary is `even` only if it has results, and no objective is out of reach.
+// Whether a summary names just these objectives, and is `even` only if there are none and it has
+// results.
 spec fn owns_up_to(summary: Summary, unreachable: [Name]) -> Bool {
-  if summary.verdict?.favored is some(:even) { summary.count > 0 and unreachable.is_empty() }
+  is_even = summary.verdict?.favored is some(:even)
+  match summary.unreachable {
+    some(names) => names == unreachable and not names.is_empty() and not is_even
+    none => unreachable.is_empty() and if is_even { summary.count > 0 }
+  }
 }
 
 type Search =
@@ -85,6 +90,15 @@ fn body_of(take finding: Finding) -> Body {
   }
 }
 
+// Returns the objective of a result that neither team gets to.
+fn unreached_objective(body: Body) -> Name? {
+  match body {
+    :arrival(found) if found.a is none and found.b is none => found.objective
+    :approach(found) if found.a is none and found.b is none => found.objective
+    else => none
+  }
+}
+
 // A sightline favors neither side.
 fn Search.verdict(self) -> Verdict? {
   match self {
@@ -101,6 +115,7 @@ pub type Analysis {
   search: Search,
   limit: Limit?,
   count: Size = 0,
+  unreachable: List<Name> = [],
 }
   claim match (@query, @search) {
     (:arrivals(_), :arrivals(search)) =>
@@ -113,6 +128,11 @@ pub type Analysis {
     (:approaches(query), :approaches(search)) =>
       search.is_on(@arena, query.slack) and search.found_count() == @count and @limit is none
     else => false
+  }
+  claim match @query {
+    :arrivals(_) => @unreachable == unreachable_names(@arena, @count)
+    :approaches(_) => @unreachable == unreachable_names(@arena, @count - 1)  // One is the spawn.
+    :contacts(_) | :sightlines(_) => @unreachable.is_empty()
   }
 
 // The sightlines that have been found so far.
@@ -160,13 +180,22 @@ pub fn Analysis.advance(edit self) -> Body? uses nothing {
 
   match take @search.advance() {
     :working => none
-    :finished => :done(Summary { count: @count, has_more: false, verdict: @search.verdict() })
+    :finished => :done(@summary())
 
     // Part of the results could favor either side of a fair map, so there's no verdict.
     :found(_) if @count == @limit => :done(Summary { count: @count, has_more: true, verdict: none })
     :found(body) => {
       @count += 1
+      if unreached_objective(body) is some(name) { @unreachable.push(name) }
       body
     }
   }
+}
+
+// Sums up a search that has finished.
+fn Analysis.summary(self) -> Summary {
+  unreachable = if @unreachable.is_empty() { none } else { some(@unreachable) }
+  can_be_even = @count > 0 and unreachable is none
+  verdict = @search.verdict().map(found => if can_be_even { found } else { found.without_even() })
+  Summary { count: @count, has_more: false, unreachable, verdict }
 }

@@ -58,12 +58,10 @@ fn fair_arena(seed: u64, symmetry: Symmetry) -> Arena {
   Arena(Grid.parse(rows.map(row => row.utf8_lossy())), objectives)
 }
 
-fn verdict_on(arena: Arena, query: Query) -> Verdict {
+fn summary_of(arena: Arena, query: Query) -> Summary {
   var analysis = Analysis(arena, query)
   loop {
-    if analysis.advance() is some(:done(summary)) {
-      return summary.verdict else panic("no verdict")
-    }
+    if analysis.advance() is some(:done(summary)) { return summary }
   }
 }
 
@@ -79,13 +77,20 @@ test "an arena that's the same for both teams gives them the same score" (
     :contacts(ContactsQuery { map: "m" }),
     :approaches(ApproachesQuery { map: "m", slack }),
   ] {
-    verdict = verdict_on(arena, query)
-    expect verdict.favored is :even and verdict.a == verdict.b
+    summary = summary_of(arena, query)
+    tie: favor.Outcome = if summary.count > 0 and summary.unreachable is none {
+      :even
+    } else {
+      :undecided
+    }
+
+    expect summary.verdict is some(verdict) and verdict.favored == tie and verdict.a == verdict.b
   }
 }
 
 fn verdict_on_contacts(rows: [Text], spacing: Spacing) -> Verdict {
-  verdict_on(arena_of_texts(rows), :contacts(ContactsQuery { map: "m", spacing }))
+  summary = summary_of(arena_of_texts(rows), :contacts(ContactsQuery { map: "m", spacing }))
+  summary.verdict else panic("no verdict")
 }
 
 test "the spacing that's asked for never changes a verdict" (seed: u64, spacing: Spacing) {

@@ -46,7 +46,10 @@ pub fn by_fewer_ticks(a: Ticks?, b: Ticks?) -> Edge {
 pub data Score { results: Int = 0, outright: Int = 0, lead: Ticks = 0 }
 Score is Ordered
 
-pub data Verdict { favored: Favored = :even, a: Score = Score {}, b: Score = Score {} }
+// Unlike a single result, a verdict can be undecided.
+pub type Outcome = a | b | even | undecided
+
+pub data Verdict { favored: Outcome = :even, a: Score = Score {}, b: Score = Score {} }
 
 pub fn Verdict.add(edit self, edge: Edge) {
   if edge.favored is :even { return }
@@ -54,4 +57,9 @@ pub fn Verdict.add(edit self, edge: Edge) {
   score.results += 1
   if edge.lead is some(lead) { score.lead += lead } else { score.outright += 1 }
   @favored = if @b < @a { :a } else if @a < @b { :b } else { :even }
+}
+
+// The verdict of a call that had something missing, so that a tie doesn't show a fair map.
+pub fn Verdict.without_even(self) -> Verdict {
+  if @favored is :even { Verdict { ..self, favored: :undecided } } else { self }
 }

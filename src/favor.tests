@@ -1,4 +1,4 @@
-fn favored(edges: [Edge]) -> Favored {
+fn favored(edges: [Edge]) -> Outcome {
   var verdict = Verdict {}
   for edge in edges { verdict.add(edge) }
   verdict.favored

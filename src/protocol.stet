@@ -101,8 +101,14 @@ pub data Stored { changed: Region? }
 pub data Contents { rows: List<Text>, objectives: Map<Name, Cell> }
 pub data Names { names: List<Name> }
 pub data View { spans: List<Span>, covered: List<Cell> }
-pub data Summary { count: Size, has_more: Bool, verdict: Verdict? }
 pub data CancelResult { was_open: Bool }
+
+pub data Summary {
+  count: Size,
+  has_more: Bool,
+  unreachable: List<Name>? = none,  // the objectives that neither team can reach, if there are any
+  verdict: Verdict?,
+}
 
 // A map that was deleted has no new version.
 pub data Outdated { new_version: Version?, changed: Region }
