@@ -273,6 +273,15 @@ test "a line with no id closes the connection" {
   })
 }
 
+test "the edit after a blank line is made, and the call before one gets its results" {
+  with_server(() => {
+    _ = send("editor", upload_request("m", ["A...B"]))
+    expect types_of(send_all("editor", ["", place_request(Cell(2, 0), "="), contacts, ""]))
+      == ["stored", "started", "contact", "done"]
+    expect downloaded_rows() == `["A.=.B"]`
+  })
+}
+
 test "editors that upload at once each get a different version" {
   with_server(() => {
     replies = simulate(only: [], () => {

@@ -26,6 +26,7 @@ fn main() {
       `{"id":1,"op":"sightlines","map":"m","longer_than":9}`,
     )
     check_half_closed_client(port)
+    check_blank_lines(edit editor, port)
     check_oversized_request(edit editor)
   })
 
@@ -224,6 +225,25 @@ fn check_half_closed_client(port: net.Port) {
   for kind in ["started", "contact", "contact", "contact", "done"] {
     _ = receive(edit editor, kind)
   }
+}
+
+fn check_blank_lines(edit editor: listener.Connection, port: net.Port) {
+  _ = request(edit editor, `{"id":0,"op":"upload","map":"t","rows":["A...B"]}`, "stored")
+  for ending in ["\n", "\r\n"] {
+    socket = net.connect("127.0.0.1", port)
+    socket.add([" \t", `{"id":1,"op":"contacts","map":"t"}`, ""].join(ending) + ending)
+    _ = Net.shutdown(socket)
+
+    var client = listener.wrap_outgoing(socket.id(), 60s)
+    for kind in ["started", "contact", "done"] { _ = receive(edit client, kind) }
+    check_closed(edit client)
+  }
+}
+
+// Fails if the connection is reset.
+fn check_closed(edit editor: listener.Connection) {
+  _ = editor.read_some(1) catch :closed { return }
+  panic("the server sent more")
 }
 
 fn check_oversized_request(edit editor: listener.Connection) {
