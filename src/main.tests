@@ -282,6 +282,71 @@ test "the edit after a blank line is made, and the call before one gets its resu
   })
 }
 
+table Blank       | symbol: Str {
+  space           | " "
+  tab             | "\t"
+  carriage_return | "\r"
+}
+
+// No edit is to the map that the calls are on, since their answers would then depend on timing.
+const assorted_requests: List<Text> = [
+  `"op":"arrivals","map":"m"`,
+  `"op":"contacts","map":"m"`,
+  `"op":"approaches","map":"m"`,
+  `"op":"sightlines","map":"m","longer_than":1`,
+  `"op":"upload","map":"n","rows":["A=B"]`,
+  `"op":"place","map":"n","tiles":[{"at":[1,0],"tile":"#"}]`,
+  `"op":"visible","map":"n","from":[0,0]`,
+  `"op":"download","map":"n"`,
+  `"op":"delete","map":"n"`,
+  `"op":"cancel","call":99`,
+  `"op":"list"`,
+  `"op":"dance"`,
+]
+
+// Returns a new server's answers to these lines, by id.
+fn answers_to(lines: [Text]) -> List<Text> {
+  var answers = List<Text>()
+  with_server(() => {
+    for name in ["m", "n"] {
+      _ = send("other", upload_request(name, ["A..B"], `{"flag":[1,0]}`))
+    }
+
+    answers = send_all("editor", lines.map(line => line[..]))
+    expect types_of(send("editor", `{"id":99,"op":"list"}`)) == ["maps"]
+  })
+
+  answers.sorted_by(line => json.parse(line).at("id").int() catch _ { panic("no id: {line}") })
+}
+
+test "blank lines between requests never change their answers" (
+  choices: [u8; 8],
+  blanks: List<(u8, List<Blank>)>,
+) {
+  requests = List.filled_by(
+    8,
+    id => "\{\"id\":{id},{assorted_requests[choices[id] % assorted_requests.size]}}",
+  )
+  var padded = copy requests
+  for (at, line) in blanks {
+    padded.insert(at % (padded.size + 1), line.map(blank => blank.symbol).join(""))
+  }
+
+  expect answers_to(padded) == answers_to(requests)
+}
+
+test "a line with any other byte among its blanks closes the connection" {
+  with_server(() => {
+    for byte in 0..256 {
+      if " \t\r\n".bytes.has(u8(byte)) { continue }
+      reply = write_bytes("editor", [' ', u8(byte), '\t', '\n'], 1s)
+      expect reply.bytes().starts_with(`{"type":"error","code":"bad_request",`)
+        and reply.is_closed()
+      close("editor")
+    }
+  })
+}
+
 test "editors that upload at once each get a different version" {
   with_server(() => {
     replies = simulate(only: [], () => {
