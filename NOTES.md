@@ -20,6 +20,7 @@
 14. Turning floor into smoke never changes the ticks of an arrival.
 15. A map with no smoke gets the answers that it would if there were no such tile.
 16. If neither team can reach an objective, a complete `arrivals` or `approaches` call names it, and its verdict isn't `even`.
+17. Blank lines between my requests never change their answers.
 
 ## Other rules
 - Any change to a map ends all of its open calls, however far the change is from their results.
@@ -36,11 +37,12 @@
 - Sightlines, and the `spawn` of an `approaches` call, begin to arrive only once the whole map has been surveyed.
 - A runner's starting cell isn't a step, so it never counts toward `exposed`, even if it's exposed at tick 0.
 - An unknown field is refused, and so is a field or an objective that's given twice. If that's the `id`, the error has the last one.
-- A line that isn't JSON with an integer `id` is refused, and closes the connection. A last line with no newline is ignored.
+- A last line with no newline is ignored.
+- The limit of 4 MiB is on every line, so a longer one gets `too_large` even if it's blank.
 - The error for an id that's in use has no `id`, so that it isn't taken for the end of the open call.
 - A client that closes its sending side still gets its results. A shutdown may wait up to 4 s for such a client's calls.
 - A verdict on contacts counts all that a `spacing` of 4 gives, even if that's more than a call may list.
 - The calls of a client that has left run on, and keep its connection's place, until there's something to send.
 - A call has no limit on its time or its memory.
 - A `spawn` is a result even if it leaves both teams out. So with no objectives, `approaches` is `even` for teams that can never meet, while `contacts` is `undecided`.
-- A call pauses while its client isn't reading. A connection is closed after an hour with no request, or a minute of stalling partway through a request or an answer.
+- A call pauses while its client isn't reading. A connection is closed after an hour with no request or blank line, or a minute of stalling partway through a request or an answer.

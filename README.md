@@ -56,6 +56,8 @@ A player *has cover* if the line touches low cover in a neighboring cell, unless
 
 Each line over TCP is one JSON object. A request has an integer `id` of your choosing and an `op`. Its answers have that `id`, a `type`, and the `version` of the map that they describe. A request that names a `map` may add a `version`, and is then refused unless that's the current one. So an `upload` with a `version` can't overwrite a colleague's edits, and gets `no_such_map` if the map is gone. One with no `version` makes the map, or replaces whatever is there.
 
+A line that's empty, or has only spaces, tabs and carriage returns, is skipped and gets no answer. Any other line with no integer `id` gets `bad_request`, and closes the connection.
+
 Versions start again when the server does, so an old one can match a different map. An editor should forget its versions whenever it reconnects.
 
 | Quick call | Fields | Answer |

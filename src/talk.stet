@@ -44,6 +44,7 @@ pub fn handle_connection(edit connection: listener.Connection) {
     }
 
     line = input else continue
+    if line.all(byte => byte is ' ' | '\t' | '\r') { continue }
 
     // A line with no id closes the connection, since the client may be speaking another protocol.
     id = protocol.read_id(line) catch refusal {
