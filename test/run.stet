@@ -35,6 +35,12 @@ fn main() {
     [exec.EnvVar { name: "STET_MEMORY", value: "16M" }],
     () => check_stopped_call(port),
   )
+
+  // This server has room for only one connection at a time.
+  with_server(port, [exec.EnvVar { name: "STET_MEMORY", value: "48M" }], () => {
+    fill_with_maps(port)
+    check_stopped_edit(port)
+  })
 }
 
 fn with_server<E>(port: net.Port, variables: List<exec.EnvVar>, check: fn() fails E) {
@@ -268,4 +274,56 @@ fn check_stopped_call(port: net.Port) {
   _ = request(edit editor, `{"id":0,"op":"upload","map":"m","rows":["AB"]}`, "stored")
   _ = request(edit editor, contacts, "started")
   for kind in ["contact", "done"] { _ = receive(edit editor, kind) }
+}
+
+const download_first = `{"id":2,"op":"download","map":"0"}`
+
+fn open_rows() -> Text {
+  json.encode(List.filled_by(side, y => (if y == 0 { "AB" } else { "" }).pad_end(side, '.')))
+}
+
+fn fill_with_maps(port: net.Port) {
+  socket = net.connect("127.0.0.1", port)
+  var editor = listener.wrap_outgoing(socket.id(), 60s)
+  rows = open_rows()
+  for name in 0..1024 {
+    editor.send(`{"id":0,"op":"upload",` + "\"map\":\"{name}\",\"rows\":{rows}}\n")
+    if editor.read_line(4 << 20).contains(`"code":"full"`) { return }
+  }
+
+  panic("the server's memory didn't fill")
+}
+
+fn largest_edit() -> Text {
+  tiles = List.filled_by(side * side, i => {
+    `{"at":` + "[{i % side},{i / side}],\"tile\":\"{Char("AB"[i % 2])}\"}"
+  })
+
+  `{"id":1,"op":"place","map":"0","tiles":[` + tiles.join(",") + "]}"
+}
+
+fn receive_goodbye(edit editor: listener.Connection, code: Str) {
+  error = receive(edit editor, "error")
+  if error.at("code").text() != code
+      or error.at("message").text().is_empty()
+      or error.root().get("id") is not none {
+    panic("wrong error: {error.root().json()}")
+  }
+}
+
+fn check_first_map_is_unchanged(port: net.Port) {
+  socket = net.connect("127.0.0.1", port)
+  var editor = listener.wrap_outgoing(socket.id(), 60s)
+  if request(edit editor, download_first, "map").at("rows").json() != open_rows() {
+    panic("the map has changed")
+  }
+}
+
+// The editor connects again as soon as it has read the error, without closing its old socket.
+fn check_stopped_edit(port: net.Port) {
+  socket = net.connect("127.0.0.1", port)
+  var editor = listener.wrap_outgoing(socket.id(), 60s)
+  editor.send("{largest_edit()}\n")
+  receive_goodbye(edit editor, "stopped")
+  check_first_map_is_unchanged(port)
 }
