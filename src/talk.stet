@@ -95,6 +95,9 @@ fn send_messages(edit connection: listener.Connection, client: ClientId) {
 
 // The listener calls this whenever a connection ends, unless handle_connection returned normally.
 pub fn send_goodbye(socket: net.Conn, reason: listener.EndReason) {
+  // Unless the client has gone or can't be written to, it's always sent a last message.
+  claim reason is :closed | :aborted or Net.write called
+
   goodbye = match reason {
     :full => Refusal(:full, "the server has no room for this connection")
     :draining => Refusal(:shutting_down, "the server is shutting down")

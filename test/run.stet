@@ -4,6 +4,7 @@ import exec
 import json
 import net
 import settings
+import tasks
 import unix
 import server/listener
 
@@ -40,6 +41,7 @@ fn main() {
   with_server(port, [exec.EnvVar { name: "STET_MEMORY", value: "48M" }], () => {
     fill_with_maps(port)
     check_stopped_edit(port)
+    check_stopped_connections(port)
   })
 }
 
@@ -325,5 +327,27 @@ fn check_stopped_edit(port: net.Port) {
   var editor = listener.wrap_outgoing(socket.id(), 60s)
   editor.send("{largest_edit()}\n")
   receive_goodbye(edit editor, "stopped")
+  check_first_map_is_unchanged(port)
+}
+
+// Memory may run out as a line is read or parsed, and with more lines on the way. The client is far
+// behind in its reading, but still gets its earlier answers whole, and then the error.
+fn check_stopped_connections(port: net.Port) {
+  long_list = `{"id":1,"op":"list","x":[` + "0,".repeat(500_000) + "0]}"
+  longest_line = `{"id":1,"op":"list"}`.pad_end(4 << 20)
+  for line in [largest_edit(), long_list, longest_line] {
+    for (repeats, half_closes) in [(1, false), (1, true), (8, false), (8, true)] {
+      socket = net.connect("127.0.0.1", port)
+      socket.add("{download_first}\n".repeat(5) + "{line}\n".repeat(repeats))
+      if half_closes { _ = Net.shutdown(socket) }
+      _ = tasks.sleep(500ms)
+
+      var editor = listener.wrap_outgoing(socket.id(), 60s)
+      for _ in 0..5 { _ = receive(edit editor, "map") }
+      receive_goodbye(edit editor, "stopped")
+      check_closed(edit editor)
+    }
+  }
+
   check_first_map_is_unchanged(port)
 }
