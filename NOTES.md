@@ -43,6 +43,7 @@
 - A client that closes its sending side still gets its results. A shutdown may wait up to 4 s for such a client's calls.
 - A verdict on contacts counts all that a `spacing` of 4 gives, even if that's more than a call may list.
 - The calls of a client that has left run on, and keep its connection's place, until there's something to send.
+- Before it sends a connection's `stopped`, the server discards its input until there's a pause of 0.1 s, or for 2 s at most. A client that sends more after that is reset, and may miss the error if it's far behind in its reading. No error follows an answer that was cut off partway.
 - A call has no limit on its time or its memory.
 - A `spawn` is a result even if it leaves both teams out. So with no objectives, `approaches` is `even` for teams that can never meet, while `contacts` is `undecided`.
 - A call pauses while its client isn't reading. A connection is closed after an hour with no request or blank line, or a minute of stalling partway through a request or an answer.

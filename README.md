@@ -88,6 +88,8 @@ A background call answers `started`, then its results, and then one of these. Ot
 
 A request that's refused gets just an `error`. Its `code` is `bad_request`, `bad_map`, `no_such_map`, `stale_version`, `id_in_use`, `too_many_calls` or `full`. When the server closes a connection, it may also be `too_large`, `idle` or `shutting_down`.
 
+If the server gives up on a connection, as when a request doesn't fit in its memory, it sends an `error` with no `id` and the code `stopped`, and closes it. Its open calls end too. An edit that got no answer was made in full or not at all, so reconnect and `download` the map to see which.
+
 The limits are 256 by 256 cells, 64 objectives, 128 bytes in a name, 1,024 maps, 8 open calls on a connection, 2,000 results from a call, and 4 MiB in a request.
 
 The server takes about 10 connections for each GB of its memory, and tells the rest that it's `full`. That isn't memory set aside for them. On the largest maps, 8 calls at once take 50 to 70 MB, or 170 MB if each finds 2,000 sightlines, and one `contacts` call on alternating `A` and `B` takes 80 MB. One `approaches` call takes 20 to 40 MB, and 8 take 100 to 180 MB. With a `slack` of 500, the most found was 80 MB for one, and 550 MB for 8. Calls that don't fit end with `stopped`.
@@ -225,5 +227,6 @@ The time for `contacts` grows with the number of pairs of opposing starting cell
 - That requests other than `upload` are refused if they name an old version, that an upload on the right version is stored, and the `code` of each refusal.
 - That `changed` is the smallest region, and that an edit places the tiles that it names.
 - That results are all sent, in order, even with editors that race or stop reading.
-- That a call ends with `stopped` if the server can't finish it, as when it runs out of memory.
+- That a call ends with `stopped` if the server can't finish it, as when it runs out of memory, and that a client receives `stopped` if its request doesn't fit.
+- That blank lines change no answer.
 - Reading maps and requests, and writing the answers as JSON.

@@ -103,8 +103,31 @@ pub fn send_goodbye(socket: net.Conn, reason: listener.EndReason) {
     :draining => Refusal(:shutting_down, "the server is shutting down")
     :idle => Refusal(:idle, "the connection was silent for too long")
     :too_long => Refusal(:too_large, "a request has at most {max_line_size} bytes")
-    :stopped(_) | :closed | :aborted => return
+    :stopped(_) => return close_stopped(socket)
+    :closed | :aborted => return
   }
 
   _ = Net.write(socket, Message.error(none, goodbye).line())
+}
+
+// The listener would reset a stopped connection, and the client would lose what it hadn't received
+// yet. So this closes it first. If an answer was cut off partway, the write fails, and adds
+// nothing.
+fn close_stopped(socket: net.Conn) {
+  // A close with unread input is a reset too. This comes before the error, so that the connection's
+  // place is free by the time that the client reconnects.
+  _ = tasks.within(2s, () => discard_input(socket))
+
+  goodbye = Refusal(:stopped, "the server gave up on this connection, and may be low on memory")
+  _ = Net.write(socket, Message.error(none, goodbye).line())
+  _ = Net.shutdown(socket)
+  _ = Net.close(socket)
+}
+
+// Reads until the client has finished sending, or pauses.
+fn discard_input(socket: net.Conn) {
+  var input = List<u8>()
+  while tasks.limit_waits(100ms, () => Net.read(socket, edit input, 16 << 10)) is :ok(_) {
+    input.clear()
+  }
 }
