@@ -11,15 +11,22 @@ Maps are kept in memory, and there's no sign-in, so listen only where every clie
 
 ```sh
 python3 - <<'END'
-import socket
+import socket, threading
 server = socket.create_connection(("127.0.0.1", 9000))
-server.sendall(b'''\
+requests = b'''\
 {"id":1,"op":"upload","map":"yard","rows":["..=B","A###"],"objectives":{"flag":[1,0]}}
 {"id":2,"op":"visible","map":"yard","from":[0,0]}
 {"id":3,"op":"contacts","map":"yard"}
-''')
-server.shutdown(socket.SHUT_WR)
-print(server.makefile().read(), end="")
+'''
+
+def send():
+    server.sendall(requests)
+    server.shutdown(socket.SHUT_WR)
+
+# Read while sending, or a large batch will stall.
+threading.Thread(target=send, daemon=True).start()
+for line in server.makefile(encoding="utf-8"):
+    print(line, end="")
 END
 ```
 
@@ -57,6 +64,8 @@ A player *has cover* if the line touches low cover in a neighboring cell, unless
 Each line over TCP is one JSON object. A request has an integer `id` of your choosing and an `op`. Its answers have that `id`, a `type`, and the `version` of the map that they describe. A request that names a `map` may add a `version`, and is then refused unless that's the current one. So an `upload` with a `version` can't overwrite a colleague's edits, and gets `no_such_map` if the map is gone. One with no `version` makes the map, or replaces whatever is there.
 
 A line that's empty, or has only spaces, tabs and carriage returns, is skipped and gets no answer. Any other line with no integer `id` gets `bad_request`, and closes the connection.
+
+**Read while you send.** Once unread answers fill the connection's buffers, the server stops reading requests. If you then read nothing for a minute, it resets the connection, with no error. So a client that sends a large batch before it reads will hang, and be cut off. One that reads as it sends, like the sample above, can send any number.
 
 Versions start again when the server does, so an old one can match a different map. An editor should forget its versions whenever it reconnects.
 

@@ -689,6 +689,16 @@ test "a client that doesn't read holds up nobody else, and loses nothing" {
   })
 }
 
+test "a client that reads nothing for a minute is cut off" {
+  with_server(() => {
+    pause = each(55s, 65s)
+    upload_long_map()
+    first_bytes = send_and_stall("slow", [arrivals])
+    _ = tasks.sleep(pause)
+    expect resume("slow", first_bytes).any(line => line.contains(`"done"`)) == (pause < 1m)
+  })
+}
+
 test "an open call's id can't be used, and a connection has at most 8 open calls" {
   with_server(() => {
     upload_long_map()

@@ -14,6 +14,7 @@ const max_line_size = 4 << 20
 pub const options: listener.Options = listener.Options {
   idle_timeout: 1h,  // An editor stays connected while its designer thinks.
   read_timeout: 60s,
+  write_timeout: 60s,
   shutdown_timeout: 4s,
   files_per_connection: 0,
 
