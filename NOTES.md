@@ -1,7 +1,7 @@
 # Notes
 
 ## Open questions
-- Can a player who stands in smoke be seen from afar? The smoke ticket says only that smoke hides what's *behind* it, and that a player in it sees at arm's length. If they could be seen from farther than they see, rule 1 would break. So a cell of smoke is seen only from itself and the four cells that share a side with it.
+None.
 
 ## Rules that must always hold
 1. If I can see a standing player, that player can see me, and nobody sees through a wall.
@@ -21,6 +21,7 @@
 15. A map with no smoke gets the answers that it would if there were no such tile.
 16. If neither team can reach an objective, a complete `arrivals` or `approaches` call names it, and its verdict isn't `even`.
 17. Blank lines between my requests never change their answers.
+18. A cell of smoke is seen only from itself and the four cells beside it, since sight is mutual.
 
 ## Other rules
 - Any change to a map ends all of its open calls, however far the change is from their results.

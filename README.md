@@ -140,6 +140,12 @@ With a `slack` of 20 or more, A goes round the top, which takes 50 ticks with on
 
 **Spacing.** A line is left out if both of its ends are within `spacing` steps (4 unless you say) of one that was already reported. These steps are straight, and go around walls and through smoke. Contacts that tie in both players' times and in length are all kept, so that a tie never decides who's favored.
 
+Since the steps go through smoke, a reported lane can hide another across a smoke screen, although neither can be seen from the other. A smaller `spacing` shows it. On this map, `sightlines` with a `longer_than` of 5 gives only the top lane, and with a `spacing` of 1 it gives the bottom one too:
+
+    A.........
+    ~~~~~~~~~~
+    B.......##
+
 **Who is `favored`.** It's the side that arrives first, by a `lead` in ticks, or else `even`. But a side wins outright, with no `lead`, if it alone can reach the objective, or it alone has cover at the contact.
 
 A spawn favors the side that's exposed later, and an approach the side with fewer exposed ticks, even if it arrives later. The `lead` is the difference. A side wins outright if it alone is never exposed in its spawn, or alone can reach the objective. If both teams are left out of a result, it's `even` with no `lead`.
