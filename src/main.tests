@@ -3,11 +3,15 @@
 import json
 import random
 import tasks
-import server/scenarios { checkpoint, close, send_sigterm, write_bytes, write_bytes_until }
+import server/scenarios { checkpoint, close, send_sigterm, wait, write_bytes }
 import ./grid { Cell, Grid, Team }
 import ./model
 import ./protocol
 import ./samples { random_rows }
+import ./scenes/client {
+  done_of, downloaded_rows, receive, refusal_of, results_of, resume, send, send_all, send_and_stall,
+  types_of,
+}
 import ./sightlines
 
 with scenarios
@@ -16,31 +20,10 @@ fn with_server(scenario: fn()) {
   scenarios.run(main, settings: ["--listen", "127.0.0.1:8090"], scenario)
 }
 
-// Sends lines on the named connection, which stays open, and returns the lines that arrive.
-fn send_all(connection: Str, requests: [Str]) -> List<Text> {
-  text = requests.map(request => "{request}\n").join("")
-  write_bytes(connection, text, 1s).bytes().utf8_lossy().lines().map(line => "{line}")
-}
-
-fn send(connection: Str, request: Str) -> List<Text> { send_all(connection, [request]) }
-
-fn receive(connection: Str) -> List<Text> { send_all(connection, []) }
-
 fn upload_request(name: Str, rows: [Str], objectives: Str = `{}`) -> Text {
   quoted = rows.map(row => json.quote(row)).join(",")
   `{"id":0,"op":"upload","map":`
     + "{json.quote(name)},\"rows\":[{quoted}],\"objectives\":{objectives}}"
-}
-
-// Returns the code and the message of the error that a request gets.
-fn refusal_of(request: Str) -> Text {
-  [reply] = send("editor", request) else panic("expected one reply")
-  fields = json.parse(reply)
-  "{fields.at("code").text()}: {fields.at("message").text()}"
-}
-
-fn downloaded_rows() -> Text {
-  json.parse(send("editor", `{"id":0,"op":"download","map":"m"}`)[0]).at("rows").json()
 }
 
 test "a map can be uploaded, listed, downloaded and deleted" {
@@ -312,7 +295,7 @@ fn answers_to(lines: [Text]) -> List<Text> {
       _ = send("other", upload_request(name, ["A..B"], `{"flag":[1,0]}`))
     }
 
-    answers = send_all("editor", lines.map(line => line[..]))
+    answers = send_all("editor", lines)
     expect types_of(send("editor", `{"id":99,"op":"list"}`)) == ["maps"]
   })
 
@@ -380,19 +363,6 @@ fn upload_long_map() {
   rows = ["AB{".".repeat(254)}", "{"#".repeat(255)}.", ".".repeat(256)]
   _ = send("editor", upload_request("m", rows.map(row => row[..]), "\{{objectives}}"))
 }
-
-// Sends requests, and reads no further than the first bytes of the answer.
-fn send_and_stall(connection: Str, requests: [Str]) -> Text {
-  text = requests.map(request => "{request}\n").join("")
-  write_bytes_until(connection, text, 0s, _ => true).bytes().utf8_lossy()
-}
-
-// Returns the whole of an answer that `send_and_stall` began to read.
-fn resume(connection: Str, first_bytes: Str) -> List<Text> {
-  (first_bytes + write_bytes(connection, "", 1s).bytes().utf8_lossy()).lines().map(line => "{line}")
-}
-
-fn types_of(lines: [Text]) -> List<Text> { lines.map(line => json.parse(line).at("type").text()) }
 
 test "arrivals are streamed, and end with a verdict" {
   with_server(() => {
@@ -606,7 +576,7 @@ test "a call for approaches ends once, if a wall is placed or it's canceled" {
     ending = each("outdated", "canceled")
     upload_long_map()
     var first_bytes = send_and_stall("slow", [approaches])
-    _ = send("editor", `{"id":3,"op":"list"}`)
+    wait(100ms)  // The call sends its spawn, and stalls partway through its approaches.
     if ending == "canceled" {
       first_bytes += send_and_stall("slow", [`{"id":2,"op":"cancel","call":1}`])
     } else {
@@ -619,28 +589,23 @@ test "a call for approaches ends once, if a wall is placed or it's canceled" {
   })
 }
 
-// Returns the last message of a call for the contacts on map m.
-fn contacts_done(options: Str) -> Text {
-  lines = send("editor", `{"id":1,"op":"contacts","map":"m",` + options + "}")
-  lines.last() else panic("no answer")
-}
-
 test "showing more contacts doesn't change the verdict" {
   with_server(() => {
     _ = send("editor", upload_request("m", ["A...#", ".##=B"]))
     start = `{"type":"done","id":1,"version":1,"count":`
     ending = `,"has_more":false,"verdict":{"favored":"b",`
       + `"a":{"results":0,"outright":0,"lead":0},"b":{"results":1,"outright":0,"lead":20}}}`
-    expect contacts_done(`"spacing":4`) == "{start}1{ending}"
-    expect contacts_done(`"spacing":1`) == "{start}2{ending}"
-    expect contacts_done(`"spacing":1,"limit":1`) == start + `1,"has_more":true}`
+    expect done_of(`{"id":1,"op":"contacts","map":"m","spacing":4}`) == "{start}1{ending}"
+    expect done_of(`{"id":1,"op":"contacts","map":"m","spacing":1}`) == "{start}2{ending}"
+    expect done_of(`{"id":1,"op":"contacts","map":"m","spacing":1,"limit":1}`)
+      == start + `1,"has_more":true}`
   })
 }
 
 test "one wide lane doesn't beat two narrow ones" {
   with_server(() => {
     _ = send("editor", upload_request("m", ["A#A#AAA", "=#=#...", ".#.#...", ".#.#===", "B#B#BBB"]))
-    expect contacts_done(`"spacing":4`)
+    expect done_of(`{"id":1,"op":"contacts","map":"m","spacing":4}`)
       == `{"type":"done","id":1,"version":1,"count":5,"has_more":false,"verdict":{"favored":"a",`
         + `"a":{"results":2,"outright":2,"lead":0},"b":{"results":1,"outright":1,"lead":0}}}`
   })
@@ -650,7 +615,7 @@ test "a lane is one place, however wide it is" {
   with_server(() => {
     rows = ["A", ".", "=", "B"].map(symbol => symbol.repeat(12))
     _ = send("editor", upload_request("m", rows.map(row => row[..])))
-    expect contacts_done(`"spacing":4`)
+    expect done_of(`{"id":1,"op":"contacts","map":"m","spacing":4}`)
       == `{"type":"done","id":1,"version":1,"count":12,"has_more":false,"verdict":{"favored":"b",`
         + `"a":{"results":0,"outright":0,"lead":0},"b":{"results":1,"outright":1,"lead":0}}}`
   })
@@ -703,7 +668,7 @@ test "an open call's id can't be used, and a connection has at most 8 open calls
   with_server(() => {
     upload_long_map()
     requests = [1, 1, 2, 3, 4, 5, 6, 7, 8, 9].map(id => arrivals.replace("1", "{id}"))
-    lines = send_all("editor", requests.map(request => request[..]))
+    lines = send_all("editor", requests)
     expect lines.filter(line => line.contains(`"error"`)) == [
       `{"type":"error","code":"id_in_use","message":"call 1 is still open"}`,
       `{"type":"error","id":9,"code":"too_many_calls",`
@@ -742,8 +707,7 @@ test "a change sends one notice to each of several clients' calls" {
     )
     upload_long_map()
     requests = [1, 2, 3].map(id => arrivals.replace("1", "{id}"))
-    first_bytes =
-      List.filled_by(2, i => send_and_stall("slow-{i}", requests.map(request => request[..])))
+    first_bytes = List.filled_by(2, i => send_and_stall("slow-{i}", requests))
     _ = simulate(only: [], () => tasks.map_index(2, i => send("editor-{i}", change)))
 
     for i, bytes in first_bytes {
@@ -844,7 +808,7 @@ test "placing or removing smoke is a change, and ends an open call" {
     changed = `"changed":{"from":[3,0],"to":[3,0]}}`
     for (tile, version) in [("~", 2), (".", 3)] {
       first_bytes = send_and_stall("slow", [arrivals])
-      _ = send("editor", `{"id":3,"op":"list"}`)
+      wait(100ms)  // The call has to be open before the edit arrives.
       stored = `{"type":"stored","id":9,"version":` + "{version}"
       expect send("editor", place_request(Cell(3, 0), tile)) == ["{stored},{changed}"]
       expect send("editor", place_request(Cell(3, 0), tile)) == ["{stored}}"]
@@ -918,17 +882,13 @@ test "a runner in smoke is exposed only once an opponent can be at arm's length"
 
 const contacts = `{"id":1,"op":"contacts","map":"m"}`
 
-fn done_of(request: Str) -> json.Doc {
-  json.parse(send("editor", request).last() else panic("no answer"))
-}
-
 // Returns the count, the unreachable objectives and the verdict's `favored` from a call's `done`.
 fn outcome_in(done: json.Doc) -> (Int, List<Text>?, Text) {
   unreachable = done.root().get("unreachable").map(names => names.list(name => name.text()))
   (done.at("count").int(), unreachable, done.at("verdict").at("favored").text())
 }
 
-fn outcome_of(request: Str) -> (Int, List<Text>?, Text) { outcome_in(done_of(request)) }
+fn outcome_of(request: Str) -> (Int, List<Text>?, Text) { outcome_in(json.parse(done_of(request))) }
 
 test "sealing off the flag doesn't make an unfair map even" {
   with_server(() => {
@@ -999,7 +959,7 @@ test "an objective that only one team can reach isn't unreachable" {
 
 // Checks a call's `done` against its own scores, and the objectives that it should name.
 fn check_done(request: Str, unreachable: List<Text>) {
-  done = done_of(request)
+  done = json.parse(done_of(request))
   [a, b] = Team.all.map(team => {
     score = done.at("verdict").at(team.name)
     (score.at("results").int(), score.at("outright").int(), score.at("lead").int())
@@ -1037,25 +997,22 @@ test "a drawn map's unreachable objectives are named in order, and it isn't even
 
 fn cell_from(pair: json.Node) -> Cell { Cell(pair.item(0).int(), pair.item(1).int()) }
 
-// Walks a route's path in the model, and returns its ticks.
-fn walked_ticks(rows: [Text], team: Team, route: json.Node, goal: Cell) -> Int {
+// Walks a route's path in the model, and returns the ticks of each step, with the cell that it ends
+// on.
+fn walked_steps(rows: [Text], team: Team, route: json.Node, goal: Cell) -> List<(Int, Cell)> {
   path = route.at("path").list(cell_from)
   expect rows[path[0].y][path[0].x] == "AB"[Int(team)] and path.last() == goal
-  var ticks = 0
-  for at in 1..path.size {
-    ticks += model.step(rows, path[at - 1], path[at]) else panic("the step isn't legal")
-  }
+  steps = List.filled_by(path.size - 1, at => {
+    ticks = model.step(rows, path[at], path[at + 1]) else panic("the step isn't legal")
+    (ticks, path[at + 1])
+  })
 
-  expect route.at("ticks").int() == ticks
-  ticks
+  expect route.at("ticks").int() == steps.sum(((ticks, _)) => ticks)
+  steps
 }
 
-// Returns a background call's results, which all have to be marked with this version.
-fn results_of(request: Str, version: Int) -> List<json.Doc> {
-  messages = send("editor", request).map(line => json.parse(line))
-  expect messages.all(message => message.at("version").int() == version)
-  expect messages[messages.size - 1].at("count").int() == messages.size - 2
-  copy messages[1..messages.size - 1]
+fn walked_ticks(rows: [Text], team: Team, route: json.Node, goal: Cell) -> Int {
+  walked_steps(rows, team, route, goal).sum(((ticks, _)) => ticks)
 }
 
 fn check_arrivals(rows: [Text], objectives: [Cell], version: Int) {
@@ -1105,14 +1062,13 @@ fn check_watcher(rows: [Text], watcher: json.Node, expected: model.Visit) {
 
 // Walks a run's path in the model, and returns its exposed ticks and its ticks.
 fn walked_cost(rows: [Text], team: Team, run: json.Node, goal: Cell) -> (Int, Int) {
-  (path, watched) = (run.at("path").list(cell_from), model.watchers(rows, team))
+  watched = model.watchers(rows, team)
   var tick = 0, exposed = 0, exposed_at = List<Cell>()
-  for at in 1..path.size {
-    ticks = model.step(rows, path[at - 1], path[at]) else panic("the step isn't legal")
+  for (ticks, cell) in walked_steps(rows, team, run, goal) {
     tick += ticks
-    if model.is_exposed(watched, path[at], tick) {
+    if model.is_exposed(watched, cell, tick) {
       exposed += ticks
-      exposed_at.push(path[at])
+      exposed_at.push(cell)
     }
   }
 
@@ -1123,7 +1079,7 @@ fn walked_cost(rows: [Text], team: Team, run: json.Node, goal: Cell) -> (Int, In
     expect run.get("watcher") is none
   }
 
-  (exposed, walked_ticks(rows, team, run, goal))
+  (exposed, tick)
 }
 
 fn check_approaches(rows: [Text], objectives: [Cell], slack: Int, version: Int) {
