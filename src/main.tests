@@ -12,7 +12,11 @@ import ./scenes/client {
   done_of, downloaded_rows, receive, refusal_of, results_of, resume, send, send_all, send_and_stall,
   types_of,
 }
-import ./sightlines
+import ./scenes/requests {
+  approaches, arrivals, cancel, contacts, delete, download, list, place, request_line, sightlines,
+  upload, visible,
+}
+import ./sightlines as survey
 
 with scenarios
 
@@ -20,119 +24,116 @@ fn with_server(scenario: fn()) {
   scenarios.run(main, settings: ["--listen", "127.0.0.1:8090"], scenario)
 }
 
-fn upload_request(name: Str, rows: [Str], objectives: Str = `{}`) -> Text {
-  quoted = rows.map(row => json.quote(row)).join(",")
-  `{"id":0,"op":"upload","map":`
-    + "{json.quote(name)},\"rows\":[{quoted}],\"objectives\":{objectives}}"
-}
-
 test "a map can be uploaded, listed, downloaded and deleted" {
   with_server(() => {
-    expect send("editor", upload_request("yard", ["A.#=", "^v<>", "...B"], `{"flag":[1,2]}`))
+    expect send("editor", upload(["A.#=", "^v<>", "...B"], `{"flag":[1,2]}`, map: "yard"))
       == [`{"type":"stored","id":0,"version":1,"changed":{"from":[0,0],"to":[3,2]}}`]
-    expect send("other", `{"id":1,"op":"list"}`) == [`{"type":"maps","id":1,"names":["yard"]}`]
-    expect send("other", `{"id":2,"op":"download","map":"yard"}`) == [
+    expect send("other", list(id: 1)) == [`{"type":"maps","id":1,"names":["yard"]}`]
+    expect send("other", download("yard", id: 2)) == [
       `{"type":"map","id":2,"version":1,"rows":["A.#=","^v<>","...B"],"objectives":{"flag":[1,2]}}`,
     ]
 
-    expect send("other", `{"id":3,"op":"delete","map":"yard"}`) == [`{"type":"deleted","id":3}`]
-    expect refusal_of(`{"id":4,"op":"download","map":"yard"}`)
-      == "no_such_map: no map is named yard"
+    expect send("other", delete("yard", id: 3)) == [`{"type":"deleted","id":3}`]
+    expect refusal_of(download("yard", id: 4)) == "no_such_map: no map is named yard"
 
     // A version isn't used again.
-    expect send("editor", upload_request("yard", ["AB"]))[0].contains(`"version":2`)
+    expect send("editor", upload(["AB"], map: "yard"))[0].contains(`"version":2`)
   })
 }
 
-const move_wall =
-  `{"id":9,"op":"place","map":"m","tiles":[{"at":[1,0],"tile":"."},{"at":[2,1],"tile":"#"}]}`
-
 test "moving a wall names the region that changed, and doing it again changes nothing" {
   with_server(() => {
-    _ = send("editor", upload_request("m", ["A#..", "...B"]))
+    _ = send("editor", upload(["A#..", "...B"]))
+    move_wall = place([(1, 0, "."), (2, 1, "#")])
     expect send("editor", move_wall)
-      == [`{"type":"stored","id":9,"version":2,"changed":{"from":[1,0],"to":[2,1]}}`]
-    expect send("editor", move_wall) == [`{"type":"stored","id":9,"version":2}`]
+      == [`{"type":"stored","id":0,"version":2,"changed":{"from":[1,0],"to":[2,1]}}`]
+    expect send("editor", move_wall) == [`{"type":"stored","id":0,"version":2}`]
     expect downloaded_rows() == `["A...","..#B"]`
   })
 }
 
 test "a refused edit places none of its tiles" {
   with_server(() => {
-    _ = send("editor", upload_request("m", ["A..B"]))
-    start = `{"id":1,"op":"place","map":"m","tiles":[{"at":[1,0],"tile":"#"}`
-    expect refusal_of(start + `,{"at":[0,1],"tile":"#"}]}`)
-      == "bad_request: [0,1] is outside the map"
-    expect refusal_of(start + `,{"at":[0,0],"tile":"#"}]}`)
-      == "bad_map: team a has no starting area"
-    expect refusal_of(start + `,{"at":[2,0],"tile":"##"}]}`).starts_with("bad_request: ")
-    expect refusal_of(start + `],"version":7}`) == "stale_version: the map is now at version 1"
+    _ = send("editor", upload(["A..B"]))
+    wall = (1, 0, "#")
+    expect refusal_of(place([wall, (0, 1, "#")])) == "bad_request: [0,1] is outside the map"
+    expect refusal_of(place([wall, (0, 0, "#")])) == "bad_map: team a has no starting area"
+    expect refusal_of(place([wall, (2, 0, "##")])).starts_with("bad_request: ")
+    expect refusal_of(place([wall], version: 7)) == "stale_version: the map is now at version 1"
     expect downloaded_rows() == `["A..B"]`
   })
 }
 
+// Each kind of request that can name a version, with the type of the message that ends its answer.
+fn requests_at(version: Int) -> List<(Text, Text)> {
+  [
+    (place([(1, 0, "#")], version: version), "stored"),
+    (upload(["A=B"], version: version), "stored"),
+    (visible(Cell(0, 0), version: version), "view"),
+    (download(version: version), "map"),
+    (delete(version: version), "deleted"),
+    (arrivals(version: version), "done"),
+    (contacts(version: version), "done"),
+    (sightlines(longer_than: 1, version: version), "done"),
+    (approaches(version: version), "done"),
+  ]
+}
+
 test "a request that names a version is carried out only on that version" {
-  (fields, answer) = each(
-    (`"op":"place","tiles":[{"at":[1,0],"tile":"#"}]`, "stored"),
-    (`"op":"upload","rows":["A=B"]`, "stored"),
-    (`"op":"visible","from":[0,0]`, "view"),
-    (`"op":"download"`, "map"),
-    (`"op":"delete"`, "deleted"),
-    (`"op":"arrivals"`, "done"),
-    (`"op":"contacts"`, "done"),
-    (`"op":"sightlines","longer_than":1`, "done"),
-    (`"op":"approaches"`, "done"),
-  )
-  start = `{"id":1,"map":"m",` + fields
+  kind = each(0..requests_at(2).size)
   with_server(() => {
-    _ = send_all("editor", [upload_request("m", ["AB"]), upload_request("m", ["A.B"])])
+    _ = send_all("editor", [upload(["AB"]), upload(["A.B"])])
     for version in [1, 3] {
-      expect refusal_of("{start},\"version\":{version}}")
+      expect refusal_of(requests_at(version)[kind].0)
         == "stale_version: the map is now at version 2"
     }
 
     expect downloaded_rows() == `["A.B"]`
-    expect types_of(send("editor", "{start},\"version\":2}")).last() == answer
+    (request, answer) = requests_at(2)[kind]
+    expect types_of(send("editor", request)).last() == answer
   })
 }
 
-fn upload_at(version: Int, row: Str) -> Text {
-  `{"id":0,"op":"upload","map":"m",` + "\"version\":{version},\"rows\":[{json.quote(row)}]}"
+test "a request's fields may come in any order" {
+  with_server(() => {
+    _ = send("editor", upload(["A.B"]))
+    request = `{"version":1,"tiles":[{"tile":"=","at":[1,0]}],"map":"m","op":"place","id":5}`
+    expect send("editor", request)
+      == [`{"type":"stored","id":5,"version":2,"changed":{"from":[1,0],"to":[1,0]}}`]
+  })
 }
 
 test "an upload that names a version doesn't overwrite a colleague's edit" {
   with_server(() => {
-    _ = send("editor", upload_request("m", ["A..B"]))
-    _ = send("colleague", `{"id":1,"op":"place","map":"m","tiles":[{"at":[1,0],"tile":"#"}]}`)
+    _ = send("editor", upload(["A..B"]))
+    _ = send("colleague", place([(1, 0, "#")]))
     for row in ["A.=B", "A#.B", "not a map"] {
-      expect refusal_of(upload_at(1, row)) == "stale_version: the map is now at version 2"
+      expect refusal_of(upload([row], version: 1)) == "stale_version: the map is now at version 2"
     }
 
-    expect send("editor", `{"id":0,"op":"download","map":"m"}`)
+    expect send("editor", download())
       == [`{"type":"map","id":0,"version":2,"rows":["A#.B"],"objectives":{}}`]
-    expect send("editor", upload_at(2, "A#.B")) == [`{"type":"stored","id":0,"version":2}`]
-    expect send("editor", upload_at(2, "A.=B"))
+    expect send("editor", upload(["A#.B"], version: 2)) == [`{"type":"stored","id":0,"version":2}`]
+    expect send("editor", upload(["A.=B"], version: 2))
       == [`{"type":"stored","id":0,"version":3,"changed":{"from":[1,0],"to":[2,0]}}`]
   })
 }
 
 test "an upload that names a version doesn't make a map, or bring back a deleted one" {
   with_server(() => {
-    if each(false, true) {
-      _ = send_all("editor", [upload_request("m", ["AB"]), `{"id":1,"op":"delete","map":"m"}`])
-    }
+    if each(false, true) { _ = send_all("editor", [upload(["AB"]), delete()]) }
 
-    expect refusal_of(upload_at(1, "AB")) == "no_such_map: no map is named m"
-    expect send("editor", `{"id":1,"op":"list"}`) == [`{"type":"maps","id":1,"names":[]}`]
+    expect refusal_of(upload(["AB"], version: 1)) == "no_such_map: no map is named m"
+    expect send("editor", list(id: 1)) == [`{"type":"maps","id":1,"names":[]}`]
   })
 }
 
 test "of the editors that upload over one version at once, only one is stored" {
   with_server(() => {
-    _ = send("editor", upload_request("m", ["AB"]))
+    _ = send("editor", upload(["AB"]))
     rows = ["A.B", "A#B", "A=B"]
     replies = simulate(only: [], () => {
-      tasks.map_index(3, i => send("editor-{i}", upload_at(1, rows[i]))[0])
+      tasks.map_index(3, i => send("editor-{i}", upload([rows[i]], version: 1))[0])
     })
 
     expect replies.count(reply => reply.contains(`"code":"stale_version"`)) == 2
@@ -143,10 +144,8 @@ test "of the editors that upload over one version at once, only one is stored" {
 
 test "editors that place tiles at once don't undo each other's work" {
   with_server(() => {
-    _ = send("editor", upload_request("m", ["...AB"]))
-    _ = simulate(only: [], () => tasks.map_index(3, x => {
-      send("editor-{x}", `{"id":1,"op":"place","map":"m","tiles":[{"tile":"=","at":` + "[{x},0]}]}")
-    }))
+    _ = send("editor", upload(["...AB"]))
+    _ = simulate(only: [], () => tasks.map_index(3, x => send("editor-{x}", place([(x, 0, "=")]))))
 
     expect downloaded_rows() == `["===AB"]`
   })
@@ -154,34 +153,29 @@ test "editors that place tiles at once don't undo each other's work" {
 
 test "the cursor's view has what's in sight, and where a player could duck" {
   with_server(() => {
-    _ = send("editor", upload_request("m", ["A.=..", ".#...", "....B"]))
-    expect send("editor", `{"id":1,"op":"visible","map":"m","from":[0,0]}`) == [
-      `{"type":"view","id":1,"version":1,"spans":[[0,0,4],[1,0,0],[1,4,4],[2,0,0]],`
+    _ = send("editor", upload(["A.=..", ".#...", "....B"]))
+    expect send("editor", visible(Cell(0, 0))) == [
+      `{"type":"view","id":0,"version":1,"spans":[[0,0,4],[1,0,0],[1,4,4],[2,0,0]],`
         + `"covered":[[3,0]]}`,
     ]
-    expect refusal_of(`{"id":2,"op":"visible","map":"m","from":[5,0]}`)
-      == "bad_request: [5,0] is outside the map"
-    expect refusal_of(`{"id":3,"op":"visible","map":"m","from":[0,0],"version":2}`)
+    expect refusal_of(visible(Cell(5, 0))) == "bad_request: [5,0] is outside the map"
+    expect refusal_of(visible(Cell(0, 0), version: 2))
       == "stale_version: the map is now at version 1"
   })
 }
 
 test "a bad map is refused, with the reason" {
   with_server(() => {
-    expect refusal_of(upload_request("m", [])) == "bad_map: a map has 1 to 256 rows"
-    expect refusal_of(upload_request("m", List<Str>.filled(257, "AB")))
-      == "bad_map: a map has 1 to 256 rows"
-    expect refusal_of(upload_request("m", [""])) == "bad_map: a map has 1 to 256 columns"
-    expect refusal_of(upload_request("m", [".".repeat(257)]))
-      == "bad_map: a map has 1 to 256 columns"
-    expect refusal_of(upload_request("m", ["AB", "."])) == "bad_map: row 1 isn't as long as row 0"
-    expect refusal_of(upload_request("m", ["AB", ".é"]))
-      == "bad_map: the symbol at [1,1] isn't a tile"
-    expect refusal_of(upload_request("m", ["A."])) == "bad_map: team b has no starting area"
-    expect refusal_of(upload_request("m", ["AB"], `{"flag":[2,0]}`))
-      == "bad_request: [2,0] is outside the map"
+    expect refusal_of(upload([])) == "bad_map: a map has 1 to 256 rows"
+    expect refusal_of(upload(List<Text>.filled(257, "AB"))) == "bad_map: a map has 1 to 256 rows"
+    expect refusal_of(upload([""])) == "bad_map: a map has 1 to 256 columns"
+    expect refusal_of(upload([".".repeat(257)])) == "bad_map: a map has 1 to 256 columns"
+    expect refusal_of(upload(["AB", "."])) == "bad_map: row 1 isn't as long as row 0"
+    expect refusal_of(upload(["AB", ".é"])) == "bad_map: the symbol at [1,1] isn't a tile"
+    expect refusal_of(upload(["A."])) == "bad_map: team b has no starting area"
+    expect refusal_of(upload(["AB"], `{"flag":[2,0]}`)) == "bad_request: [2,0] is outside the map"
     objectives = List.filled_by(65, i => "\"{i}\":[0,0]").join(",")
-    expect refusal_of(upload_request("m", ["AB"], "\{{objectives}}"))
+    expect refusal_of(upload(["AB"], "\{{objectives}}"))
       == "bad_map: a map has at most 64 objectives"
   })
 }
@@ -204,8 +198,7 @@ test "a bad request is refused under its id, and the connection carries on" {
 test "two objectives with one name are refused, and the editor's open call carries on" {
   with_server(() => {
     upload_long_map()
-    upload = upload_request("m", ["A.B"], `{"ammo":[0,0],"ammo":[2,0]}`)
-    lines = send_all("editor", [arrivals, upload])
+    lines = send_all("editor", [arrivals(), upload(["A.B"], `{"ammo":[0,0],"ammo":[2,0]}`)])
     [error] = lines.filter(line => line.contains(`"error"`)) else panic("expected one error")
     expect error.starts_with(`{"type":"error","id":0,"code":"bad_request",`)
     expect types_of(lines).last() == "done"
@@ -240,7 +233,7 @@ test "any JSON object with an id is answered under it, and the connection carrie
 ) {
   members = odd_members(before) + ["\"id\":{id}"] + odd_members(after)
   with_server(() => {
-    replies = send_all("editor", ["\{{members.join(",")}}", `{"id":0,"op":"list"}`])
+    replies = send_all("editor", ["\{{members.join(",")}}", list()])
     expect replies[0].starts_with(`{"type":"error",` + "\"id\":{id},\"code\":\"bad_request\",")
     expect replies[1..] == [`{"type":"maps","id":0,"names":[]}`]
   })
@@ -249,7 +242,7 @@ test "any JSON object with an id is answered under it, and the connection carrie
 test "a line with no id closes the connection" {
   with_server(() => {
     line = each("hello", `{"op":"list"}`, `{"id":"one"}`)
-    reply = write_bytes("editor", "{line}\n{upload_request("m", ["AB"])}\n", 1s)
+    reply = write_bytes("editor", "{line}\n{upload(["AB"])}\n", 1s)
     expect reply.bytes().starts_with(`{"type":"error","code":"bad_request",`)
     expect reply.bytes().lines().size == 1
     expect reply.is_closed()
@@ -258,8 +251,8 @@ test "a line with no id closes the connection" {
 
 test "the edit after a blank line is made, and the call before one gets its results" {
   with_server(() => {
-    _ = send("editor", upload_request("m", ["A...B"]))
-    expect types_of(send_all("editor", ["", place_request(Cell(2, 0), "="), contacts, ""]))
+    _ = send("editor", upload(["A...B"]))
+    expect types_of(send_all("editor", ["", place([(2, 0, "=")]), contacts(), ""]))
       == ["stored", "started", "contact", "done"]
     expect downloaded_rows() == `["A.=.B"]`
   })
@@ -272,31 +265,34 @@ table Blank       | symbol: Str {
 }
 
 // No edit is to the map that the calls are on, since their answers would then depend on timing.
-const assorted_requests: List<Text> = [
-  `"op":"arrivals","map":"m"`,
-  `"op":"contacts","map":"m"`,
-  `"op":"approaches","map":"m"`,
-  `"op":"sightlines","map":"m","longer_than":1`,
-  `"op":"upload","map":"n","rows":["A=B"]`,
-  `"op":"place","map":"n","tiles":[{"at":[1,0],"tile":"#"}]`,
-  `"op":"visible","map":"n","from":[0,0]`,
-  `"op":"download","map":"n"`,
-  `"op":"delete","map":"n"`,
-  `"op":"cancel","call":99`,
-  `"op":"list"`,
-  `"op":"dance"`,
-]
+fn assorted_request(id: Int, choice: u8) -> Text {
+  choices = [
+    arrivals(id: id),
+    contacts(id: id),
+    approaches(id: id),
+    sightlines(longer_than: 1, id: id),
+    upload(["A=B"], map: "n", id: id),
+    place([(1, 0, "#")], map: "n", id: id),
+    visible(Cell(0, 0), map: "n", id: id),
+    download("n", id: id),
+    delete("n", id: id),
+    cancel(call: 99, id: id),
+    list(id: id),
+    request_line(id, "dance"),
+  ]
+  choices[choice % choices.size]
+}
 
 // Returns a new server's answers to these lines, by id.
 fn answers_to(lines: [Text]) -> List<Text> {
   var answers = List<Text>()
   with_server(() => {
     for name in ["m", "n"] {
-      _ = send("other", upload_request(name, ["A..B"], `{"flag":[1,0]}`))
+      _ = send("other", upload(["A..B"], `{"flag":[1,0]}`, map: name))
     }
 
     answers = send_all("editor", lines)
-    expect types_of(send("editor", `{"id":99,"op":"list"}`)) == ["maps"]
+    expect types_of(send("editor", list(id: 99))) == ["maps"]
   })
 
   answers.sorted_by(line => json.parse(line).at("id").int() catch _ { panic("no id: {line}") })
@@ -306,10 +302,7 @@ test "blank lines between requests never change their answers" (
   choices: [u8; 8],
   blanks: List<(u8, List<Blank>)>,
 ) {
-  requests = List.filled_by(
-    8,
-    id => "\{\"id\":{id},{assorted_requests[choices[id] % assorted_requests.size]}}",
-  )
+  requests = List.filled_by(8, id => assorted_request(id, choices[id]))
   var padded = copy requests
   for (at, line) in blanks {
     padded.insert(at % (padded.size + 1), line.map(blank => blank.symbol).join(""))
@@ -333,7 +326,7 @@ test "a line with any other byte among its blanks closes the connection" {
 test "editors that upload at once each get a different version" {
   with_server(() => {
     replies = simulate(only: [], () => {
-      tasks.map_index(3, i => send("editor-{i}", upload_request("m", ["A{".".repeat(i)}B"])))
+      tasks.map_index(3, i => send("editor-{i}", upload(["A{".".repeat(i)}B"])))
     })
 
     expect replies.map(lines => json.parse(lines[0]).at("version").int()).sorted() == [1, 2, 3]
@@ -342,7 +335,7 @@ test "editors that upload at once each get a different version" {
 
 test "a shutdown tells an idle editor, and doesn't wait for it" {
   with_server(() => {
-    _ = send("editor", upload_request("m", ["AB"]))
+    _ = send("editor", upload(["AB"]))
     since = checkpoint()
     send_sigterm()
     expect since.exit_codes() == [0]
@@ -354,20 +347,18 @@ test "a shutdown tells an idle editor, and doesn't wait for it" {
 
 // Background calls
 
-const arrivals = `{"id":1,"op":"arrivals","map":"m"}`
-
 // Uploads a map whose arrivals are far more than a socket holds, so that a call stays open until
 // its client reads them.
 fn upload_long_map() {
   objectives = List.filled_by(64, x => "\"{x}\":[{x},2]").join(",")
   rows = ["AB{".".repeat(254)}", "{"#".repeat(255)}.", ".".repeat(256)]
-  _ = send("editor", upload_request("m", rows.map(row => row[..]), "\{{objectives}}"))
+  _ = send("editor", upload(rows, "\{{objectives}}"))
 }
 
 test "arrivals are streamed, and end with a verdict" {
   with_server(() => {
-    _ = send("editor", upload_request("m", ["A..B"], `{"flag":[1,0],"home":[3,0]}`))
-    expect send("editor", arrivals) == [
+    _ = send("editor", upload(["A..B"], `{"flag":[1,0],"home":[3,0]}`))
+    expect send("editor", arrivals()) == [
       `{"type":"started","id":1,"version":1}`,
       `{"type":"arrival","id":1,"version":1,"objective":"flag","at":[1,0],"favored":"a","lead":10,`
         + `"a":{"ticks":10,"path":[[0,0],[1,0]]},"b":{"ticks":20,"path":[[3,0],[2,0],[1,0]]}}`,
@@ -376,14 +367,14 @@ test "arrivals are streamed, and end with a verdict" {
       `{"type":"done","id":1,"version":1,"count":2,"has_more":false,"verdict":{"favored":"b",`
         + `"a":{"results":1,"outright":0,"lead":10},"b":{"results":1,"outright":0,"lead":30}}}`,
     ]
-    expect refusal_of(`{"id":1,"op":"arrivals","map":"n"}`) == "no_such_map: no map is named n"
+    expect refusal_of(arrivals("n")) == "no_such_map: no map is named n"
   })
 }
 
 test "contacts are streamed with both players' paths" {
   with_server(() => {
-    _ = send("editor", upload_request("m", ["..=B", "A###"]))
-    expect send("editor", `{"id":1,"op":"contacts","map":"m"}`) == [
+    _ = send("editor", upload(["..=B", "A###"]))
+    expect send("editor", contacts()) == [
       `{"type":"started","id":1,"version":1}`,
       `{"type":"contact","id":1,"version":1,"tick":10,"favored":"b",`
         + `"a":{"at":[0,0],"has_cover":false,"ticks":10,"path":[[0,1],[0,0]]},`
@@ -396,8 +387,8 @@ test "contacts are streamed with both players' paths" {
 
 test "sightlines are streamed from the longest down" {
   with_server(() => {
-    _ = send("editor", upload_request("m", ["A...#", "#####", "B....", "....."]))
-    expect send("editor", `{"id":1,"op":"sightlines","map":"m","longer_than":2,"limit":2}`) == [
+    _ = send("editor", upload(["A...#", "#####", "B....", "....."]))
+    expect send("editor", sightlines(longer_than: 2, limit: 2)) == [
       `{"type":"started","id":1,"version":1}`,
       `{"type":"sightline","id":1,"version":1,"from":[0,2],"to":[4,3],"length":4.12}`,
       `{"type":"sightline","id":1,"version":1,"from":[0,0],"to":[3,0],"length":3}`,
@@ -408,18 +399,16 @@ test "sightlines are streamed from the longest down" {
 
 test "an answer that its limit cuts short says so, and has no verdict" {
   with_server(() => {
-    _ = send("editor", upload_request("m", ["A=.B", "####", "A.=B"]))
-    expect send("editor", `{"id":1,"op":"contacts","map":"m","limit":1}`)[2..]
+    _ = send("editor", upload(["A=.B", "####", "A.=B"]))
+    expect send("editor", contacts(limit: 1))[2..]
       == [`{"type":"done","id":1,"version":1,"count":1,"has_more":true}`]
   })
 }
 
-const approaches = `{"id":1,"op":"approaches","map":"m"}`
-
 test "a team that's overlooked in its spawn isn't favored for being there first" {
   with_server(() => {
-    _ = send("editor", upload_request("m", ["AA.........", "##########.", "##########B"]))
-    expect send("editor", approaches) == [
+    _ = send("editor", upload(["AA.........", "##########.", "##########B"]))
+    expect send("editor", approaches()) == [
       `{"type":"started","id":1,"version":1}`,
       `{"type":"spawn","id":1,"version":1,"favored":"b","lead":70,`
         + `"a":{"at":[1,0],"tick":20,"watcher":{"at":[10,0],"ticks":20,`
@@ -433,9 +422,9 @@ test "a team that's overlooked in its spawn isn't favored for being there first"
 }
 
 // Uploads a map, and returns what follows `started`, without each message's id and version.
-fn approaches_on(rows: [Str], objectives: Str, options: Str = "") -> List<Text> {
-  _ = send("editor", upload_request("m", rows, objectives))
-  lines = send("editor", `{"id":1,"op":"approaches","map":"m"` + options + "}")
+fn approaches_on(rows: [Text], objectives: Text, slack: Int? = none) -> List<Text> {
+  _ = send("editor", upload(rows, objectives))
+  lines = send("editor", approaches(slack: slack))
   lines[1..].map(line => line.replace(`"id":1,"version":1,`, ""))
 }
 
@@ -462,8 +451,8 @@ test "a step is exposed if its watcher arrives on that very tick" {
 }
 
 test "with enough slack a team goes round, and is favored although it arrives later" {
-  slack = each(`,"slack":0`, `,"slack":19`, `,"slack":20`, `,"slack":500`, "")
-  (lead, a) = if slack == `,"slack":0` or slack == `,"slack":19` {
+  slack = each(some(0), some(19), some(20), some(500), none)
+  (lead, a) = if slack is some(0 | 19) {
     (
       10,
       `{"ticks":30,"path":[[0,2],[1,2],[2,2],[2,1]],"exposed":30,"exposed_at":[[1,2],[2,2],[2,1]],`
@@ -551,22 +540,23 @@ test "teams that are exposed alike are even" {
 }
 
 test "the slack is 100 unless it's given" {
-  expect protocol.read_command(approaches) is :approaches(query) and query.slack == 100
+  expect protocol.read_command(approaches()) is :approaches(query) and query.slack == 100
 }
 
 test "approaches take a slack from 0 to 500, and no limit or spacing" {
   with_server(() => {
-    _ = send("editor", upload_request("m", ["AB"]))
-    for option in [
-      `"slack":501`,
-      `"slack":-1`,
-      `"slack":2.5`,
-      `"slack":"5"`,
-      `"slack":null`,
-      `"limit":1`,
-      `"spacing":4`,
+    _ = send("editor", upload(["AB"]))
+    for (name, value) in [
+      ("slack", "501"),
+      ("slack", "-1"),
+      ("slack", "2.5"),
+      ("slack", `"5"`),
+      ("slack", "null"),
+      ("limit", "1"),
+      ("spacing", "4"),
     ] {
-      expect refusal_of(approaches.replace("}", ",{option}}")).starts_with("bad_request: ")
+      request = request_line(1, "approaches", [("map", `"m"`), (name, value)])
+      expect refusal_of(request).starts_with("bad_request: ")
     }
   })
 }
@@ -575,12 +565,12 @@ test "a call for approaches ends once, if a wall is placed or it's canceled" {
   with_server(() => {
     ending = each("outdated", "canceled")
     upload_long_map()
-    var first_bytes = send_and_stall("slow", [approaches])
+    var first_bytes = send_and_stall("slow", [approaches()])
     wait(100ms)  // The call sends its spawn, and stalls partway through its approaches.
     if ending == "canceled" {
-      first_bytes += send_and_stall("slow", [`{"id":2,"op":"cancel","call":1}`])
+      first_bytes += send_and_stall("slow", [cancel(call: 1)])
     } else {
-      _ = send("editor", block_the_way)
+      _ = send("editor", block_the_way())
     }
 
     kinds = types_of(resume("slow", first_bytes).filter(line => line.contains(`"id":1,`)))
@@ -591,21 +581,20 @@ test "a call for approaches ends once, if a wall is placed or it's canceled" {
 
 test "showing more contacts doesn't change the verdict" {
   with_server(() => {
-    _ = send("editor", upload_request("m", ["A...#", ".##=B"]))
+    _ = send("editor", upload(["A...#", ".##=B"]))
     start = `{"type":"done","id":1,"version":1,"count":`
     ending = `,"has_more":false,"verdict":{"favored":"b",`
       + `"a":{"results":0,"outright":0,"lead":0},"b":{"results":1,"outright":0,"lead":20}}}`
-    expect done_of(`{"id":1,"op":"contacts","map":"m","spacing":4}`) == "{start}1{ending}"
-    expect done_of(`{"id":1,"op":"contacts","map":"m","spacing":1}`) == "{start}2{ending}"
-    expect done_of(`{"id":1,"op":"contacts","map":"m","spacing":1,"limit":1}`)
-      == start + `1,"has_more":true}`
+    expect done_of(contacts(spacing: 4)) == "{start}1{ending}"
+    expect done_of(contacts(spacing: 1)) == "{start}2{ending}"
+    expect done_of(contacts(spacing: 1, limit: 1)) == start + `1,"has_more":true}`
   })
 }
 
 test "one wide lane doesn't beat two narrow ones" {
   with_server(() => {
-    _ = send("editor", upload_request("m", ["A#A#AAA", "=#=#...", ".#.#...", ".#.#===", "B#B#BBB"]))
-    expect done_of(`{"id":1,"op":"contacts","map":"m","spacing":4}`)
+    _ = send("editor", upload(["A#A#AAA", "=#=#...", ".#.#...", ".#.#===", "B#B#BBB"]))
+    expect done_of(contacts(spacing: 4))
       == `{"type":"done","id":1,"version":1,"count":5,"has_more":false,"verdict":{"favored":"a",`
         + `"a":{"results":2,"outright":2,"lead":0},"b":{"results":1,"outright":1,"lead":0}}}`
   })
@@ -614,8 +603,8 @@ test "one wide lane doesn't beat two narrow ones" {
 test "a lane is one place, however wide it is" {
   with_server(() => {
     rows = ["A", ".", "=", "B"].map(symbol => symbol.repeat(12))
-    _ = send("editor", upload_request("m", rows.map(row => row[..])))
-    expect done_of(`{"id":1,"op":"contacts","map":"m","spacing":4}`)
+    _ = send("editor", upload(rows))
+    expect done_of(contacts(spacing: 4))
       == `{"type":"done","id":1,"version":1,"count":12,"has_more":false,"verdict":{"favored":"b",`
         + `"a":{"results":0,"outright":0,"lead":0},"b":{"results":1,"outright":1,"lead":0}}}`
   })
@@ -623,19 +612,18 @@ test "a lane is one place, however wide it is" {
 
 test "a limit cuts sightlines short too" {
   with_server(() => {
-    _ = send("editor", upload_request("m", ["A..#", "####", "B..."]))
-    expect send("editor", `{"id":1,"op":"sightlines","map":"m","longer_than":1,"limit":1}`)[1..]
-      == [
-        `{"type":"sightline","id":1,"version":1,"from":[0,2],"to":[3,2],"length":3}`,
-        `{"type":"done","id":1,"version":1,"count":1,"has_more":true}`,
-      ]
+    _ = send("editor", upload(["A..#", "####", "B..."]))
+    expect send("editor", sightlines(longer_than: 1, limit: 1))[1..] == [
+      `{"type":"sightline","id":1,"version":1,"from":[0,2],"to":[3,2],"length":3}`,
+      `{"type":"done","id":1,"version":1,"count":1,"has_more":true}`,
+    ]
   })
 }
 
 test "a lane between two longer ones counts as more" {
   with_server(() => {
-    _ = send("editor", upload_request("m", ["A###B"] + List<Str>.filled(4, ".###.") + ["....."]))
-    request = `{"id":1,"op":"sightlines","map":"m","longer_than":3,"spacing":0,"limit":2}`
+    _ = send("editor", upload(["A###B"] + List<Text>.filled(4, ".###.") + ["....."]))
+    request = sightlines(longer_than: 3, spacing: 0, limit: 2)
     expect send("editor", request)[1..] == [
       `{"type":"sightline","id":1,"version":1,"from":[0,0],"to":[0,5],"length":5}`,
       `{"type":"sightline","id":1,"version":1,"from":[4,0],"to":[4,5],"length":5}`,
@@ -647,8 +635,8 @@ test "a lane between two longer ones counts as more" {
 test "a client that doesn't read holds up nobody else, and loses nothing" {
   with_server(() => {
     upload_long_map()
-    first_bytes = send_and_stall("slow", [arrivals])
-    answer = send("editor", arrivals)
+    first_bytes = send_and_stall("slow", [arrivals()])
+    answer = send("editor", arrivals())
     expect answer.size == 66
     expect resume("slow", first_bytes) == answer
   })
@@ -658,7 +646,7 @@ test "a client that reads nothing for a minute is cut off" {
   with_server(() => {
     pause = each(55s, 65s)
     upload_long_map()
-    first_bytes = send_and_stall("slow", [arrivals])
+    first_bytes = send_and_stall("slow", [arrivals()])
     _ = tasks.sleep(pause)
     expect resume("slow", first_bytes).any(line => line.contains(`"done"`)) == (pause < 1m)
   })
@@ -667,7 +655,7 @@ test "a client that reads nothing for a minute is cut off" {
 test "an open call's id can't be used, and a connection has at most 8 open calls" {
   with_server(() => {
     upload_long_map()
-    requests = [1, 1, 2, 3, 4, 5, 6, 7, 8, 9].map(id => arrivals.replace("1", "{id}"))
+    requests = [1, 1, 2, 3, 4, 5, 6, 7, 8, 9].map(id => arrivals(id: id))
     lines = send_all("editor", requests)
     expect lines.filter(line => line.contains(`"error"`)) == [
       `{"type":"error","code":"id_in_use","message":"call 1 is still open"}`,
@@ -678,17 +666,18 @@ test "an open call's id can't be used, and a connection has at most 8 open calls
   })
 }
 
-const block_the_way = `{"id":7,"op":"place","map":"m","tiles":[{"at":[255,1],"tile":"#"}]}`
+// Walls off the long map's only way to its objectives.
+fn block_the_way() -> Text { place([(255, 1, "#")]) }
 
 test "another editor's change ends an open call, and names the region" {
   with_server(() => {
     (change, notice) = each(
-      ("{block_the_way}", `"new_version":2,"changed":{"from":[255,1],"to":[255,1]}}`),
-      (upload_request("m", ["BA"]), `"new_version":2,"changed":{"from":[0,0],"to":[255,2]}}`),
-      (`{"id":7,"op":"delete","map":"m"}`, `"changed":{"from":[0,0],"to":[255,2]}}`),
+      (block_the_way(), `"new_version":2,"changed":{"from":[255,1],"to":[255,1]}}`),
+      (upload(["BA"]), `"new_version":2,"changed":{"from":[0,0],"to":[255,2]}}`),
+      (delete(), `"changed":{"from":[0,0],"to":[255,2]}}`),
     )
     upload_long_map()
-    first_bytes = send_and_stall("slow", [arrivals])
+    first_bytes = send_and_stall("slow", [arrivals()])
     _ = send("editor", change)
 
     lines = resume("slow", first_bytes)
@@ -702,11 +691,11 @@ test "another editor's change ends an open call, and names the region" {
 test "a change sends one notice to each of several clients' calls" {
   with_server(() => {
     (change, notice) = each(
-      (block_the_way, `"new_version":2,"changed":{"from":[255,1],"to":[255,1]}}`),
-      (`{"id":7,"op":"delete","map":"m"}`, `"changed":{"from":[0,0],"to":[255,2]}}`),
+      (block_the_way(), `"new_version":2,"changed":{"from":[255,1],"to":[255,1]}}`),
+      (delete(), `"changed":{"from":[0,0],"to":[255,2]}}`),
     )
     upload_long_map()
-    requests = [1, 2, 3].map(id => arrivals.replace("1", "{id}"))
+    requests = [1, 2, 3].map(id => arrivals(id: id))
     first_bytes = List.filled_by(2, i => send_and_stall("slow-{i}", requests))
     _ = simulate(only: [], () => tasks.map_index(2, i => send("editor-{i}", change)))
 
@@ -724,12 +713,12 @@ test "a change sends one notice to each of several clients' calls" {
 test "a call outlasts edits that are refused, change nothing or are to another map" {
   with_server(() => {
     upload_long_map()
-    first_bytes = send_and_stall("slow", [arrivals])
+    first_bytes = send_and_stall("slow", [arrivals()])
     upload_long_map()
-    _ = send("editor", block_the_way.replace("255,1", "0,0"))
-    _ = send("editor", block_the_way.replace("255,1", "0,1"))
-    _ = send("editor", upload_at(2, "AB"))
-    _ = send("editor", upload_request("other", ["AB"]))
+    _ = send("editor", place([(0, 0, "#")]))
+    _ = send("editor", place([(0, 1, "#")]))
+    _ = send("editor", upload(["AB"], version: 2))
+    _ = send("editor", upload(["AB"], map: "other"))
     expect types_of(resume("slow", first_bytes)).last() == "done"
   })
 }
@@ -737,13 +726,13 @@ test "a call outlasts edits that are refused, change nothing or are to another m
 test "a client can cancel its own call, and nobody else's" {
   with_server(() => {
     upload_long_map()
-    cancel = `{"id":2,"op":"cancel","call":1}`
-    first_bytes = send_and_stall("slow", [arrivals])
-    expect send_all("editor", [arrivals, cancel]).last_items(2) == [
+    first_bytes = send_and_stall("slow", [arrivals()])
+    expect send_all("editor", [arrivals(), cancel(call: 1, id: 2)]).last_items(2) == [
       `{"type":"canceled","id":1,"version":1}`,
       `{"type":"cancel_result","id":2,"was_open":true}`,
     ]
-    expect send("editor", cancel) == [`{"type":"cancel_result","id":2,"was_open":false}`]
+    expect send("editor", cancel(call: 1, id: 2))
+      == [`{"type":"cancel_result","id":2,"was_open":false}`]
     expect types_of(resume("slow", first_bytes)).last() == "done"
   })
 }
@@ -751,20 +740,20 @@ test "a client can cancel its own call, and nobody else's" {
 test "a new connection gets nothing from the calls of one that closed" {
   with_server(() => {
     upload_long_map()
-    _ = send_and_stall("slow", [arrivals])
+    _ = send_and_stall("slow", [arrivals()])
     close("slow")
-    expect types_of(send("slow", block_the_way)) == ["stored"]
+    expect types_of(send("slow", block_the_way())) == ["stored"]
   })
 }
 
 // Each editor adds low cover, so an arrival's time shows which version it was worked out from.
 test "answers aren't mixed when editors change a map and use an id again, all at once" {
   with_server(() => {
-    _ = send("editor", upload_request("m", ["A...B"], `{"flag":[4,0],"hill":[4,0]}`))
+    _ = send("editor", upload(["A...B"], `{"flag":[4,0],"hill":[4,0]}`))
     answers = simulate(only: [], () => tasks.map_index(3, i => {
-      add_cover = `{"id":2,"op":"place","map":"m","tiles":[{"tile":"=","at":` + "[{i + 1},0]}]}"
-      first_bytes = send_and_stall("editor-{i}", [arrivals])
-      resume("editor-{i}", first_bytes + send_and_stall("editor-{i}", [add_cover, arrivals]))
+      add_cover = place([(i + 1, 0, "=")])
+      first_bytes = send_and_stall("editor-{i}", [arrivals()])
+      resume("editor-{i}", first_bytes + send_and_stall("editor-{i}", [add_cover, arrivals()]))
     }))
 
     for lines in answers {
@@ -790,16 +779,12 @@ test "answers aren't mixed when editors change a map and use an id again, all at
 
 test "smoke is stored, and a diagonal step goes through it to an objective" {
   with_server(() => {
-    _ = send("editor", upload_request("m", ["A~.", "~~.", "..B"], `{"flag":[1,1]}`))
+    _ = send("editor", upload(["A~.", "~~.", "..B"], `{"flag":[1,1]}`))
     expect downloaded_rows() == `["A~.","~~.","..B"]`
-    expect send("editor", arrivals)[1]
+    expect send("editor", arrivals())[1]
       == `{"type":"arrival","id":1,"version":1,"objective":"flag","at":[1,1],"favored":"even",`
         + `"lead":0,"a":{"ticks":14,"path":[[0,0],[1,1]]},"b":{"ticks":14,"path":[[2,2],[1,1]]}}`
   })
-}
-
-fn place_request(at: Cell, tile: Str) -> Text {
-  `{"id":9,"op":"place","map":"m","tiles":[{"at":` + "{at},\"tile\":{json.quote(tile)}}]}"
 }
 
 test "placing or removing smoke is a change, and ends an open call" {
@@ -807,11 +792,11 @@ test "placing or removing smoke is a change, and ends an open call" {
     upload_long_map()
     changed = `"changed":{"from":[3,0],"to":[3,0]}}`
     for (tile, version) in [("~", 2), (".", 3)] {
-      first_bytes = send_and_stall("slow", [arrivals])
+      first_bytes = send_and_stall("slow", [arrivals()])
       wait(100ms)  // The call has to be open before the edit arrives.
-      stored = `{"type":"stored","id":9,"version":` + "{version}"
-      expect send("editor", place_request(Cell(3, 0), tile)) == ["{stored},{changed}"]
-      expect send("editor", place_request(Cell(3, 0), tile)) == ["{stored}}"]
+      stored = `{"type":"stored","id":0,"version":` + "{version}"
+      expect send("editor", place([(3, 0, tile)])) == ["{stored},{changed}"]
+      expect send("editor", place([(3, 0, tile)])) == ["{stored}}"]
       expect resume("slow", first_bytes).last()
         == `{"type":"outdated","id":1,"version":`
           + "{version - 1},\"new_version\":{version},{changed}"
@@ -821,49 +806,48 @@ test "placing or removing smoke is a change, and ends an open call" {
 
 test "smoke breaks a long lane, and leaves its times as they were" {
   with_server(() => {
-    _ = send("editor", upload_request("m", ["A.....B"], `{"flag":[5,0]}`))
-    long_lines = `{"id":1,"op":"sightlines","map":"m","longer_than":3}`
+    _ = send("editor", upload(["A.....B"], `{"flag":[5,0]}`))
+    long_lines = sightlines(longer_than: 3)
     expect results_of(long_lines, 1).map(line => (line.at("from").json(), line.at("to").json()))
       == [("[0,0]", "[6,0]")]
     expect first_arrival_ticks(1) == [50, 10]
 
-    expect send("editor", place_request(Cell(3, 0), "~"))
-      == [`{"type":"stored","id":9,"version":2,"changed":{"from":[3,0],"to":[3,0]}}`]
+    expect send("editor", place([(3, 0, "~")]))
+      == [`{"type":"stored","id":0,"version":2,"changed":{"from":[3,0],"to":[3,0]}}`]
     expect results_of(long_lines, 2).is_empty()
     expect first_arrival_ticks(2) == [50, 10]
   })
 }
 
 fn first_arrival_ticks(version: Int) -> List<Int> {
-  results = results_of(arrivals, version)
+  results = results_of(arrivals(), version)
   Team.all.map(team => results[0].at(team.name).at("ticks").int())
 }
 
 test "smoke hides what's behind it, even where a line only touches its corner" {
   with_server(() => {
-    _ = send("editor", upload_request("m", ["A~.", "...", "..B"]))
-    expect send("editor", `{"id":1,"op":"visible","map":"m","from":[0,0]}`)
-      == [`{"type":"view","id":1,"version":1,"spans":[[0,0,1],[1,0,0],[2,0,1]],"covered":[]}`]
+    _ = send("editor", upload(["A~.", "...", "..B"]))
+    expect send("editor", visible(Cell(0, 0)))
+      == [`{"type":"view","id":0,"version":1,"spans":[[0,0,1],[1,0,0],[2,0,1]],"covered":[]}`]
   })
 }
 
 test "a view from smoke has only what's at arm's length, and nobody in it is covered" {
   with_server(() => {
-    _ = send("editor", upload_request("m", ["A.#..", ".=~~.", "....B"]))
-    expect send("editor", `{"id":1,"op":"visible","map":"m","from":[2,1]}`)
-      == [`{"type":"view","id":1,"version":1,"spans":[[1,1,3],[2,2,2]],"covered":[]}`]
+    _ = send("editor", upload(["A.#..", ".=~~.", "....B"]))
+    expect send("editor", visible(Cell(2, 1)))
+      == [`{"type":"view","id":0,"version":1,"spans":[[1,1,3],[2,2,2]],"covered":[]}`]
   })
 }
 
 test "teams in smoke meet at arm's length, with no cover" {
   with_server(() => {
-    _ = send("editor", upload_request("m", ["A~~~~B"]))
-    expect results_of(`{"id":1,"op":"contacts","map":"m"}`, 1).map(result => result.root().json())
-      == [
-        `{"type":"contact","id":1,"version":1,"tick":20,"favored":"even","lead":0,`
-          + `"a":{"at":[2,0],"has_cover":false,"ticks":20,"path":[[0,0],[1,0],[2,0]]},`
-          + `"b":{"at":[3,0],"has_cover":false,"ticks":20,"path":[[5,0],[4,0],[3,0]]}}`,
-      ]
+    _ = send("editor", upload(["A~~~~B"]))
+    expect results_of(contacts(), 1).map(result => result.root().json()) == [
+      `{"type":"contact","id":1,"version":1,"tick":20,"favored":"even","lead":0,`
+        + `"a":{"at":[2,0],"has_cover":false,"ticks":20,"path":[[0,0],[1,0],[2,0]]},`
+        + `"b":{"at":[3,0],"has_cover":false,"ticks":20,"path":[[5,0],[4,0],[3,0]]}}`,
+    ]
   })
 }
 
@@ -880,8 +864,6 @@ test "a runner in smoke is exposed only once an opponent can be at arm's length"
 
 // Broken maps
 
-const contacts = `{"id":1,"op":"contacts","map":"m"}`
-
 // Returns the count, the unreachable objectives and the verdict's `favored` from a call's `done`.
 fn outcome_in(done: json.Doc) -> (Int, List<Text>?, Text) {
   unreachable = done.root().get("unreachable").map(names => names.list(name => name.text()))
@@ -892,68 +874,67 @@ fn outcome_of(request: Str) -> (Int, List<Text>?, Text) { outcome_in(json.parse(
 
 test "sealing off the flag doesn't make an unfair map even" {
   with_server(() => {
-    _ = send("editor", upload_request("m", ["A....B", "#.####", "#.####"], `{"flag":[1,2]}`))
-    expect send("editor", arrivals).last()
+    _ = send("editor", upload(["A....B", "#.####", "#.####"], `{"flag":[1,2]}`))
+    expect send("editor", arrivals()).last()
       == `{"type":"done","id":1,"version":1,"count":1,"has_more":false,"verdict":{"favored":"a",`
         + `"a":{"results":1,"outright":0,"lead":30},"b":{"results":0,"outright":0,"lead":0}}}`
 
-    _ = send("editor", place_request(Cell(1, 1), "#"))
+    _ = send("editor", place([(1, 1, "#")]))
     start = `{"type":"done","id":1,"version":2,"count":`
     ending = `,"has_more":false,"unreachable":["flag"],"verdict":{"favored":"undecided",`
       + `"a":{"results":0,"outright":0,"lead":0},"b":{"results":0,"outright":0,"lead":0}}}`
-    expect send("editor", arrivals)[1..] == [
+    expect send("editor", arrivals())[1..] == [
       `{"type":"arrival","id":1,"version":2,"objective":"flag","at":[1,2],"favored":"even"}`,
       "{start}1{ending}",
     ]
-    expect send("editor", approaches).last() == "{start}2{ending}"
-    expect outcome_of(contacts) == (1, none, "even")
+    expect send("editor", approaches()).last() == "{start}2{ending}"
+    expect outcome_of(contacts()) == (1, none, "even")
   })
 }
 
 test "teams that can't meet or reach the flag are undecided" {
   with_server(() => {
-    _ = send("editor", upload_request("m", ["A.#.B"], `{"flag":[2,0]}`))
+    _ = send("editor", upload(["A.#.B"], `{"flag":[2,0]}`))
     for spacing in [0, 4] {
-      expect outcome_of(contacts.replace("}", ",\"spacing\":{spacing}}")) == (0, none, "undecided")
+      expect outcome_of(contacts(spacing: spacing)) == (0, none, "undecided")
     }
 
-    expect outcome_of(arrivals) == (1, some(["flag"]), "undecided")
-    expect outcome_of(approaches) == (2, some(["flag"]), "undecided")
+    expect outcome_of(arrivals()) == (1, some(["flag"]), "undecided")
+    expect outcome_of(approaches()) == (2, some(["flag"]), "undecided")
   })
 }
 
 test "a side that's ahead is still favored when other objectives are out of reach" {
   with_server(() => {
-    upload =
-      upload_request("m", ["A...B", "#####", "..#.."], `{"bomb":[0,2],"flag":[1,0],"vault":[2,2]}`)
-    _ = send("editor", upload)
-    expect send("editor", arrivals).last()
+    rows: List<Text> = ["A...B", "#####", "..#.."]
+    _ = send("editor", upload(rows, `{"bomb":[0,2],"flag":[1,0],"vault":[2,2]}`))
+    expect send("editor", arrivals()).last()
       == `{"type":"done","id":1,"version":1,"count":3,"has_more":false,`
         + `"unreachable":["bomb","vault"],"verdict":{"favored":"a",`
         + `"a":{"results":1,"outright":0,"lead":20},"b":{"results":0,"outright":0,"lead":0}}}`
 
-    _ = send("editor", upload.replace("[1,0]", "[2,0]"))
-    expect outcome_of(arrivals) == (3, some(["bomb", "vault"]), "undecided")
+    _ = send("editor", upload(rows, `{"bomb":[0,2],"flag":[2,0],"vault":[2,2]}`))
+    expect outcome_of(arrivals()) == (3, some(["bomb", "vault"]), "undecided")
   })
 }
 
 test "a fair map is even, except in a call that has no results" {
   with_server(() => {
-    _ = send("editor", upload_request("m", ["A...B"], `{"flag":[2,0]}`))
-    expect outcome_of(arrivals) == (1, none, "even")
-    expect outcome_of(contacts) == (1, none, "even")
-    expect outcome_of(approaches) == (2, none, "even")
+    _ = send("editor", upload(["A...B"], `{"flag":[2,0]}`))
+    expect outcome_of(arrivals()) == (1, none, "even")
+    expect outcome_of(contacts()) == (1, none, "even")
+    expect outcome_of(approaches()) == (2, none, "even")
 
-    _ = send("editor", upload_request("m", ["A...B"]))
-    expect outcome_of(arrivals) == (0, none, "undecided")
-    expect outcome_of(approaches) == (1, none, "even")
+    _ = send("editor", upload(["A...B"]))
+    expect outcome_of(arrivals()) == (0, none, "undecided")
+    expect outcome_of(approaches()) == (1, none, "even")
   })
 }
 
 test "an objective that only one team can reach isn't unreachable" {
   with_server(() => {
-    _ = send("editor", upload_request("m", ["A.#.B"], `{"east":[3,0],"west":[1,0]}`))
-    expect outcome_of(arrivals) == (2, none, "even")
+    _ = send("editor", upload(["A.#.B"], `{"east":[3,0],"west":[1,0]}`))
+    expect outcome_of(arrivals()) == (2, none, "even")
   })
 }
 
@@ -985,10 +966,10 @@ test "a drawn map's unreachable objectives are named in order, and it isn't even
         if not reached.any(ticks => ticks.has(cell)) { unreachable.push(name) }
       }
 
-      _ = send("editor", upload_request("m", rows.map(row => row[..]), json.encode(objectives)))
-      check_done(arrivals, unreachable)
-      check_done(approaches, unreachable)
-      check_done(contacts, [])
+      _ = send("editor", upload(rows, json.encode(objectives)))
+      check_done(arrivals(), unreachable)
+      check_done(approaches(), unreachable)
+      check_done(contacts(), [])
     }
   })
 }
@@ -1016,7 +997,7 @@ fn walked_ticks(rows: [Text], team: Team, route: json.Node, goal: Cell) -> Int {
 }
 
 fn check_arrivals(rows: [Text], objectives: [Cell], version: Int) {
-  results = results_of(arrivals, version)
+  results = results_of(arrivals(), version)
   expect results.map(result => cell_from(result.at("at"))) == objectives
   for team in Team.all {
     expected = model.arrivals(rows, team)
@@ -1029,8 +1010,7 @@ fn check_arrivals(rows: [Text], objectives: [Cell], version: Int) {
 }
 
 fn check_contacts(rows: [Text], spacing: Int, version: Int) {
-  request = `{"id":1,"op":"contacts","map":"m","spacing":` + "{spacing}}"
-  found = results_of(request, version).map(result => {
+  found = results_of(contacts(spacing: spacing), version).map(result => {
     (a, b) = (cell_from(result.at("a").at("at")), cell_from(result.at("b").at("at")))
     a_ticks = walked_ticks(rows, :a, result.at("a"), a)
     b_ticks = walked_ticks(rows, :b, result.at("b"), b)
@@ -1045,8 +1025,8 @@ fn check_contacts(rows: [Text], spacing: Int, version: Int) {
 
 // The search is compared with the model in its own tests. This checks what it's given and sends.
 fn check_sightlines(rows: [Text], spacing: Int, version: Int) {
-  request = `{"id":1,"op":"sightlines","map":"m","longer_than":3,"spacing":` + "{spacing}}"
-  var search = sightlines.Search(Grid.parse(rows), 3, spacing)
+  request = sightlines(longer_than: 3, spacing: spacing)
+  var search = survey.Search(Grid.parse(rows), 3, spacing)
   for result in results_of(request, version) {
     :found(line) = search.advance(Int.max_value()) else panic("a line too many was sent")
     expect cell_from(result.at("from")) == line.from and cell_from(result.at("to")) == line.to
@@ -1083,7 +1063,7 @@ fn walked_cost(rows: [Text], team: Team, run: json.Node, goal: Cell) -> (Int, In
 }
 
 fn check_approaches(rows: [Text], objectives: [Cell], slack: Int, version: Int) {
-  results = results_of(approaches.replace("}", ",\"slack\":{slack}}"), version)
+  results = results_of(approaches(slack: slack), version)
   expect results[1..].map(result => cell_from(result.at("at"))) == objectives
   for team in Team.all {
     if model.overlook(rows, team) is some((at, watcher)) {
@@ -1110,7 +1090,7 @@ test "each version of a drawn map gets its own results" (seed: u32, spacing: Sma
       rows = random_rows(u64(Int(seed) + version), 9)
       objectives = model.cells(rows).filter(cell => (cell.x + cell.y) % 4 == 0)
       named = Map.of(objectives, cell => ("{version}: {cell}", (cell.x, cell.y)))
-      _ = send("editor", upload_request("m", rows.map(row => row[..]), json.encode(named)))
+      _ = send("editor", upload(rows, json.encode(named)))
       check_arrivals(rows, objectives, version)
       check_contacts(rows, spacing, version)
       check_sightlines(rows, spacing, version)

@@ -2,6 +2,7 @@
 // network and clock, so a wait takes no time and a race can be repeated.
 import json
 import server/scenarios { write_bytes, write_bytes_until }
+import ./requests { download }
 
 // Sending
 
@@ -41,9 +42,7 @@ pub fn refusal_of(request: Str) -> Text {
   "{fields.at("code").text()}: {fields.at("message").text()}"
 }
 
-pub fn downloaded_rows() -> Text {
-  json.parse(send("editor", `{"id":0,"op":"download","map":"m"}`)[0]).at("rows").json()
-}
+pub fn downloaded_rows() -> Text { json.parse(send("editor", download())[0]).at("rows").json() }
 
 // Returns a background call's results, which all have to be marked with this version.
 pub fn results_of(request: Str, version: Int) -> List<json.Doc> {
