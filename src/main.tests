@@ -8,90 +8,20 @@ import ./grid { Cell, Grid, Team }
 import ./model
 import ./protocol
 import ./samples { random_rows }
+import ./sightlines as survey
 import ./scenes/client {
   done_of, downloaded_rows, receive, refusal_of, results_of, resume, send, send_all, send_and_stall,
-  types_of,
+  types_of, upload_long_map,
 }
 import ./scenes/requests {
   approaches, arrivals, cancel, contacts, delete, download, list, place, request_line, sightlines,
   upload, visible,
 }
-import ./sightlines as survey
 
 with scenarios
 
-fn with_server(scenario: fn()) {
+pub fn with_server(scenario: fn()) {
   scenarios.run(main, settings: ["--listen", "127.0.0.1:8090"], scenario)
-}
-
-test "a map can be uploaded, listed, downloaded and deleted" {
-  with_server(() => {
-    expect send("editor", upload(["A.#=", "^v<>", "...B"], `{"flag":[1,2]}`, map: "yard"))
-      == [`{"type":"stored","id":0,"version":1,"changed":{"from":[0,0],"to":[3,2]}}`]
-    expect send("other", list(id: 1)) == [`{"type":"maps","id":1,"names":["yard"]}`]
-    expect send("other", download("yard", id: 2)) == [
-      `{"type":"map","id":2,"version":1,"rows":["A.#=","^v<>","...B"],"objectives":{"flag":[1,2]}}`,
-    ]
-
-    expect send("other", delete("yard", id: 3)) == [`{"type":"deleted","id":3}`]
-    expect refusal_of(download("yard", id: 4)) == "no_such_map: no map is named yard"
-
-    // A version isn't used again.
-    expect send("editor", upload(["AB"], map: "yard"))[0].contains(`"version":2`)
-  })
-}
-
-test "moving a wall names the region that changed, and doing it again changes nothing" {
-  with_server(() => {
-    _ = send("editor", upload(["A#..", "...B"]))
-    move_wall = place([(1, 0, "."), (2, 1, "#")])
-    expect send("editor", move_wall)
-      == [`{"type":"stored","id":0,"version":2,"changed":{"from":[1,0],"to":[2,1]}}`]
-    expect send("editor", move_wall) == [`{"type":"stored","id":0,"version":2}`]
-    expect downloaded_rows() == `["A...","..#B"]`
-  })
-}
-
-test "a refused edit places none of its tiles" {
-  with_server(() => {
-    _ = send("editor", upload(["A..B"]))
-    wall = (1, 0, "#")
-    expect refusal_of(place([wall, (0, 1, "#")])) == "bad_request: [0,1] is outside the map"
-    expect refusal_of(place([wall, (0, 0, "#")])) == "bad_map: team a has no starting area"
-    expect refusal_of(place([wall, (2, 0, "##")])).starts_with("bad_request: ")
-    expect refusal_of(place([wall], version: 7)) == "stale_version: the map is now at version 1"
-    expect downloaded_rows() == `["A..B"]`
-  })
-}
-
-// Each kind of request that can name a version, with the type of the message that ends its answer.
-fn requests_at(version: Int) -> List<(Text, Text)> {
-  [
-    (place([(1, 0, "#")], version: version), "stored"),
-    (upload(["A=B"], version: version), "stored"),
-    (visible(Cell(0, 0), version: version), "view"),
-    (download(version: version), "map"),
-    (delete(version: version), "deleted"),
-    (arrivals(version: version), "done"),
-    (contacts(version: version), "done"),
-    (sightlines(longer_than: 1, version: version), "done"),
-    (approaches(version: version), "done"),
-  ]
-}
-
-test "a request that names a version is carried out only on that version" {
-  kind = each(0..requests_at(2).size)
-  with_server(() => {
-    _ = send_all("editor", [upload(["AB"]), upload(["A.B"])])
-    for version in [1, 3] {
-      expect refusal_of(requests_at(version)[kind].0)
-        == "stale_version: the map is now at version 2"
-    }
-
-    expect downloaded_rows() == `["A.B"]`
-    (request, answer) = requests_at(2)[kind]
-    expect types_of(send("editor", request)).last() == answer
-  })
 }
 
 test "a request's fields may come in any order" {
@@ -100,54 +30,6 @@ test "a request's fields may come in any order" {
     request = `{"version":1,"tiles":[{"tile":"=","at":[1,0]}],"map":"m","op":"place","id":5}`
     expect send("editor", request)
       == [`{"type":"stored","id":5,"version":2,"changed":{"from":[1,0],"to":[1,0]}}`]
-  })
-}
-
-test "an upload that names a version doesn't overwrite a colleague's edit" {
-  with_server(() => {
-    _ = send("editor", upload(["A..B"]))
-    _ = send("colleague", place([(1, 0, "#")]))
-    for row in ["A.=B", "A#.B", "not a map"] {
-      expect refusal_of(upload([row], version: 1)) == "stale_version: the map is now at version 2"
-    }
-
-    expect send("editor", download())
-      == [`{"type":"map","id":0,"version":2,"rows":["A#.B"],"objectives":{}}`]
-    expect send("editor", upload(["A#.B"], version: 2)) == [`{"type":"stored","id":0,"version":2}`]
-    expect send("editor", upload(["A.=B"], version: 2))
-      == [`{"type":"stored","id":0,"version":3,"changed":{"from":[1,0],"to":[2,0]}}`]
-  })
-}
-
-test "an upload that names a version doesn't make a map, or bring back a deleted one" {
-  with_server(() => {
-    if each(false, true) { _ = send_all("editor", [upload(["AB"]), delete()]) }
-
-    expect refusal_of(upload(["AB"], version: 1)) == "no_such_map: no map is named m"
-    expect send("editor", list(id: 1)) == [`{"type":"maps","id":1,"names":[]}`]
-  })
-}
-
-test "of the editors that upload over one version at once, only one is stored" {
-  with_server(() => {
-    _ = send("editor", upload(["AB"]))
-    rows = ["A.B", "A#B", "A=B"]
-    replies = simulate(only: [], () => {
-      tasks.map_index(3, i => send("editor-{i}", upload([rows[i]], version: 1))[0])
-    })
-
-    expect replies.count(reply => reply.contains(`"code":"stale_version"`)) == 2
-    winner = types_of(replies).find("stored") else panic("no upload was stored")
-    expect downloaded_rows() == "[{json.quote(rows[winner])}]"
-  })
-}
-
-test "editors that place tiles at once don't undo each other's work" {
-  with_server(() => {
-    _ = send("editor", upload(["...AB"]))
-    _ = simulate(only: [], () => tasks.map_index(3, x => send("editor-{x}", place([(x, 0, "=")]))))
-
-    expect downloaded_rows() == `["===AB"]`
   })
 }
 
@@ -161,22 +43,6 @@ test "the cursor's view has what's in sight, and where a player could duck" {
     expect refusal_of(visible(Cell(5, 0))) == "bad_request: [5,0] is outside the map"
     expect refusal_of(visible(Cell(0, 0), version: 2))
       == "stale_version: the map is now at version 1"
-  })
-}
-
-test "a bad map is refused, with the reason" {
-  with_server(() => {
-    expect refusal_of(upload([])) == "bad_map: a map has 1 to 256 rows"
-    expect refusal_of(upload(List<Text>.filled(257, "AB"))) == "bad_map: a map has 1 to 256 rows"
-    expect refusal_of(upload([""])) == "bad_map: a map has 1 to 256 columns"
-    expect refusal_of(upload([".".repeat(257)])) == "bad_map: a map has 1 to 256 columns"
-    expect refusal_of(upload(["AB", "."])) == "bad_map: row 1 isn't as long as row 0"
-    expect refusal_of(upload(["AB", ".é"])) == "bad_map: the symbol at [1,1] isn't a tile"
-    expect refusal_of(upload(["A."])) == "bad_map: team b has no starting area"
-    expect refusal_of(upload(["AB"], `{"flag":[2,0]}`)) == "bad_request: [2,0] is outside the map"
-    objectives = List.filled_by(65, i => "\"{i}\":[0,0]").join(",")
-    expect refusal_of(upload(["AB"], "\{{objectives}}"))
-      == "bad_map: a map has at most 64 objectives"
   })
 }
 
@@ -323,16 +189,6 @@ test "a line with any other byte among its blanks closes the connection" {
   })
 }
 
-test "editors that upload at once each get a different version" {
-  with_server(() => {
-    replies = simulate(only: [], () => {
-      tasks.map_index(3, i => send("editor-{i}", upload(["A{".".repeat(i)}B"])))
-    })
-
-    expect replies.map(lines => json.parse(lines[0]).at("version").int()).sorted() == [1, 2, 3]
-  })
-}
-
 test "a shutdown tells an idle editor, and doesn't wait for it" {
   with_server(() => {
     _ = send("editor", upload(["AB"]))
@@ -343,16 +199,6 @@ test "a shutdown tells an idle editor, and doesn't wait for it" {
     expect receive("editor")
       == [`{"type":"error","code":"shutting_down","message":"the server is shutting down"}`]
   })
-}
-
-// Background calls
-
-// Uploads a map whose arrivals are far more than a socket holds, so that a call stays open until
-// its client reads them.
-fn upload_long_map() {
-  objectives = List.filled_by(64, x => "\"{x}\":[{x},2]").join(",")
-  rows = ["AB{".".repeat(254)}", "{"#".repeat(255)}.", ".".repeat(256)]
-  _ = send("editor", upload(rows, "\{{objectives}}"))
 }
 
 test "arrivals are streamed, and end with a verdict" {
@@ -775,8 +621,6 @@ test "answers aren't mixed when editors change a map and use an id again, all at
   })
 }
 
-// Smoke
-
 test "smoke is stored, and a diagonal step goes through it to an objective" {
   with_server(() => {
     _ = send("editor", upload(["A~.", "~~.", "..B"], `{"flag":[1,1]}`))
@@ -861,8 +705,6 @@ test "a runner in smoke is exposed only once an opponent can be at arm's length"
         + `"exposed_at":[[3,0],[2,0]],"watcher":{"at":[2,0],"ticks":20,"path":[[0,0],[1,0],[2,0]]}}}`
   })
 }
-
-// Broken maps
 
 // Returns the count, the unreachable objectives and the verdict's `favored` from a call's `done`.
 fn outcome_in(done: json.Doc) -> (Int, List<Text>?, Text) {
@@ -973,8 +815,6 @@ test "a drawn map's unreachable objectives are named in order, and it isn't even
     }
   })
 }
-
-// The proofs end at a message, so these tests read the JSON that's written for it.
 
 fn cell_from(pair: json.Node) -> Cell { Cell(pair.item(0).int(), pair.item(1).int()) }
 

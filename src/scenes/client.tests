@@ -2,7 +2,7 @@
 // network and clock, so a wait takes no time and a race can be repeated.
 import json
 import server/scenarios { write_bytes, write_bytes_until }
-import ./requests { download }
+import ./requests { download, upload }
 
 // Sending
 
@@ -23,6 +23,14 @@ pub fn send_and_stall(connection: Str, requests: [Text]) -> Text {
 // Returns the whole of an answer that `send_and_stall` began to read.
 pub fn resume(connection: Str, first_bytes: Str) -> List<Text> {
   lines_of(first_bytes + write_bytes(connection, "", 1s).bytes().utf8_lossy())
+}
+
+// Uploads a map whose arrivals are far more than a socket holds, so that a call stays open until
+// its client reads them.
+pub fn upload_long_map() {
+  objectives = List.filled_by(64, x => "\"{x}\":[{x},2]").join(",")
+  rows = ["AB{".".repeat(254)}", "{"#".repeat(255)}.", ".".repeat(256)]
+  _ = send("editor", upload(rows, "\{{objectives}}"))
 }
 
 fn joined(requests: [Text]) -> Text { requests.map(request => "{request}\n").join("") }
