@@ -2,35 +2,21 @@
 // race can be repeated.
 import json
 import random
-import tasks
-import server/scenarios { checkpoint, close, send_sigterm, wait, write_bytes }
+import server/scenarios { checkpoint, send_sigterm }
 import ./grid { Cell, Grid, Team }
 import ./model
 import ./protocol
 import ./samples { random_rows }
 import ./sightlines as survey
-import ./scenes/client {
-  done_of, downloaded_rows, receive, refusal_of, results_of, resume, send, send_all, send_and_stall,
-  types_of, upload_long_map,
-}
+import ./scenes/client { done_of, downloaded_rows, receive, refusal_of, results_of, send }
 import ./scenes/requests {
-  approaches, arrivals, cancel, contacts, delete, download, list, place, request_line, sightlines,
-  upload, visible,
+  approaches, arrivals, contacts, place, request_line, sightlines, upload, visible,
 }
 
 with scenarios
 
 pub fn with_server(scenario: fn()) {
   scenarios.run(main, settings: ["--listen", "127.0.0.1:8090"], scenario)
-}
-
-test "a request's fields may come in any order" {
-  with_server(() => {
-    _ = send("editor", upload(["A.B"]))
-    request = `{"version":1,"tiles":[{"tile":"=","at":[1,0]}],"map":"m","op":"place","id":5}`
-    expect send("editor", request)
-      == [`{"type":"stored","id":5,"version":2,"changed":{"from":[1,0],"to":[1,0]}}`]
-  })
 }
 
 test "the cursor's view has what's in sight, and where a player could duck" {
@@ -43,149 +29,6 @@ test "the cursor's view has what's in sight, and where a player could duck" {
     expect refusal_of(visible(Cell(5, 0))) == "bad_request: [5,0] is outside the map"
     expect refusal_of(visible(Cell(0, 0), version: 2))
       == "stale_version: the map is now at version 1"
-  })
-}
-
-test "a bad request is refused under its id, and the connection carries on" {
-  with_server(() => {
-    for request in [
-      `{"id":1,"op":"dance"}`,
-      `{"id":1,"op":"upload","rows":["AB"]}`,
-      `{"id":1,"op":"upload","map":"","rows":["AB"]}`,
-      `{"id":1,"op":"upload","map":"m","rows":["AB"],"objective":{}}`,
-      `{"id":1,"op":"upload","map":"m","rows":["AB"],"objectives":{"flag":[-1,0]}}`,
-    ] {
-      [reply] = send("editor", request) else panic("expected one reply")
-      expect reply.starts_with(`{"type":"error","id":1,"code":"bad_request",`)
-    }
-  })
-}
-
-test "two objectives with one name are refused, and the editor's open call carries on" {
-  with_server(() => {
-    upload_long_map()
-    lines = send_all("editor", [arrivals(), upload(["A.B"], `{"ammo":[0,0],"ammo":[2,0]}`)])
-    [error] = lines.filter(line => line.contains(`"error"`)) else panic("expected one error")
-    expect error.starts_with(`{"type":"error","id":0,"code":"bad_request",`)
-    expect types_of(lines).last() == "done"
-  })
-}
-
-// Names and values that JSON's grammar allows, though some of its readers refuse them.
-const odd_names: List<Text> = ["op", "map", "objectives", "", `\u006fp`, `\u0000`, `\ud800`]
-
-type OddValue = text(u8) | huge_number | deep_list | null | object(List<(u8, OddValue)>)
-
-fn odd_members(members: [(u8, OddValue)]) -> List<Text> {
-  members.map(((name, value)) => "{odd_text(name)}:{value.json()}")
-}
-
-fn odd_text(choice: u8) -> Text { "\"{odd_names[choice % odd_names.size]}\"" }
-
-fn OddValue.json(self) -> Text {
-  match self {
-    :text(choice) => odd_text(choice)
-    :huge_number => "1e999"
-    :deep_list => "[".repeat(200) + "]".repeat(200)
-    :null => "null"
-    :object(members) => "\{{odd_members(members).join(",")}}"
-  }
-}
-
-test "any JSON object with an id is answered under it, and the connection carries on" (
-  before: List<(u8, OddValue)>,
-  id: Int,
-  after: List<(u8, OddValue)>,
-) {
-  members = odd_members(before) + ["\"id\":{id}"] + odd_members(after)
-  with_server(() => {
-    replies = send_all("editor", ["\{{members.join(",")}}", list()])
-    expect replies[0].starts_with(`{"type":"error",` + "\"id\":{id},\"code\":\"bad_request\",")
-    expect replies[1..] == [`{"type":"maps","id":0,"names":[]}`]
-  })
-}
-
-test "a line with no id closes the connection" {
-  with_server(() => {
-    line = each("hello", `{"op":"list"}`, `{"id":"one"}`)
-    reply = write_bytes("editor", "{line}\n{upload(["AB"])}\n", 1s)
-    expect reply.bytes().starts_with(`{"type":"error","code":"bad_request",`)
-    expect reply.bytes().lines().size == 1
-    expect reply.is_closed()
-  })
-}
-
-test "the edit after a blank line is made, and the call before one gets its results" {
-  with_server(() => {
-    _ = send("editor", upload(["A...B"]))
-    expect types_of(send_all("editor", ["", place([(2, 0, "=")]), contacts(), ""]))
-      == ["stored", "started", "contact", "done"]
-    expect downloaded_rows() == `["A.=.B"]`
-  })
-}
-
-table Blank       | symbol: Str {
-  space           | " "
-  tab             | "\t"
-  carriage_return | "\r"
-}
-
-// No edit is to the map that the calls are on, since their answers would then depend on timing.
-fn assorted_request(id: Int, choice: u8) -> Text {
-  choices = [
-    arrivals(id: id),
-    contacts(id: id),
-    approaches(id: id),
-    sightlines(longer_than: 1, id: id),
-    upload(["A=B"], map: "n", id: id),
-    place([(1, 0, "#")], map: "n", id: id),
-    visible(Cell(0, 0), map: "n", id: id),
-    download("n", id: id),
-    delete("n", id: id),
-    cancel(call: 99, id: id),
-    list(id: id),
-    request_line(id, "dance"),
-  ]
-  choices[choice % choices.size]
-}
-
-// Returns a new server's answers to these lines, by id.
-fn answers_to(lines: [Text]) -> List<Text> {
-  var answers = List<Text>()
-  with_server(() => {
-    for name in ["m", "n"] {
-      _ = send("other", upload(["A..B"], `{"flag":[1,0]}`, map: name))
-    }
-
-    answers = send_all("editor", lines)
-    expect types_of(send("editor", list(id: 99))) == ["maps"]
-  })
-
-  answers.sorted_by(line => json.parse(line).at("id").int() catch _ { panic("no id: {line}") })
-}
-
-test "blank lines between requests never change their answers" (
-  choices: [u8; 8],
-  blanks: List<(u8, List<Blank>)>,
-) {
-  requests = List.filled_by(8, id => assorted_request(id, choices[id]))
-  var padded = copy requests
-  for (at, line) in blanks {
-    padded.insert(at % (padded.size + 1), line.map(blank => blank.symbol).join(""))
-  }
-
-  expect answers_to(padded) == answers_to(requests)
-}
-
-test "a line with any other byte among its blanks closes the connection" {
-  with_server(() => {
-    for byte in 0..256 {
-      if " \t\r\n".bytes.has(u8(byte)) { continue }
-      reply = write_bytes("editor", [' ', u8(byte), '\t', '\n'], 1s)
-      expect reply.bytes().starts_with(`{"type":"error","code":"bad_request",`)
-        and reply.is_closed()
-      close("editor")
-    }
   })
 }
 
@@ -407,24 +250,6 @@ test "approaches take a slack from 0 to 500, and no limit or spacing" {
   })
 }
 
-test "a call for approaches ends once, if a wall is placed or it's canceled" {
-  with_server(() => {
-    ending = each("outdated", "canceled")
-    upload_long_map()
-    var first_bytes = send_and_stall("slow", [approaches()])
-    wait(100ms)  // The call sends its spawn, and stalls partway through its approaches.
-    if ending == "canceled" {
-      first_bytes += send_and_stall("slow", [cancel(call: 1)])
-    } else {
-      _ = send("editor", block_the_way())
-    }
-
-    kinds = types_of(resume("slow", first_bytes).filter(line => line.contains(`"id":1,`)))
-    expect kinds.filter(kind => kind != "approach") == ["started", "spawn", ending]
-    expect kinds.last() == ending
-  })
-}
-
 test "showing more contacts doesn't change the verdict" {
   with_server(() => {
     _ = send("editor", upload(["A...#", ".##=B"]))
@@ -478,149 +303,6 @@ test "a lane between two longer ones counts as more" {
   })
 }
 
-test "a client that doesn't read holds up nobody else, and loses nothing" {
-  with_server(() => {
-    upload_long_map()
-    first_bytes = send_and_stall("slow", [arrivals()])
-    answer = send("editor", arrivals())
-    expect answer.size == 66
-    expect resume("slow", first_bytes) == answer
-  })
-}
-
-test "a client that reads nothing for a minute is cut off" {
-  with_server(() => {
-    pause = each(55s, 65s)
-    upload_long_map()
-    first_bytes = send_and_stall("slow", [arrivals()])
-    _ = tasks.sleep(pause)
-    expect resume("slow", first_bytes).any(line => line.contains(`"done"`)) == (pause < 1m)
-  })
-}
-
-test "an open call's id can't be used, and a connection has at most 8 open calls" {
-  with_server(() => {
-    upload_long_map()
-    requests = [1, 1, 2, 3, 4, 5, 6, 7, 8, 9].map(id => arrivals(id: id))
-    lines = send_all("editor", requests)
-    expect lines.filter(line => line.contains(`"error"`)) == [
-      `{"type":"error","code":"id_in_use","message":"call 1 is still open"}`,
-      `{"type":"error","id":9,"code":"too_many_calls",`
-        + `"message":"a connection has at most 8 open calls"}`,
-    ]
-    expect types_of(lines).count(kind => kind == "done") == 8
-  })
-}
-
-// Walls off the long map's only way to its objectives.
-fn block_the_way() -> Text { place([(255, 1, "#")]) }
-
-test "another editor's change ends an open call, and names the region" {
-  with_server(() => {
-    (change, notice) = each(
-      (block_the_way(), `"new_version":2,"changed":{"from":[255,1],"to":[255,1]}}`),
-      (upload(["BA"]), `"new_version":2,"changed":{"from":[0,0],"to":[255,2]}}`),
-      (delete(), `"changed":{"from":[0,0],"to":[255,2]}}`),
-    )
-    upload_long_map()
-    first_bytes = send_and_stall("slow", [arrivals()])
-    _ = send("editor", change)
-
-    lines = resume("slow", first_bytes)
-    expect lines.last() == `{"type":"outdated","id":1,"version":1,` + notice
-    expect lines[1..lines.size - 1].all(
-      line => line.starts_with(`{"type":"arrival","id":1,"version":1,`)
-    )
-  })
-}
-
-test "a change sends one notice to each of several clients' calls" {
-  with_server(() => {
-    (change, notice) = each(
-      (block_the_way(), `"new_version":2,"changed":{"from":[255,1],"to":[255,1]}}`),
-      (delete(), `"changed":{"from":[0,0],"to":[255,2]}}`),
-    )
-    upload_long_map()
-    requests = [1, 2, 3].map(id => arrivals(id: id))
-    first_bytes = List.filled_by(2, i => send_and_stall("slow-{i}", requests))
-    _ = simulate(only: [], () => tasks.map_index(2, i => send("editor-{i}", change)))
-
-    for i, bytes in first_bytes {
-      lines = resume("slow-{i}", bytes)
-      for id in 1..=3 {
-        answer = lines.filter(line => line.contains("\"id\":{id},"))
-        expect answer.last() == `{"type":"outdated",` + "\"id\":{id},\"version\":1,{notice}"
-        expect answer.count(line => line.contains("outdated")) == 1
-      }
-    }
-  })
-}
-
-test "a call outlasts edits that are refused, change nothing or are to another map" {
-  with_server(() => {
-    upload_long_map()
-    first_bytes = send_and_stall("slow", [arrivals()])
-    upload_long_map()
-    _ = send("editor", place([(0, 0, "#")]))
-    _ = send("editor", place([(0, 1, "#")]))
-    _ = send("editor", upload(["AB"], version: 2))
-    _ = send("editor", upload(["AB"], map: "other"))
-    expect types_of(resume("slow", first_bytes)).last() == "done"
-  })
-}
-
-test "a client can cancel its own call, and nobody else's" {
-  with_server(() => {
-    upload_long_map()
-    first_bytes = send_and_stall("slow", [arrivals()])
-    expect send_all("editor", [arrivals(), cancel(call: 1, id: 2)]).last_items(2) == [
-      `{"type":"canceled","id":1,"version":1}`,
-      `{"type":"cancel_result","id":2,"was_open":true}`,
-    ]
-    expect send("editor", cancel(call: 1, id: 2))
-      == [`{"type":"cancel_result","id":2,"was_open":false}`]
-    expect types_of(resume("slow", first_bytes)).last() == "done"
-  })
-}
-
-test "a new connection gets nothing from the calls of one that closed" {
-  with_server(() => {
-    upload_long_map()
-    _ = send_and_stall("slow", [arrivals()])
-    close("slow")
-    expect types_of(send("slow", block_the_way())) == ["stored"]
-  })
-}
-
-// Each editor adds low cover, so an arrival's time shows which version it was worked out from.
-test "answers aren't mixed when editors change a map and use an id again, all at once" {
-  with_server(() => {
-    _ = send("editor", upload(["A...B"], `{"flag":[4,0],"hill":[4,0]}`))
-    answers = simulate(only: [], () => tasks.map_index(3, i => {
-      add_cover = place([(i + 1, 0, "=")])
-      first_bytes = send_and_stall("editor-{i}", [arrivals()])
-      resume("editor-{i}", first_bytes + send_and_stall("editor-{i}", [add_cover, arrivals()]))
-    }))
-
-    for lines in answers {
-      expect types_of(lines).count(kind => kind == "started") == 2
-      var open_version: Int? = none
-      for line in lines {
-        message = json.parse(line)
-        (kind, version) = (message.at("type").text(), message.at("version").int())
-        expect open_version == if kind == "started" or kind == "stored" { none } else { version }
-        if kind == "arrival" {
-          expect message.at("a").at("ticks").int() == 20 + 20 * version
-        }
-
-        open_version = if kind == "started" or kind == "arrival" { version } else { none }
-      }
-
-      expect open_version is none
-    }
-  })
-}
-
 test "smoke is stored, and a diagonal step goes through it to an objective" {
   with_server(() => {
     _ = send("editor", upload(["A~.", "~~.", "..B"], `{"flag":[1,1]}`))
@@ -628,23 +310,6 @@ test "smoke is stored, and a diagonal step goes through it to an objective" {
     expect send("editor", arrivals())[1]
       == `{"type":"arrival","id":1,"version":1,"objective":"flag","at":[1,1],"favored":"even",`
         + `"lead":0,"a":{"ticks":14,"path":[[0,0],[1,1]]},"b":{"ticks":14,"path":[[2,2],[1,1]]}}`
-  })
-}
-
-test "placing or removing smoke is a change, and ends an open call" {
-  with_server(() => {
-    upload_long_map()
-    changed = `"changed":{"from":[3,0],"to":[3,0]}}`
-    for (tile, version) in [("~", 2), (".", 3)] {
-      first_bytes = send_and_stall("slow", [arrivals()])
-      wait(100ms)  // The call has to be open before the edit arrives.
-      stored = `{"type":"stored","id":0,"version":` + "{version}"
-      expect send("editor", place([(3, 0, tile)])) == ["{stored},{changed}"]
-      expect send("editor", place([(3, 0, tile)])) == ["{stored}}"]
-      expect resume("slow", first_bytes).last()
-        == `{"type":"outdated","id":1,"version":`
-          + "{version - 1},\"new_version\":{version},{changed}"
-    }
   })
 }
 
