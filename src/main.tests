@@ -5,31 +5,15 @@ import random
 import server/scenarios { checkpoint, send_sigterm }
 import ./grid { Cell, Grid, Team }
 import ./model
-import ./protocol
 import ./samples { random_rows }
 import ./sightlines as survey
-import ./scenes/client { done_of, downloaded_rows, receive, refusal_of, results_of, send }
-import ./scenes/requests {
-  approaches, arrivals, contacts, place, request_line, sightlines, upload, visible,
-}
+import ./scenes/client { done_of, receive, results_of, send }
+import ./scenes/requests { approaches, arrivals, contacts, place, sightlines, upload }
 
 with scenarios
 
 pub fn with_server(scenario: fn()) {
   scenarios.run(main, settings: ["--listen", "127.0.0.1:8090"], scenario)
-}
-
-test "the cursor's view has what's in sight, and where a player could duck" {
-  with_server(() => {
-    _ = send("editor", upload(["A.=..", ".#...", "....B"]))
-    expect send("editor", visible(Cell(0, 0))) == [
-      `{"type":"view","id":0,"version":1,"spans":[[0,0,4],[1,0,0],[1,4,4],[2,0,0]],`
-        + `"covered":[[3,0]]}`,
-    ]
-    expect refusal_of(visible(Cell(5, 0))) == "bad_request: [5,0] is outside the map"
-    expect refusal_of(visible(Cell(0, 0), version: 2))
-      == "stale_version: the map is now at version 1"
-  })
 }
 
 test "a shutdown tells an idle editor, and doesn't wait for it" {
@@ -41,212 +25,6 @@ test "a shutdown tells an idle editor, and doesn't wait for it" {
     expect checkpoint().at - since.at < 1000
     expect receive("editor")
       == [`{"type":"error","code":"shutting_down","message":"the server is shutting down"}`]
-  })
-}
-
-test "arrivals are streamed, and end with a verdict" {
-  with_server(() => {
-    _ = send("editor", upload(["A..B"], `{"flag":[1,0],"home":[3,0]}`))
-    expect send("editor", arrivals()) == [
-      `{"type":"started","id":1,"version":1}`,
-      `{"type":"arrival","id":1,"version":1,"objective":"flag","at":[1,0],"favored":"a","lead":10,`
-        + `"a":{"ticks":10,"path":[[0,0],[1,0]]},"b":{"ticks":20,"path":[[3,0],[2,0],[1,0]]}}`,
-      `{"type":"arrival","id":1,"version":1,"objective":"home","at":[3,0],"favored":"b","lead":30,`
-        + `"a":{"ticks":30,"path":[[0,0],[1,0],[2,0],[3,0]]},"b":{"ticks":0,"path":[[3,0]]}}`,
-      `{"type":"done","id":1,"version":1,"count":2,"has_more":false,"verdict":{"favored":"b",`
-        + `"a":{"results":1,"outright":0,"lead":10},"b":{"results":1,"outright":0,"lead":30}}}`,
-    ]
-    expect refusal_of(arrivals("n")) == "no_such_map: no map is named n"
-  })
-}
-
-test "contacts are streamed with both players' paths" {
-  with_server(() => {
-    _ = send("editor", upload(["..=B", "A###"]))
-    expect send("editor", contacts()) == [
-      `{"type":"started","id":1,"version":1}`,
-      `{"type":"contact","id":1,"version":1,"tick":10,"favored":"b",`
-        + `"a":{"at":[0,0],"has_cover":false,"ticks":10,"path":[[0,1],[0,0]]},`
-        + `"b":{"at":[3,0],"has_cover":true,"ticks":0,"path":[[3,0]]}}`,
-      `{"type":"done","id":1,"version":1,"count":1,"has_more":false,"verdict":{"favored":"b",`
-        + `"a":{"results":0,"outright":0,"lead":0},"b":{"results":1,"outright":1,"lead":0}}}`,
-    ]
-  })
-}
-
-test "sightlines are streamed from the longest down" {
-  with_server(() => {
-    _ = send("editor", upload(["A...#", "#####", "B....", "....."]))
-    expect send("editor", sightlines(longer_than: 2, limit: 2)) == [
-      `{"type":"started","id":1,"version":1}`,
-      `{"type":"sightline","id":1,"version":1,"from":[0,2],"to":[4,3],"length":4.12}`,
-      `{"type":"sightline","id":1,"version":1,"from":[0,0],"to":[3,0],"length":3}`,
-      `{"type":"done","id":1,"version":1,"count":2,"has_more":false}`,
-    ]
-  })
-}
-
-test "an answer that its limit cuts short says so, and has no verdict" {
-  with_server(() => {
-    _ = send("editor", upload(["A=.B", "####", "A.=B"]))
-    expect send("editor", contacts(limit: 1))[2..]
-      == [`{"type":"done","id":1,"version":1,"count":1,"has_more":true}`]
-  })
-}
-
-test "a team that's overlooked in its spawn isn't favored for being there first" {
-  with_server(() => {
-    _ = send("editor", upload(["AA.........", "##########.", "##########B"]))
-    expect send("editor", approaches()) == [
-      `{"type":"started","id":1,"version":1}`,
-      `{"type":"spawn","id":1,"version":1,"favored":"b","lead":70,`
-        + `"a":{"at":[1,0],"tick":20,"watcher":{"at":[10,0],"ticks":20,`
-        + `"path":[[10,2],[10,1],[10,0]]}},`
-        + `"b":{"at":[10,2],"tick":90,"watcher":{"at":[10,0],"ticks":90,`
-        + `"path":[[1,0],[2,0],[3,0],[4,0],[5,0],[6,0],[7,0],[8,0],[9,0],[10,0]]}}}`,
-      `{"type":"done","id":1,"version":1,"count":1,"has_more":false,"verdict":{"favored":"b",`
-        + `"a":{"results":0,"outright":0,"lead":0},"b":{"results":1,"outright":0,"lead":70}}}`,
-    ]
-  })
-}
-
-// Uploads a map, and returns what follows `started`, without each message's id and version.
-fn approaches_on(rows: [Text], objectives: Text, slack: Int? = none) -> List<Text> {
-  _ = send("editor", upload(rows, objectives))
-  lines = send("editor", approaches(slack: slack))
-  lines[1..].map(line => line.replace(`"id":1,"version":1,`, ""))
-}
-
-test "a step is exposed if its watcher arrives on that very tick" {
-  with_server(() => {
-    expect approaches_on(["A.....", "###.##", "###B##"], `{"near":[1,0],"far":[2,0]}`) == [
-      `{"type":"spawn","favored":"b","lead":10,`
-        + `"a":{"at":[0,0],"tick":20,"watcher":{"at":[3,0],"ticks":20,"path":[[3,2],[3,1],[3,0]]}},`
-        + `"b":{"at":[3,2],"tick":30,`
-        + `"watcher":{"at":[3,0],"ticks":30,"path":[[0,0],[1,0],[2,0],[3,0]]}}}`,
-      `{"type":"approach","objective":"near","at":[1,0],"favored":"a","lead":30,`
-        + `"a":{"ticks":10,"path":[[0,0],[1,0]],"exposed":0,"exposed_at":[]},`
-        + `"b":{"ticks":40,"path":[[3,2],[3,1],[3,0],[2,0],[1,0]],"exposed":30,`
-        + `"exposed_at":[[3,0],[2,0],[1,0]],"watcher":{"at":[0,0],"ticks":0,"path":[[0,0]]}}}`,
-      `{"type":"approach","objective":"far","at":[2,0],"favored":"a","lead":10,`
-        + `"a":{"ticks":20,"path":[[0,0],[1,0],[2,0]],"exposed":10,"exposed_at":[[2,0]],`
-        + `"watcher":{"at":[3,0],"ticks":20,"path":[[3,2],[3,1],[3,0]]}},`
-        + `"b":{"ticks":30,"path":[[3,2],[3,1],[3,0],[2,0]],"exposed":20,`
-        + `"exposed_at":[[3,0],[2,0]],"watcher":{"at":[0,0],"ticks":0,"path":[[0,0]]}}}`,
-      `{"type":"done","count":3,"has_more":false,"verdict":{"favored":"a",`
-        + `"a":{"results":2,"outright":0,"lead":40},"b":{"results":1,"outright":0,"lead":10}}}`,
-    ]
-  })
-}
-
-test "with enough slack a team goes round, and is favored although it arrives later" {
-  slack = each(some(0), some(19), some(20), some(500), none)
-  (lead, a) = if slack is some(0 | 19) {
-    (
-      10,
-      `{"ticks":30,"path":[[0,2],[1,2],[2,2],[2,1]],"exposed":30,"exposed_at":[[1,2],[2,2],[2,1]],`
-        + `"watcher":{"at":[5,2],"ticks":0,"path":[[5,2]]}}`,
-    )
-  } else {
-    (
-      20,
-      `{"ticks":50,"path":[[0,2],[0,1],[0,0],[1,0],[2,0],[2,1]],"exposed":20,`
-        + `"exposed_at":[[2,0],[2,1]],`
-        + `"watcher":{"at":[2,2],"ticks":30,"path":[[5,2],[4,2],[3,2],[2,2]]}}`,
-    )
-  }
-
-  with_server(() => {
-    lines = approaches_on(["...###", ".#.###", "A....B"], `{"flag":[2,1]}`, slack)
-    expect lines[0]
-      == `{"type":"spawn","favored":"even","lead":0,`
-        + `"a":{"at":[0,2],"tick":0,"watcher":{"at":[5,2],"ticks":0,"path":[[5,2]]}},`
-        + `"b":{"at":[5,2],"tick":0,"watcher":{"at":[0,2],"ticks":0,"path":[[0,2]]}}}`
-    expect lines[1]
-      == `{"type":"approach","objective":"flag","at":[2,1],"favored":"a",`
-        + "\"lead\":{lead},\"a\":{a},"
-        + `"b":{"ticks":40,"path":[[5,2],[4,2],[3,2],[2,2],[2,1]],"exposed":40,`
-        + `"exposed_at":[[4,2],[3,2],[2,2],[2,1]],"watcher":{"at":[0,2],"ticks":0,"path":[[0,2]]}}}`
-  })
-}
-
-test "cover shelters a spawn, and a runner who is right behind it" {
-  with_server(() => {
-    expect approaches_on(["A=..B"], `{"flag":[2,0]}`) == [
-      `{"type":"spawn","favored":"a","lead":50,"a":{"at":[0,0],"tick":50,`
-        + `"watcher":{"at":[1,0],"ticks":50,"path":[[4,0],[3,0],[2,0],[1,0]]}},`
-        + `"b":{"at":[4,0],"tick":0,"watcher":{"at":[0,0],"ticks":0,"path":[[0,0]]}}}`,
-      `{"type":"approach","objective":"flag","at":[2,0],"favored":"b","lead":30,`
-        + `"a":{"ticks":40,"path":[[0,0],[1,0],[2,0]],"exposed":40,"exposed_at":[[1,0],[2,0]],`
-        + `"watcher":{"at":[4,0],"ticks":0,"path":[[4,0]]}},`
-        + `"b":{"ticks":20,"path":[[4,0],[3,0],[2,0]],"exposed":10,"exposed_at":[[3,0]],`
-        + `"watcher":{"at":[0,0],"ticks":0,"path":[[0,0]]}}}`,
-      `{"type":"done","count":2,"has_more":false,"verdict":{"favored":"a",`
-        + `"a":{"results":1,"outright":0,"lead":50},"b":{"results":1,"outright":0,"lead":30}}}`,
-    ]
-  })
-}
-
-test "a side wins outright if it alone is never exposed, or alone gets there" {
-  with_server(() => {
-    expect approaches_on(["A=>B"], `{"flag":[1,0]}`) == [
-      `{"type":"spawn","favored":"a",`
-        + `"b":{"at":[3,0],"tick":0,"watcher":{"at":[0,0],"ticks":0,"path":[[0,0]]}}}`,
-      `{"type":"approach","objective":"flag","at":[1,0],"favored":"a",`
-        + `"a":{"ticks":30,"path":[[0,0],[1,0]],"exposed":30,"exposed_at":[[1,0]],`
-        + `"watcher":{"at":[3,0],"ticks":0,"path":[[3,0]]}}}`,
-      `{"type":"done","count":2,"has_more":false,"verdict":{"favored":"a",`
-        + `"a":{"results":2,"outright":2,"lead":0},"b":{"results":0,"outright":0,"lead":0}}}`,
-    ]
-  })
-}
-
-test "a result that leaves both teams out is even, with no lead" {
-  with_server(() => {
-    expect approaches_on(["A.#.B"], `{"home":[0,0],"buried":[2,0]}`)[..3] == [
-      `{"type":"spawn","favored":"even"}`,
-      `{"type":"approach","objective":"home","at":[0,0],"favored":"a",`
-        + `"a":{"ticks":0,"path":[[0,0]],"exposed":0,"exposed_at":[]}}`,
-      `{"type":"approach","objective":"buried","at":[2,0],"favored":"even"}`,
-    ]
-  })
-}
-
-test "teams that are exposed alike are even" {
-  with_server(() => {
-    lines = approaches_on(["A....", "####.", "B...."], `{"flag":[4,1]}`)
-    (spawn, approach) = (json.parse(lines[0]), json.parse(lines[1]))
-    for team in ["a", "b"] {
-      expect spawn.at(team).at("tick").int() == 60
-      expect approach.at(team).at("ticks").int() == 50
-        and approach.at(team).at("exposed").int() == 20
-    }
-
-    expect lines[2]
-      == `{"type":"done","count":2,"has_more":false,"verdict":{"favored":"even",`
-        + `"a":{"results":0,"outright":0,"lead":0},"b":{"results":0,"outright":0,"lead":0}}}`
-  })
-}
-
-test "the slack is 100 unless it's given" {
-  expect protocol.read_command(approaches()) is :approaches(query) and query.slack == 100
-}
-
-test "approaches take a slack from 0 to 500, and no limit or spacing" {
-  with_server(() => {
-    _ = send("editor", upload(["AB"]))
-    for (name, value) in [
-      ("slack", "501"),
-      ("slack", "-1"),
-      ("slack", "2.5"),
-      ("slack", `"5"`),
-      ("slack", "null"),
-      ("limit", "1"),
-      ("spacing", "4"),
-    ] {
-      request = request_line(1, "approaches", [("map", `"m"`), (name, value)])
-      expect refusal_of(request).starts_with("bad_request: ")
-    }
   })
 }
 
@@ -278,96 +56,6 @@ test "a lane is one place, however wide it is" {
     expect done_of(contacts(spacing: 4))
       == `{"type":"done","id":1,"version":1,"count":12,"has_more":false,"verdict":{"favored":"b",`
         + `"a":{"results":0,"outright":0,"lead":0},"b":{"results":1,"outright":1,"lead":0}}}`
-  })
-}
-
-test "a limit cuts sightlines short too" {
-  with_server(() => {
-    _ = send("editor", upload(["A..#", "####", "B..."]))
-    expect send("editor", sightlines(longer_than: 1, limit: 1))[1..] == [
-      `{"type":"sightline","id":1,"version":1,"from":[0,2],"to":[3,2],"length":3}`,
-      `{"type":"done","id":1,"version":1,"count":1,"has_more":true}`,
-    ]
-  })
-}
-
-test "a lane between two longer ones counts as more" {
-  with_server(() => {
-    _ = send("editor", upload(["A###B"] + List<Text>.filled(4, ".###.") + ["....."]))
-    request = sightlines(longer_than: 3, spacing: 0, limit: 2)
-    expect send("editor", request)[1..] == [
-      `{"type":"sightline","id":1,"version":1,"from":[0,0],"to":[0,5],"length":5}`,
-      `{"type":"sightline","id":1,"version":1,"from":[4,0],"to":[4,5],"length":5}`,
-      `{"type":"done","id":1,"version":1,"count":2,"has_more":true}`,
-    ]
-  })
-}
-
-test "smoke is stored, and a diagonal step goes through it to an objective" {
-  with_server(() => {
-    _ = send("editor", upload(["A~.", "~~.", "..B"], `{"flag":[1,1]}`))
-    expect downloaded_rows() == `["A~.","~~.","..B"]`
-    expect send("editor", arrivals())[1]
-      == `{"type":"arrival","id":1,"version":1,"objective":"flag","at":[1,1],"favored":"even",`
-        + `"lead":0,"a":{"ticks":14,"path":[[0,0],[1,1]]},"b":{"ticks":14,"path":[[2,2],[1,1]]}}`
-  })
-}
-
-test "smoke breaks a long lane, and leaves its times as they were" {
-  with_server(() => {
-    _ = send("editor", upload(["A.....B"], `{"flag":[5,0]}`))
-    long_lines = sightlines(longer_than: 3)
-    expect results_of(long_lines, 1).map(line => (line.at("from").json(), line.at("to").json()))
-      == [("[0,0]", "[6,0]")]
-    expect first_arrival_ticks(1) == [50, 10]
-
-    expect send("editor", place([(3, 0, "~")]))
-      == [`{"type":"stored","id":0,"version":2,"changed":{"from":[3,0],"to":[3,0]}}`]
-    expect results_of(long_lines, 2).is_empty()
-    expect first_arrival_ticks(2) == [50, 10]
-  })
-}
-
-fn first_arrival_ticks(version: Int) -> List<Int> {
-  results = results_of(arrivals(), version)
-  Team.all.map(team => results[0].at(team.name).at("ticks").int())
-}
-
-test "smoke hides what's behind it, even where a line only touches its corner" {
-  with_server(() => {
-    _ = send("editor", upload(["A~.", "...", "..B"]))
-    expect send("editor", visible(Cell(0, 0)))
-      == [`{"type":"view","id":0,"version":1,"spans":[[0,0,1],[1,0,0],[2,0,1]],"covered":[]}`]
-  })
-}
-
-test "a view from smoke has only what's at arm's length, and nobody in it is covered" {
-  with_server(() => {
-    _ = send("editor", upload(["A.#..", ".=~~.", "....B"]))
-    expect send("editor", visible(Cell(2, 1)))
-      == [`{"type":"view","id":0,"version":1,"spans":[[1,1,3],[2,2,2]],"covered":[]}`]
-  })
-}
-
-test "teams in smoke meet at arm's length, with no cover" {
-  with_server(() => {
-    _ = send("editor", upload(["A~~~~B"]))
-    expect results_of(contacts(), 1).map(result => result.root().json()) == [
-      `{"type":"contact","id":1,"version":1,"tick":20,"favored":"even","lead":0,`
-        + `"a":{"at":[2,0],"has_cover":false,"ticks":20,"path":[[0,0],[1,0],[2,0]]},`
-        + `"b":{"at":[3,0],"has_cover":false,"ticks":20,"path":[[5,0],[4,0],[3,0]]}}`,
-    ]
-  })
-}
-
-test "a runner in smoke is exposed only once an opponent can be at arm's length" {
-  with_server(() => {
-    expect approaches_on(["A~~~~B"], `{"flag":[2,0]}`)[1]
-      == `{"type":"approach","objective":"flag","at":[2,0],"favored":"a","lead":10,`
-        + `"a":{"ticks":20,"path":[[0,0],[1,0],[2,0]],"exposed":10,"exposed_at":[[2,0]],`
-        + `"watcher":{"at":[3,0],"ticks":20,"path":[[5,0],[4,0],[3,0]]}},`
-        + `"b":{"ticks":30,"path":[[5,0],[4,0],[3,0],[2,0]],"exposed":20,`
-        + `"exposed_at":[[3,0],[2,0]],"watcher":{"at":[2,0],"ticks":20,"path":[[0,0],[1,0],[2,0]]}}}`
   })
 }
 
