@@ -26,6 +26,7 @@ fn main() {
     check_edit_during_a_long_call(port, `{"id":1,"op":"sightlines","map":"m","longer_than":9}`)
     check_half_closed_client(port)
     check_blank_lines(port)
+    check_unfinished_line(port)
     check_oversized_request(port)
   })
 
@@ -330,6 +331,19 @@ fn check_blank_lines(port: net.Port) {
     for kind in ["started", "contact", "done"] { _ = editor.receive(kind) }
     editor.check_closed()
   }
+}
+
+// A last line with no newline is ignored.
+fn check_unfinished_line(port: net.Port) {
+  var editor = connect(port)
+  _ = editor.request(`{"id":0,"op":"upload","map":"m","rows":["AB"]}`, "stored")
+  editor.send(`{"id":1,"op":"list"}` + "\n" + `{"id":2,"op":"delete","map":"m"}`)
+  editor.close_sending_side()
+  _ = editor.receive("maps")
+  editor.check_closed()
+
+  var colleague = connect(port)
+  _ = colleague.request(`{"id":3,"op":"download","map":"m"}`, "map")
 }
 
 fn check_oversized_request(port: net.Port) {

@@ -1,8 +1,8 @@
 // Each team's arrival at the objectives.
 import server/scenarios
 import ../main { with_server }
-import ./client { downloaded_rows, refusal_of, send }
-import ./requests { arrivals, upload }
+import ./client { downloaded_rows, refusal_of, results_of, send }
+import ./requests { arrivals, place, upload }
 
 with scenarios
 
@@ -29,5 +29,20 @@ test "smoke is stored, and a diagonal step goes through it to an objective" {
     expect send("editor", arrivals())[1]
       == `{"type":"arrival","id":1,"version":1,"objective":"flag","at":[1,1],"favored":"even",`
         + `"lead":0,"a":{"ticks":14,"path":[[0,0],[1,1]]},"b":{"ticks":14,"path":[[2,2],[1,1]]}}`
+  })
+}
+
+test "smoke replaces the tile that it's placed on" {
+  with_server(() => {
+    _ = send("editor", upload(["A=..B"], `{"flag":[2,0]}`))
+    before = results_of(arrivals(), 1)[0]
+    expect before.at("a").at("ticks").int() == 40 and before.at("b").at("ticks").int() == 20
+
+    _ = send("editor", place([(1, 0, "~")]))
+    expect send("editor", arrivals())[1]
+      == `{"type":"arrival","id":1,"version":2,"objective":"flag","at":[2,0],"favored":"even",`
+        + `"lead":0,"a":{"ticks":20,"path":[[0,0],[1,0],[2,0]]},`
+        + `"b":{"ticks":20,"path":[[4,0],[3,0],[2,0]]}}`
+    expect refusal_of(place([(0, 0, "~")])) == "bad_map: team a has no starting area"
   })
 }

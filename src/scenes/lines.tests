@@ -37,6 +37,14 @@ test "a bad request is refused under its id, and the connection carries on" {
   })
 }
 
+test "a request with two ids is refused under the last, and the connection carries on" {
+  with_server(() => {
+    replies = send_all("editor", [`{"id":1,"id":2,"op":"list"}`, list(id: 3)])
+    expect replies[0].starts_with(`{"type":"error","id":2,"code":"bad_request",`)
+    expect replies[1..] == [`{"type":"maps","id":3,"names":[]}`]
+  })
+}
+
 test "two objectives with one name are refused, and the editor's open call carries on" {
   with_server(() => {
     upload_long_map()

@@ -2,8 +2,8 @@
 import tasks
 import server/scenarios
 import ../main { with_server }
-import ./client { downloaded_rows, refusal_of, send }
-import ./requests { delete, download, list, place, upload }
+import ./client { downloaded_rows, refusal_of, results_of, send, types_of }
+import ./requests { arrivals, delete, download, list, place, upload }
 
 with scenarios
 
@@ -40,6 +40,24 @@ test "a bad map is refused, with the reason" {
   })
 }
 
+test "a name may have 128 bytes, however few characters that is" {
+  with_server(() => {
+    name = "é".repeat(64)
+    expect types_of(send("editor", upload(["AB"], map: name))) == ["stored"]
+    expect refusal_of(upload(["AB"], map: "{name}x")).starts_with("bad_request: ")
+  })
+}
+
+test "the order of objectives isn't a change" {
+  with_server(() => {
+    _ = send("editor", upload(["A..B"], `{"flag":[1,0],"hill":[2,0]}`))
+    expect send("editor", upload(["A..B"], `{"hill":[2,0],"flag":[1,0]}`))
+      == [`{"type":"stored","id":0,"version":1}`]
+    expect results_of(arrivals(), 1).map(result => result.at("objective").text())
+      == ["flag", "hill"]
+  })
+}
+
 test "moving a wall names the region that changed, and doing it again changes nothing" {
   with_server(() => {
     _ = send("editor", upload(["A#..", "...B"]))
@@ -48,6 +66,17 @@ test "moving a wall names the region that changed, and doing it again changes no
       == [`{"type":"stored","id":0,"version":2,"changed":{"from":[1,0],"to":[2,1]}}`]
     expect send("editor", move_wall) == [`{"type":"stored","id":0,"version":2}`]
     expect downloaded_rows() == `["A...","..#B"]`
+  })
+}
+
+test "if an edit names a cell twice, the later tile stays" {
+  with_server(() => {
+    _ = send("editor", upload(["A..B"]))
+    request = place([(1, 0, "#"), (1, 0, "=")])
+    expect send("editor", request)
+      == [`{"type":"stored","id":0,"version":2,"changed":{"from":[1,0],"to":[1,0]}}`]
+    expect downloaded_rows() == `["A=.B"]`
+    expect send("editor", request) == [`{"type":"stored","id":0,"version":2}`]
   })
 }
 

@@ -60,3 +60,17 @@ test "smoke breaks a long lane, and leaves its times as they were" {
     expect first_arrival_ticks(2) == [50, 10]
   })
 }
+
+test "a lane hides another across smoke, unless the spacing is small" {
+  with_server(() => {
+    _ = send("editor", upload(["A.........", "~~~~~~~~~~", "B.......##"]))
+    top = `{"type":"sightline","id":1,"version":1,"from":[0,0],"to":[9,0],"length":9}`
+    expect send("editor", sightlines(longer_than: 5))[1..]
+      == [top, `{"type":"done","id":1,"version":1,"count":1,"has_more":false}`]
+    expect send("editor", sightlines(longer_than: 5, spacing: 1))[1..] == [
+      top,
+      `{"type":"sightline","id":1,"version":1,"from":[0,2],"to":[7,2],"length":7}`,
+      `{"type":"done","id":1,"version":1,"count":2,"has_more":false}`,
+    ]
+  })
+}

@@ -113,6 +113,15 @@ test "a fair map is even, except in a call that has no results" {
   })
 }
 
+test "a spawn is a result, even if the teams can never meet" {
+  with_server(() => {
+    _ = send("editor", upload(["A.#.B"]))
+    expect outcome_of(arrivals()) == (0, none, "undecided")
+    expect outcome_of(contacts()) == (0, none, "undecided")
+    expect outcome_of(approaches()) == (1, none, "even")
+  })
+}
+
 test "an objective that only one team can reach isn't unreachable" {
   with_server(() => {
     _ = send("editor", upload(["A.#.B"], `{"east":[3,0],"west":[1,0]}`))
