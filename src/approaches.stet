@@ -8,9 +8,9 @@ import ./favor { Edge, Verdict }
 import ./grid { Cell, Grid, Team }
 import ./movement { Route, path_ticks }
 import ./progress { Progress }
-import ./run { Run, exposed_ticks }
 import ./spawn { Spawn }
 import ./stealth { Slack, Stealth, is_least_exposed, is_within }
+import ./stealth_run { StealthRun, exposed_ticks }
 import ./symmetry {
   Symmetry, cover_has_an_image, images_pair_up, paths_take_as_long, route_has_an_image,
   sight_has_an_image,
@@ -19,7 +19,7 @@ import ./symmetry {
 const steps_per_turn = 65_536
 
 // A team that can't reach the objective has no run.
-pub data Approach { objective: Name, at: Cell, edge: Flat<Edge>, a: Run?, b: Run? }
+pub data Approach { objective: Name, at: Cell, edge: Flat<Edge>, a: StealthRun?, b: StealthRun? }
 
 pub spec fn Approach.is_true_of(self, arena: Arena, slack: Slack) -> Bool {
   arena.objectives.get(@objective) == @at

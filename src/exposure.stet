@@ -2,10 +2,10 @@
 // an opponent may wait.
 import format { Flat }
 import ./cover
-import ./frontier { Runner }
 import ./grid { Cell, Grid, Team }
 import ./movement { Route, Ticks }
 import ./race { Race }
+import ./race_frontier { RaceRunner }
 import ./sight { Sight, can_see }
 import ./threats { Posts, Threat }
 
@@ -62,7 +62,11 @@ proof fn is_exposed_from_then_on(found: Threat?, race: Race, team: Team, cell: C
   }
 
   if found is some(threat) {
-    prove race.frontier.has(Runner { team: team.opponent(), cell: threat.at, ticks: threat.ticks })
+    prove race.frontier.has(RaceRunner {
+      team: team.opponent(),
+      cell: threat.at,
+      ticks: threat.ticks,
+    })
   }
 }
 

@@ -1,9 +1,9 @@
 // Both teams leave their starting areas at tick 0, and spread over the grid in order of time.
-import ./frontier { Frontier, Runner }
 import ./grid { Cell, Grid, Team }
 import ./movement { Route, Ticks, can_arrive, step_ticks }
+import ./race_frontier { RaceFrontier, RaceRunner }
 
-pub type Race { pub readonly grid: Grid, pub readonly frontier: Frontier }
+pub type Race { pub readonly grid: Grid, pub readonly frontier: RaceFrontier }
   claim every team: Team {
     every cell: Cell {
       if @grid.get(cell) == team.start { @frontier.has_reached(team, cell, 0) }
@@ -11,7 +11,7 @@ pub type Race { pub readonly grid: Grid, pub readonly frontier: Frontier }
   }
 
 // Whether no step that the runner could take would get anywhere sooner than is known.
-pub spec fn Race.has_run_on(self, runner: Runner) -> Bool {
+pub spec fn Race.has_run_on(self, runner: RaceRunner) -> Bool {
   opaque
   every to: Cell {
     if step_ticks(@grid, runner.cell, to) is some(ticks) {
@@ -22,7 +22,7 @@ pub spec fn Race.has_run_on(self, runner: Runner) -> Bool {
 
 pub fn Race.at_start(grid: Grid) -> Race {
   claim identical(result.grid, grid)
-  claim every runner: Runner {
+  claim every runner: RaceRunner {
     if result.frontier.has(runner) {
       result.frontier.is_waiting(runner)
         and runner.ticks == 0
@@ -30,7 +30,7 @@ pub fn Race.at_start(grid: Grid) -> Race {
     }
   }
 
-  var frontier = Frontier()
+  var frontier = RaceFrontier()
   for y in 0..grid.height {
     for x in 0..grid.width {
       invariant every team: Team {
@@ -44,13 +44,13 @@ pub fn Race.at_start(grid: Grid) -> Race {
         }
       }
 
-      invariant every runner: Runner {
+      invariant every runner: RaceRunner {
         if frontier.has(runner) { frontier.is_waiting(runner) }
       }
 
       here = Cell(x, y)
       team = Team.all.first_where(team => grid.get(here) == team.start) else continue
-      frontier.offer(Runner { team, cell: here, ticks: 0 }, none)
+      frontier.offer(RaceRunner { team, cell: here, ticks: 0 }, none)
     }
   }
 
@@ -63,7 +63,7 @@ pub fn Race.finished(grid: Grid) -> Race {
   claim result.is_unbeaten() and result.is_attained()
 
   var race = Race.at_start(grid)
-  prove every runner: Runner {
+  prove every runner: RaceRunner {
     if race.frontier.has(runner) { can_arrive(grid, runner.team, runner.cell, runner.ticks) }
   } by {
     movement.arrives_at_once(grid, runner.team, runner.cell)
@@ -72,7 +72,7 @@ pub fn Race.finished(grid: Grid) -> Race {
   loop {
     // Each new time is one legal step on from an earlier one.
     invariant race.is_attained()
-    invariant every other: Runner {
+    invariant every other: RaceRunner {
       if race.frontier.has(other) { race.frontier.is_waiting(other) or race.has_run_on(other) }
     }
 
@@ -108,18 +108,18 @@ pub spec fn Race.is_unbeaten(self) -> Bool {
 
 // Whether each of the race's times is that of a legal route.
 pub spec fn Race.is_attained(self) -> Bool {
-  every runner: Runner {
+  every runner: RaceRunner {
     if @frontier.has(runner) { can_arrive(@grid, runner.team, runner.cell, runner.ticks) }
   }
 }
 
-proof fn stays_attained(before: Race, after: Race, runner: Runner) {
+proof fn stays_attained(before: Race, after: Race, runner: RaceRunner) {
   require before.is_attained(), before.frontier.has(runner), identical(after.grid, before.grid)
   require has_only_stepped(before.grid, before.frontier, after.frontier, runner)
 
   claim after.is_attained()
 
-  prove every other: Runner {
+  prove every other: RaceRunner {
     if after.frontier.has(other) { can_arrive(after.grid, other.team, other.cell, other.ticks) }
   } by {
     movement.arrives_a_step_later(
@@ -137,7 +137,7 @@ pub proof fn keeps_up_with(race: Race, team: Team, path: [Cell], ticks: Int) {
   require path.size > 0,
     race.grid.get(path[0]) == team.start,
     movement.path_ticks(race.grid, path) == ticks
-  require every runner: Runner {
+  require every runner: RaceRunner {
     if race.frontier.has(runner) and runner.ticks < ticks { race.has_run_on(runner) }
   }
 
@@ -147,21 +147,21 @@ pub proof fn keeps_up_with(race: Race, team: Team, path: [Cell], ticks: Int) {
   if last > 0 and movement.path_ticks(race.grid, path[..last]) is some(earlier) {
     keeps_up_with(race, team, path[..last], earlier)
     if race.ticks(team, path[last - 1]) is some(known) {
-      prove race.has_run_on(Runner { team, cell: path[last - 1], ticks: known })
+      prove race.has_run_on(RaceRunner { team, cell: path[last - 1], ticks: known })
     }
   }
 }
 
 // Returns the next arrival. That runner goes no further unless it's passed straight to `run_on`.
-pub fn Race.next_runner(edit self) -> Runner? {
-  claim every runner: Runner { @has_run_on(runner) == (old self).has_run_on(runner) }
+pub fn Race.next_runner(edit self) -> RaceRunner? {
+  claim every runner: RaceRunner { @has_run_on(runner) == (old self).has_run_on(runner) }
 
   @frontier.next()
 }
 
-pub fn Race.run_on(edit self, runner: Runner) {
+pub fn Race.run_on(edit self, runner: RaceRunner) {
   claim @has_run_on(runner)
-  claim every other: Runner {
+  claim every other: RaceRunner {
     if (old self).has_run_on(other) { @has_run_on(other) }
   }
 
@@ -179,7 +179,7 @@ pub fn Race.run_on(edit self, runner: Runner) {
 
       ticks = step_ticks(@grid, runner.cell, Cell(x, y)) else continue
       @frontier.offer(
-        Runner { team: runner.team, cell: Cell(x, y), ticks: runner.ticks + ticks },
+        RaceRunner { team: runner.team, cell: Cell(x, y), ticks: runner.ticks + ticks },
         runner.cell,
       )
     }
@@ -189,16 +189,16 @@ pub fn Race.run_on(edit self, runner: Runner) {
 // Whether no arrival has been lost, and each new one is a step of the runner's, and is waiting.
 pub spec fn has_only_stepped(
   grid: Grid,
-  before: Frontier,
-  after: Frontier,
-  runner: Runner,
+  before: RaceFrontier,
+  after: RaceFrontier,
+  runner: RaceRunner,
 ) -> Bool {
   (every team: Team {
     every cell: Cell {
       if before.ticks(team, cell) is some(ticks) { after.has_reached(team, cell, ticks) }
     }
   })
-    and every other: Runner {
+    and every other: RaceRunner {
       if not after.has(other) {
         not after.is_waiting(other)
       } else if before.has(other) {

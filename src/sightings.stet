@@ -6,11 +6,11 @@ part proofs/sightings
 
 import ./cover
 import ./favor { Edge }
-import ./frontier { Runner }
 import ./grid { Cell, Grid, Team }
 import ./movement { Route, Ticks, step_ticks }
 import ./progress { Progress }
 import ./race { Race, keeps_up_with }
+import ./race_frontier { RaceRunner }
 import ./sight { Sight, can_see, shows }
 
 // The rule of the race: whether some runner of the team gets to `cell` at exactly this tick. It has
@@ -66,7 +66,7 @@ Rank is Ordered
 
 pub data Sighting { rank: Rank, a: Cell, b: Cell }
 
-fn Sighting.new(runner: Runner, watcher: Runner) -> Sighting {
+fn Sighting.new(runner: RaceRunner, watcher: RaceRunner) -> Sighting {
   rank = Rank {
     tick: runner.ticks,
     earlier_tick: watcher.ticks,
@@ -113,7 +113,7 @@ pub type Sightings {
 
   // Time only goes forward.
   claim is_heap(@pending.items(), Sighting.is_before)
-  claim every runner: Runner {
+  claim every runner: RaceRunner {
     if @race.frontier.is_waiting(runner) { @now is some(now) and now <= runner.ticks }
   }
   claim are_in_order(@latest_tick, @now)
@@ -122,7 +122,7 @@ pub type Sightings {
   }
 
   // The first sighting isn't missed.
-  claim @latest_tick is not none or every runner: Runner {
+  claim @latest_tick is not none or every runner: RaceRunner {
     if has_been_seen(@race, runner) { has_one_by(@pending.items(), runner.ticks) }
   }
 
@@ -183,7 +183,7 @@ fn Sightings.move_next_runner(edit self) {
   }
 }
 
-fn add_sightings(edit pending: Heap<Sighting>, runner: Runner, watchers: [Runner]) {
+fn add_sightings(edit pending: Heap<Sighting>, runner: RaceRunner, watchers: [RaceRunner]) {
   proved require is_heap(pending.items(), Sighting.is_before)
 
   claim is_heap(pending.items(), Sighting.is_before)
@@ -204,20 +204,20 @@ fn add_sightings(edit pending: Heap<Sighting>, runner: Runner, watchers: [Runner
 
 // Returns the best places from which an opponent can already be watching the runner's cell. Cover
 // counts most, then having been there longest, and then being nearest.
-fn best_watchers(race: Race, sight: Sight, runner: Runner) -> List<Runner> {
+fn best_watchers(race: Race, sight: Sight, runner: RaceRunner) -> List<RaceRunner> {
   proved require identical(sight.grid, race.grid)
 
   claim every watcher in result { watches(race, watcher, runner) }
   claim if result.is_empty() {
-    every other: Runner { not watches(race, other, runner) }
+    every other: RaceRunner { not watches(race, other, runner) }
   }
 
   team = runner.team.opponent()
-  var best = List<Runner>(), best_key: (Bool, Ticks, Int)? = none
+  var best = List<RaceRunner>(), best_key: (Bool, Ticks, Int)? = none
   view = sight.view(runner.cell)
   for at, span in view {
     invariant best.is_empty() == (best_key is none)
-    invariant every other: Runner {
+    invariant every other: RaceRunner {
       if watches(race, other, runner) and shows(view[..at], other.cell) { not best.is_empty() }
     }
 
@@ -225,13 +225,13 @@ fn best_watchers(race: Race, sight: Sight, runner: Runner) -> List<Runner> {
     var next_x: Int = span.first
     while row.first_from(next_x) is some(x) and x <= span.last {
       invariant next_x >= span.first
-      invariant every other: Runner {
+      invariant every other: RaceRunner {
         is_done = shows(view[..at], other.cell) or (span.has(other.cell) and other.cell.x < next_x)
         if watches(race, other, runner) and is_done { not best.is_empty() }
       }
 
       next_x = x + 1
-      watcher = Runner { team, cell: Cell(x, span.y), ticks: row.ticks(x) else continue }
+      watcher = RaceRunner { team, cell: Cell(x, span.y), ticks: row.ticks(x) else continue }
       if watcher.ticks > runner.ticks { continue }
       is_exposed = not cover.protects(race.grid, watcher.cell, runner.cell)
       key = (is_exposed, watcher.ticks, watcher.cell.distance_squared(runner.cell))

@@ -7,11 +7,11 @@
 part proofs/stealth
 
 import ./exposure { Exposure, is_exposed }
-import ./frontier
 import ./grid { Cell, Grid, Team }
 import ./movement { Route, path_ticks, step_ticks }
-import ./run { Run, exposed_ticks }
-import ./runners { Runner, Runners, any_matches }
+import ./race_frontier { RaceRunner }
+import ./stealth_frontier { StealthFrontier, StealthRunner, any_matches }
+import ./stealth_run { StealthRun, exposed_ticks }
 import ./trail { Mark }
 
 pub type Slack = Int where 0 <= it <= 500
@@ -26,7 +26,7 @@ pub spec fn is_within(route: Route, slack: Slack, grid: Grid, team: Team, goal: 
 // Whether `found` has the fewest exposed ticks, and then the fewest ticks, of the routes within the
 // slack, or is none because no route is legal.
 pub spec fn is_least_exposed(
-  found: Run?,
+  found: StealthRun?,
   slack: Slack,
   grid: Grid,
   team: Team,
@@ -50,18 +50,18 @@ pub spec fn is_least_exposed(
 type Course { exposure: Exposure, team: Team, slack: Slack }
 
 // Returns the runner one step on, unless that step isn't legal or uses up more than the slack.
-fn Course.step(self, runner: Runner, mark: Mark, to: Cell) -> Runner? {
+fn Course.step(self, runner: StealthRunner, mark: Mark, to: Cell) -> StealthRunner? {
   step = try step_ticks(@exposure.grid(), runner.cell, to)
   ticks = runner.ticks + step
   fastest = @exposure.race.ticks(@team, to) else panic("the race missed a cell")
   if ticks > fastest + @slack { return none }
   exposed = runner.exposed + if @exposure.exposes(@team, to, ticks) { step } else { 0 }
-  Runner { cell: to, ticks: i32(ticks), exposed: i32(exposed), from: mark }
+  StealthRunner { cell: to, ticks: i32(ticks), exposed: i32(exposed), from: mark }
 }
 
-pub type Stealth { course: Course, runners: Runners }
-  claim has_started(@course, @runners) and are_in_time(@course, @runners)
-  claim every runner in @runners.moved { has_run_on(@course, @runners, runner) }
+pub type Stealth { course: Course, frontier: StealthFrontier }
+  claim has_started(@course, @frontier) and are_in_time(@course, @frontier)
+  claim every runner in @frontier.moved { has_sneaked_on(@course, @frontier, runner) }
 
 pub spec fn Stealth.is_on(self, grid: Grid, team: Team, slack: Slack) -> Bool {
   identical(@course.exposure.grid(), grid) and @course.team == team and @course.slack == slack
@@ -74,18 +74,18 @@ pub fn Stealth.new(take exposure: Exposure, team: Team, slack: Slack) -> Stealth
 
   course = Course { exposure, team, slack }
   starts = course.exposure.grid().starts(team)
-  var runners = Runners(course.exposure.grid())
+  var frontier = StealthFrontier(course.exposure.grid())
   for at, cell in starts {
-    invariant every start in starts[..at] { runners.has_match(start, 0, 0) }
+    invariant every start in starts[..at] { frontier.has_match(start, 0, 0) }
 
     proof starts_in_time(course, cell)
-    runners.offer(Runner { cell, ticks: 0, exposed: 0, from: none })
+    frontier.offer(StealthRunner { cell, ticks: 0, exposed: 0, from: none })
   }
 
-  Stealth { course, runners }
+  Stealth { course, frontier }
 }
 
-pub fn Stealth.is_finished(self) -> Bool { @runners.are_done() }
+pub fn Stealth.is_finished(self) -> Bool { @frontier.is_done() }
 
 pub fn Stealth.advance(edit self, steps: Int) {
   claim identical(@course, old @course)
@@ -99,34 +99,34 @@ pub fn Stealth.advance(edit self, steps: Int) {
 fn Stealth.move_next_runner(edit self) {
   claim identical(@course, old @course)
 
-  (runner, mark) = @runners.next() else return
-  run_on(@course, edit @runners, runner, mark)
+  (runner, mark) = @frontier.next() else return
+  sneak_on(@course, edit @frontier, runner, mark)
 }
 
-fn run_on(course: Course, edit runners: Runners, runner: Runner, mark: Mark) {
-  proved require are_in_time(course, runners)
-  proved require every earlier in runners.moved { earlier.ticks <= runner.ticks }
+fn sneak_on(course: Course, edit frontier: StealthFrontier, runner: StealthRunner, mark: Mark) {
+  proved require are_in_time(course, frontier)
+  proved require every earlier in frontier.moved { earlier.ticks <= runner.ticks }
 
-  claim runners.moved == old runners.moved and runners.keep_up_with(old runners)
-  claim are_in_time(course, runners) and has_run_on(course, runners, runner)
+  claim frontier.moved == old frontier.moved and frontier.has_kept_up_with(old frontier)
+  claim are_in_time(course, frontier) and has_sneaked_on(course, frontier, runner)
 
   grid = course.exposure.grid()
   Cell { x: from_x, y: from_y } = runner.cell
   for y in max(from_y - 1, 0)..min(from_y + 2, grid.height) {
     for x in max(from_x - 1, 0)..min(from_x + 2, grid.width) {
-      invariant are_in_time(course, runners)
+      invariant are_in_time(course, frontier)
       invariant every to: Cell {
-        if (to.y, to.x) < (y, x) { has_stepped(course, runners, runner, to) }
+        if (to.y, to.x) < (y, x) { has_stepped(course, frontier, runner, to) }
       }
 
-      runners.offer(course.step(runner, mark, Cell(x, y)) else continue)
+      frontier.offer(course.step(runner, mark, Cell(x, y)) else continue)
     }
   }
 }
 
 // Returns none if the team can't get there. The trail isn't trusted: the path is walked again, and
 // has to take the time and be as exposed as the search found.
-pub fn Stealth.run_to(self, goal: Cell) -> Run? {
+pub fn Stealth.run_to(self, goal: Cell) -> StealthRun? {
   require @is_finished()
 
   claim every grid: Grid {
@@ -138,10 +138,11 @@ pub fn Stealth.run_to(self, goal: Cell) -> Run? {
   }
 
   proof no_route_is_missed(self, goal)
-  best = try @runners.best(goal)
-  route = movement.walk(@course.exposure.grid(), @course.team, @runners.trail.path(best.mark), goal)
+  best = try @frontier.best(goal)
+  path = @frontier.trail.path(best.mark)
+  route = movement.walk(@course.exposure.grid(), @course.team, path, goal)
     else panic("the search took an illegal step")
-  run = Run.along(@course.exposure, @course.team, route)
+  run = StealthRun.along(@course.exposure, @course.team, route)
   if route.ticks != best.ticks or run.exposed != best.exposed {
     panic("the search mistimed a path")
   }

@@ -53,8 +53,8 @@ proof fn image_does_as_well(
   slack: Slack,
   team: Team,
   goal: Cell,
-  found: Run?,
-  opposite: Run?,
+  found: StealthRun?,
+  opposite: StealthRun?,
 ) {
   spec rival = team.opponent()
   spec image_goal = symmetry.cell(grid, goal)

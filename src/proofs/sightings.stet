@@ -4,16 +4,16 @@ part of sightings
 
 // Whether the rule allows each known arrival, and a runner has stopped only where it's seen.
 spec fn follows_the_rule(race: Race) -> Bool {
-  has_only_true_arrivals(race) and every runner: Runner { not has_stopped_unseen(race, runner) }
+  has_only_true_arrivals(race) and every runner: RaceRunner { not has_stopped_unseen(race, runner) }
 }
 
 spec fn has_only_true_arrivals(race: Race) -> Bool {
-  every runner: Runner {
+  every runner: RaceRunner {
     if race.frontier.has(runner) { arrives(race.grid, runner.team, runner.cell, runner.ticks) }
   }
 }
 
-spec fn has_stopped_unseen(race: Race, runner: Runner) -> Bool {
+spec fn has_stopped_unseen(race: Race, runner: RaceRunner) -> Bool {
   race.frontier.has(runner)
     and not race.frontier.is_waiting(runner)
     and not race.has_run_on(runner)
@@ -30,7 +30,7 @@ spec fn has_every_arrival(race: Race, now: Int) -> Bool {
   }
 }
 
-spec fn watches(race: Race, watcher: Runner, runner: Runner) -> Bool {
+spec fn watches(race: Race, watcher: RaceRunner, runner: RaceRunner) -> Bool {
   race.frontier.has(watcher)
     and watcher.team == runner.team.opponent()
     and watcher.ticks <= runner.ticks
@@ -43,7 +43,7 @@ proof fn stays_seen(grid: Grid, team: Team, cell: Cell, tick: Int, later: Int) {
 
 proof fn is_known(race: Race, team: Team, cell: Cell, tick: Int) {
   require follows_the_rule(race), arrives(race.grid, team, cell, tick)
-  require every runner: Runner {
+  require every runner: RaceRunner {
     if race.frontier.is_waiting(runner) { tick <= runner.ticks }
   }
 
@@ -64,14 +64,14 @@ proof fn is_known(race: Race, team: Team, cell: Cell, tick: Int) {
     if race.ticks(team, from) is some(known) {
       // The first runner at `from` was unseen too, so it has taken this step.
       stays_seen(race.grid, team, from, known, left_at)
-      prove race.has_run_on(Runner { team, cell: from, ticks: known })
+      prove race.has_run_on(RaceRunner { team, cell: from, ticks: known })
     }
   }
 }
 
 proof fn is_known_up_to(race: Race, now: Int) {
   require follows_the_rule(race)
-  require every runner: Runner {
+  require every runner: RaceRunner {
     if race.frontier.is_waiting(runner) { now <= runner.ticks }
   }
 
@@ -88,13 +88,13 @@ proof fn is_known_up_to(race: Race, now: Int) {
   }
 }
 
-proof fn are_all_watchers(race: Race, runner: Runner, watchers: [Runner]) {
+proof fn are_all_watchers(race: Race, runner: RaceRunner, watchers: [RaceRunner]) {
   require has_only_true_arrivals(race),
     has_every_arrival(race, runner.ticks),
     race.frontier.has(runner)
   require every watcher in watchers { watches(race, watcher, runner) }
   require if watchers.is_empty() {
-    every other: Runner { not watches(race, other, runner) }
+    every other: RaceRunner { not watches(race, other, runner) }
   }
 
   claim is_seen(race.grid, runner.team, runner.cell, runner.ticks) == (watchers.size > 0)
@@ -108,13 +108,13 @@ proof fn are_all_watchers(race: Race, runner: Runner, watchers: [Runner]) {
       }
     } by {
       if race.ticks(team, cell) is some(ticks) {
-        prove not watches(race, Runner { team, cell, ticks }, runner)
+        prove not watches(race, RaceRunner { team, cell, ticks }, runner)
       }
     }
   }
 }
 
-proof fn running_on(before: Race, after: Race, runner: Runner) {
+proof fn running_on(before: Race, after: Race, runner: RaceRunner) {
   require has_only_true_arrivals(before), before.frontier.has(runner)
   require not is_seen(before.grid, runner.team, runner.cell, runner.ticks)
   require identical(after.grid, before.grid)
@@ -133,7 +133,7 @@ proof fn running_on(before: Race, after: Race, runner: Runner) {
     }
   } by {
     if after.ticks(team, cell) is some(ticks) {
-      prove after.frontier.has(Runner { team, cell, ticks })
+      prove after.frontier.has(RaceRunner { team, cell, ticks })
     }
   }
 }
@@ -144,7 +144,7 @@ spec fn are_in_order(first: Ticks?, second: Ticks?) -> Bool {
   if first is some(earlier) and second is some(later) { earlier <= later } else { true }
 }
 
-spec fn has_been_seen(race: Race, runner: Runner) -> Bool {
+spec fn has_been_seen(race: Race, runner: RaceRunner) -> Bool {
   race.frontier.has(runner)
     and not race.frontier.is_waiting(runner)
     and is_seen(race.grid, runner.team, runner.cell, runner.ticks)
@@ -158,7 +158,7 @@ spec fn has_one_by(sightings: [Sighting], tick: Int) -> Bool {
 // Until somebody is seen, nobody stops, so the race keeps up with every route.
 proof fn nobody_meets_unseen(race: Race, tick: Int) {
   require follows_the_rule(race)
-  require every runner: Runner {
+  require every runner: RaceRunner {
     if runner.ticks <= tick {
       not race.frontier.is_waiting(runner) and not has_been_seen(race, runner)
     }
@@ -185,8 +185,8 @@ proof fn nobody_meets_unseen(race: Race, tick: Int) {
       }
     }
   } by {
-    spec one = Runner { team: :a, cell: a, ticks: race.ticks(:a, a) else 0 }
-    spec other = Runner { team: :b, cell: b, ticks: race.ticks(:b, b) else 0 }
+    spec one = RaceRunner { team: :a, cell: a, ticks: race.ticks(:a, a) else 0 }
+    spec other = RaceRunner { team: :b, cell: b, ticks: race.ticks(:b, b) else 0 }
     prove race.frontier.has(one) and race.frontier.has(other)
     prove arrives(race.grid, :a, a, one.ticks) and arrives(race.grid, :b, b, other.ticks)
     prove one.ticks >= 0 and other.ticks >= 0

@@ -6,29 +6,34 @@ spec fn Course.is_in_time(self, cell: Cell, ticks: Int) -> Bool {
   @exposure.race.ticks(@team, cell) is some(fastest) and ticks <= fastest + @slack
 }
 
-spec fn are_in_time(course: Course, runners: Runners) -> Bool {
-  every runner: Runner {
-    if runners.has(runner) { course.is_in_time(runner.cell, runner.ticks) }
+spec fn are_in_time(course: Course, frontier: StealthFrontier) -> Bool {
+  every runner: StealthRunner {
+    if frontier.has(runner) { course.is_in_time(runner.cell, runner.ticks) }
   }
 }
 
-spec fn has_started(course: Course, runners: Runners) -> Bool {
+spec fn has_started(course: Course, frontier: StealthFrontier) -> Bool {
   every cell: Cell {
-    if course.exposure.grid().get(cell) == course.team.start { runners.has_match(cell, 0, 0) }
+    if course.exposure.grid().get(cell) == course.team.start { frontier.has_match(cell, 0, 0) }
   }
 }
 
 // Whether this step of the runner's is matched, if it's legal and in time.
-spec fn has_stepped(course: Course, runners: Runners, runner: Runner, to: Cell) -> Bool {
+spec fn has_stepped(
+  course: Course,
+  frontier: StealthFrontier,
+  runner: StealthRunner,
+  to: Cell,
+) -> Bool {
   grid = course.exposure.grid()
   step = step_ticks(grid, runner.cell, to) else return true
   ticks = Int(runner.ticks) + step
   exposed = Int(runner.exposed) + if is_exposed(grid, course.team, to, ticks) { step } else { 0 }
-  not course.is_in_time(to, ticks) or runners.has_match(to, ticks, exposed)
+  not course.is_in_time(to, ticks) or frontier.has_match(to, ticks, exposed)
 }
 
-spec fn has_run_on(course: Course, runners: Runners, runner: Runner) -> Bool {
-  every to: Cell { has_stepped(course, runners, runner, to) }
+spec fn has_sneaked_on(course: Course, frontier: StealthFrontier, runner: StealthRunner) -> Bool {
+  every to: Cell { has_stepped(course, frontier, runner, to) }
 }
 
 proof fn stays_exposed(grid: Grid, team: Team, cell: Cell, tick: Int, later: Int) {
@@ -45,7 +50,8 @@ proof fn starts_in_time(course: Course, start: Cell) {
   claim course.is_in_time(start, 0)
 
   if race.ticks(course.team, start) is some(fastest) {
-    prove race.frontier.has(frontier.Runner { team: course.team, cell: start, ticks: fastest })
+    prove race.frontier.has(RaceRunner { team: course.team, cell: start, ticks: fastest })
+
     prove every route: Route {
       if route.is_legal(race.grid, course.team, start) { route.ticks >= 0 }
     } by {
@@ -77,7 +83,7 @@ proof fn is_matched(stealth: Stealth, path: [Cell], ticks: Int) {
   require path.size <= 1 << 40, ticks <= 1 << 40
 
   claim any_matches(
-    stealth.runners.moved,
+    stealth.frontier.moved,
     path[path.size - 1],
     ticks,
     exposed_ticks(grid, course.team, path),
@@ -89,12 +95,12 @@ proof fn is_matched(stealth: Stealth, path: [Cell], ticks: Int) {
     prove Route { ticks: earlier, path: path[..last] }.is_legal(grid, course.team, path[last - 1])
     was_in_time(course, path[last - 1], path[last], earlier, ticks - earlier)
     is_matched(stealth, path[..last], earlier)
-    prove every runner in stealth.runners.moved {
+    prove every runner in stealth.frontier.moved {
       if runner.cell == path[last - 1]
           and runner.ticks <= earlier
           and runner.exposed <= exposed_ticks(grid, course.team, path[..last]) {
         any_matches(
-          stealth.runners.moved,
+          stealth.frontier.moved,
           path[last],
           ticks,
           exposed_ticks(grid, course.team, path),
@@ -102,7 +108,7 @@ proof fn is_matched(stealth: Stealth, path: [Cell], ticks: Int) {
       }
     } by {
       stays_exposed(grid, course.team, path[last], runner.ticks + ticks - earlier, ticks)
-      prove has_stepped(course, stealth.runners, runner, path[last])
+      prove has_stepped(course, stealth.frontier, runner, path[last])
     }
   }
 }
@@ -116,7 +122,7 @@ proof fn no_route_is_missed(stealth: Stealth, goal: Cell) {
   claim every route: Route {
     if is_within(route, course.slack, grid, course.team, goal) {
       any_matches(
-        stealth.runners.moved,
+        stealth.frontier.moved,
         goal,
         route.ticks,
         exposed_ticks(grid, course.team, route.path),
@@ -125,7 +131,8 @@ proof fn no_route_is_missed(stealth: Stealth, goal: Cell) {
   } by {
     spec race = course.exposure.race.value
     if race.ticks(course.team, goal) is some(fastest) {
-      prove race.frontier.has(frontier.Runner { team: course.team, cell: goal, ticks: fastest })
+      prove race.frontier.has(RaceRunner { team: course.team, cell: goal, ticks: fastest })
+
       prove movement.can_arrive(grid, course.team, goal, fastest)
     }
 
@@ -133,12 +140,13 @@ proof fn no_route_is_missed(stealth: Stealth, goal: Cell) {
     is_matched(stealth, route.path, route.ticks)
   }
 
-  claim if stealth.runners.best(goal) is none {
+  claim if stealth.frontier.best(goal) is none {
     every route: Route { not route.is_legal(grid, course.team, goal) }
   } by {
     spec race = course.exposure.race.value
     if race.ticks(course.team, goal) is some(fastest) {
-      prove race.frontier.has(frontier.Runner { team: course.team, cell: goal, ticks: fastest })
+      prove race.frontier.has(RaceRunner { team: course.team, cell: goal, ticks: fastest })
+
       prove movement.can_arrive(grid, course.team, goal, fastest)
       prove any route: Route { is_within(route, course.slack, grid, course.team, goal) }
     }

@@ -1,17 +1,17 @@
-// The runners of a search for the least exposed routes. They move in order of time, and one is
-// dropped if another was in its cell no later and no more exposed.
+// The runners of stealth.stet's search for the least exposed routes. They move in order of time,
+// and one is dropped if another was in its cell no later and no more exposed.
 import ./grid { Cell, Grid }
 import ./trail { Mark, Trail }
 
 // The end of one route, which has been `exposed` for some of its `ticks`.
-pub data Runner { cell: Cell, ticks: i32, exposed: i32, from: Mark? }
+pub data StealthRunner { cell: Cell, ticks: i32, exposed: i32, from: Mark? }
 
-fn Runner.is_before(self, other: Runner) -> Bool {
+fn StealthRunner.is_before(self, other: StealthRunner) -> Bool {
   (@ticks, @exposed) < (other.ticks, other.exposed)
 }
 
 // Whether one of the runners is in this cell by `ticks`, and no more exposed.
-pub spec fn any_matches(runners: [Runner], cell: Cell, ticks: Int, exposed: Int) -> Bool {
+pub spec fn any_matches(runners: [StealthRunner], cell: Cell, ticks: Int, exposed: Int) -> Bool {
   opaque
   any runner in runners {
     runner.cell == cell and runner.ticks <= ticks and runner.exposed <= exposed
@@ -19,15 +19,15 @@ pub spec fn any_matches(runners: [Runner], cell: Cell, ticks: Int, exposed: Int)
 }
 
 // The least exposed of the runners that have moved from a cell, and the soonest of those.
-pub data Best { ticks: i32, exposed: i32, mark: Mark }
+pub data LeastExposed { ticks: i32, exposed: i32, mark: Mark }
 
-pub type Runners {
-  rows: List<List<Best?>>,
-  queue: Heap<Runner> = Heap(),
+pub type StealthFrontier {
+  rows: List<List<LeastExposed?>>,
+  queue: Heap<StealthRunner> = Heap(),
   pub readonly trail: Trail = Trail(),
-  pub readonly moved: ProofOnly<List<Runner>> = proof_only([]),
+  pub readonly moved: ProofOnly<List<StealthRunner>> = proof_only([]),
 }
-  claim is_heap(@queue.items(), Runner.is_before)
+  claim is_heap(@queue.items(), StealthRunner.is_before)
   claim every earlier in @moved {
     every later in @queue.items() { earlier.ticks <= later.ticks }
   }
@@ -43,21 +43,23 @@ pub type Runners {
     }
   }
 
-fn best_in(rows: [List<Best?>], cell: Cell) -> Best? { try (try rows.get(cell.y)).get(cell.x) }
+fn best_in(rows: [List<LeastExposed?>], cell: Cell) -> LeastExposed? {
+  try (try rows.get(cell.y)).get(cell.x)
+}
 
-pub fn Runners.best(self, cell: Cell) -> Best? { best_in(@rows, cell) }
+pub fn StealthFrontier.best(self, cell: Cell) -> LeastExposed? { best_in(@rows, cell) }
 
-pub fn Runners.are_done(self) -> Bool { @queue.is_empty() }
+pub fn StealthFrontier.is_done(self) -> Bool { @queue.is_empty() }
 
-pub spec fn Runners.has(self, runner: Runner) -> Bool {
+pub spec fn StealthFrontier.has(self, runner: StealthRunner) -> Bool {
   @moved.has(runner) or @queue.items().has(runner)
 }
 
-pub spec fn Runners.has_match(self, cell: Cell, ticks: Int, exposed: Int) -> Bool {
+pub spec fn StealthFrontier.has_match(self, cell: Cell, ticks: Int, exposed: Int) -> Bool {
   any_matches(@moved, cell, ticks, exposed) or any_matches(@queue.items(), cell, ticks, exposed)
 }
 
-pub spec fn Runners.keep_up_with(self, earlier: Runners) -> Bool {
+pub spec fn StealthFrontier.has_kept_up_with(self, earlier: StealthFrontier) -> Bool {
   every cell: Cell {
     every ticks: Int {
       every exposed: Int {
@@ -67,32 +69,32 @@ pub spec fn Runners.keep_up_with(self, earlier: Runners) -> Bool {
   }
 }
 
-pub fn Runners.new(grid: Grid) -> Runners {
-  claim result.moved.is_empty() and result.are_done()
+pub fn StealthFrontier.new(grid: Grid) -> StealthFrontier {
+  claim result.moved.is_empty() and result.is_done()
 
-  Runners { rows: List.filled(grid.height, List<Best?>.filled(grid.width, none)) }
+  StealthFrontier { rows: List.filled(grid.height, List<LeastExposed?>.filled(grid.width, none)) }
 }
 
-fn Runners.is_beaten(self, runner: Runner) -> Bool {
+fn StealthFrontier.is_beaten(self, runner: StealthRunner) -> Bool {
   @best(runner.cell) is some(best) and best.exposed <= runner.exposed
 }
 
-pub fn Runners.offer(edit self, runner: Runner) {
+pub fn StealthFrontier.offer(edit self, runner: StealthRunner) {
   proved require every earlier in @moved { earlier.ticks <= runner.ticks }
 
-  claim @moved == old @moved and @keep_up_with(old self)
+  claim @moved == old @moved and @has_kept_up_with(old self)
   claim @has_match(runner.cell, runner.ticks, runner.exposed)
-  claim every other: Runner {
+  claim every other: StealthRunner {
     if @has(other) { other == runner or (old self).has(other) }
   }
 
-  if not @is_beaten(runner) { @queue.push(runner, Runner.is_before) }
+  if not @is_beaten(runner) { @queue.push(runner, StealthRunner.is_before) }
 }
 
 // Takes the earliest runner. Unless it's been beaten, returns it with the end of its path.
-pub fn Runners.next(edit self) -> (Runner, Mark)? {
-  claim @keep_up_with(old self)
-  claim every other: Runner {
+pub fn StealthFrontier.next(edit self) -> (StealthRunner, Mark)? {
+  claim @has_kept_up_with(old self)
+  claim every other: StealthRunner {
     if @has(other) { (old self).has(other) }
   }
 
@@ -102,10 +104,15 @@ pub fn Runners.next(edit self) -> (Runner, Mark)? {
     @moved == old @moved
   }
 
-  runner = try @queue.pop(Runner.is_before)
+  runner = try @queue.pop(StealthRunner.is_before)
   if @is_beaten(runner) { return none }
   mark = @trail.add(runner.from, runner.cell)
-  @rows[runner.cell.y][runner.cell.x] = Best { ticks: runner.ticks, exposed: runner.exposed, mark }
+  @rows[runner.cell.y][runner.cell.x] = LeastExposed {
+    ticks: runner.ticks,
+    exposed: runner.exposed,
+    mark,
+  }
+
   @moved = proof_only(@moved + [runner])
   (runner, mark)
 }

@@ -28,9 +28,14 @@ spec fn exposed_cells(grid: Grid, team: Team, path: [Cell]) -> [Cell] {
 }
 
 // The watcher is that of the first exposed step.
-pub data Run { route: Flat<Route>, exposed: Ticks, exposed_at: List<Cell>, watcher: Watcher? }
+pub data StealthRun {
+  route: Flat<Route>,
+  exposed: Ticks,
+  exposed_at: List<Cell>,
+  watcher: Watcher?,
+}
 
-pub spec fn Run.is_true_of(self, grid: Grid, team: Team) -> Bool {
+pub spec fn StealthRun.is_true_of(self, grid: Grid, team: Team) -> Bool {
   @exposed == exposed_ticks(grid, team, @route.value.path)
     and @exposed_at == exposed_cells(grid, team, @route.value.path)
     and match @exposed_at.first() {
@@ -39,7 +44,7 @@ pub spec fn Run.is_true_of(self, grid: Grid, team: Team) -> Bool {
     }
 }
 
-pub fn Run.along(exposure: Exposure, team: Team, route: Route) -> Run {
+pub fn StealthRun.along(exposure: Exposure, team: Team, route: Route) -> StealthRun {
   require route.path.size > 0
 
   claim result.route.value == route and result.is_true_of(exposure.grid(), team)
@@ -61,5 +66,5 @@ pub fn Run.along(exposure: Exposure, team: Team, route: Route) -> Run {
   }
 
   watcher = if exposed_at.first() is some(first) { exposure.watcher(team, first) } else { none }
-  Run { route: Flat(route), exposed, exposed_at, watcher }
+  StealthRun { route: Flat(route), exposed, exposed_at, watcher }
 }

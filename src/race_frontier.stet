@@ -1,24 +1,25 @@
-// Each team's earliest known arrival at each cell, and the arrivals that are waiting their turn.
-// graph.Search does the same job, but its claims don't show that no arrival is lost.
+// The runners of race.stet's search: each team's earliest known arrival at each cell, and the
+// arrivals that are waiting their turn. graph.Search does the same job, but its claims don't show
+// that no arrival is lost.
 import bitset { BitSet }
 import ./grid { Cell, Coordinate, Team }
 import ./movement { Ticks }
 
 // A team's arrival at a cell.
-pub data Runner { team: Team, cell: Cell, ticks: Ticks }
+pub data RaceRunner { team: Team, cell: Cell, ticks: Ticks }
 
-fn Runner.is_before(self, other: Runner) -> Bool {
+fn RaceRunner.is_before(self, other: RaceRunner) -> Bool {
   (@ticks, Int(@team), @cell.y, @cell.x)
     < (other.ticks, Int(other.team), other.cell.y, other.cell.x)
 }
 
 // `from` is the x and y of the cell before, if there's one. The fields are small, since a call
 // keeps one of these for each team at each cell.
-data Best { ticks: i32, from: (u8, u8)? }
+data Earliest { ticks: i32, from: (u8, u8)? }
 
 // One team's arrivals in one row. `discovered` has their columns, so that empty ground can be
 // skipped quickly.
-pub type Row { best: List<Best?> = [], discovered: BitSet = BitSet() }
+pub type Row { best: List<Earliest?> = [], discovered: BitSet = BitSet() }
   claim every x, best in @best { best is none or @discovered.has(x) }
 
 pub fn Row.ticks(self, x: Int) -> Ticks? { (try @best.get(x))?.ticks }
@@ -37,39 +38,41 @@ pub inline fn Row.first_from(self, start: Int) -> Size? {
 fn row_index(team: Team, y: Coordinate) -> Size { 2 * y + Int(team) }
 
 // `queue` may also hold runners who have since been beaten to their cells.
-pub type Frontier { rows: List<Row> = [], queue: Heap<Runner> = Heap() }
-  claim is_heap(@queue.items(), Runner.is_before)
+pub type RaceFrontier { rows: List<Row> = [], queue: Heap<RaceRunner> = Heap() }
+  claim is_heap(@queue.items(), RaceRunner.is_before)
 
-pub fn Frontier.new() -> Frontier {
+pub fn RaceFrontier.new() -> RaceFrontier {
   claim every team: Team {
     every cell: Cell { result.ticks(team, cell) is none }
   }
 
-  Frontier {}
+  RaceFrontier {}
 }
 
-pub fn Frontier.row(self, team: Team, y: Coordinate) -> read Row? { @rows.get(row_index(team, y)) }
+pub fn RaceFrontier.row(self, team: Team, y: Coordinate) -> read Row? {
+  @rows.get(row_index(team, y))
+}
 
-pub fn Frontier.ticks(self, team: Team, cell: Cell) -> Ticks? {
+pub fn RaceFrontier.ticks(self, team: Team, cell: Cell) -> Ticks? {
   (try @row(team, cell.y)).ticks(cell.x)
 }
 
 // Whether this is the earliest known arrival at its cell.
-pub spec fn Frontier.has(self, runner: Runner) -> Bool {
+pub spec fn RaceFrontier.has(self, runner: RaceRunner) -> Bool {
   @ticks(runner.team, runner.cell) == runner.ticks
 }
 
-pub spec fn Frontier.is_waiting(self, runner: Runner) -> Bool {
+pub spec fn RaceFrontier.is_waiting(self, runner: RaceRunner) -> Bool {
   opaque
   @has(runner) and @queue.items().has(runner)
 }
 
-pub spec fn Frontier.has_reached(self, team: Team, cell: Cell, by_tick: Int) -> Bool {
+pub spec fn RaceFrontier.has_reached(self, team: Team, cell: Cell, by_tick: Int) -> Bool {
   @ticks(team, cell) is some(ticks) and ticks <= by_tick
 }
 
 // Adds an arrival, unless one that's as early is known.
-pub fn Frontier.offer(edit self, runner: Runner, from: Cell?) {
+pub fn RaceFrontier.offer(edit self, runner: RaceRunner, from: Cell?) {
   spec is_sooner = not (old self).has_reached(runner.team, runner.cell, runner.ticks)
   claim every team: Team {
     every cell: Cell {
@@ -82,7 +85,7 @@ pub fn Frontier.offer(edit self, runner: Runner, from: Cell?) {
     }
   }
 
-  claim every other: Runner {
+  claim every other: RaceRunner {
     @is_waiting(other)
       == (@has(other) and ((old self).is_waiting(other) or not (old self).has(other)))
   }
@@ -92,23 +95,23 @@ pub fn Frontier.offer(edit self, runner: Runner, from: Cell?) {
   if index >= @rows.size { @rows.grow_to(index + 1, Row {}) }
   edit row = @rows[index]
   row.best.grow_to(runner.cell.x + 1, none)
-  row.best[runner.cell.x] = Best {
+  row.best[runner.cell.x] = Earliest {
     ticks: i32(runner.ticks),
     from: from.map(cell => (u8(cell.x), u8(cell.y))),
   }
 
   row.discovered.add(runner.cell.x)
-  @queue.push(runner, Runner.is_before)
+  @queue.push(runner, RaceRunner.is_before)
 }
 
 // Takes the earliest of the arrivals that are waiting.
-pub fn Frontier.next(edit self) -> Runner? {
+pub fn RaceFrontier.next(edit self) -> RaceRunner? {
   claim every team: Team {
     every cell: Cell { @ticks(team, cell) == (old self).ticks(team, cell) }
   }
 
   claim if result is some(runner) { @has(runner) and (old self).is_waiting(runner) }
-  claim every other: Runner {
+  claim every other: RaceRunner {
     if (old self).is_waiting(other) {
       result is some(runner)
         and runner.ticks <= other.ticks
@@ -119,24 +122,24 @@ pub fn Frontier.next(edit self) -> Runner? {
   }
 
   loop {
-    invariant every other: Runner {
+    invariant every other: RaceRunner {
       if (old self).has(other) { @queue.items().has(other) == (old @queue).items().has(other) }
     }
 
-    runner = try @queue.pop(Runner.is_before)
+    runner = try @queue.pop(RaceRunner.is_before)
     if @ticks(runner.team, runner.cell) == runner.ticks { return runner }
   }
 }
 
 // Returns the cells that the earliest known arrival came through.
-pub fn Frontier.path(self, team: Team, goal: Cell) -> List<Cell> {
+pub fn RaceFrontier.path(self, team: Team, goal: Cell) -> List<Cell> {
   var path: List<Cell> = [goal]
   while @came_from(team, path[path.size - 1]) is some(from) { path.push(from) }
   path.reverse()
   path
 }
 
-fn Frontier.came_from(self, team: Team, cell: Cell) -> Cell? {
+fn RaceFrontier.came_from(self, team: Team, cell: Cell) -> Cell? {
   row = try @row(team, cell.y)
   best = try row.best.get(cell.x)
   (x, y) = try best?.from
