@@ -163,13 +163,13 @@ pub fn race(rows: [Text]) -> Race {
 
     due.retain(visit => visit.tick > tick)
     for runner in arrived[earlier_count..] {
-      watchers = best_watchers(rows, arrived, runner)
-      for watcher in watchers {
-        (a, b) = if runner.team is :a { (runner, watcher) } else { (watcher, runner) }
+      spotters = best_spotters(rows, arrived, runner)
+      for spotter in spotters {
+        (a, b) = if runner.team is :a { (runner, spotter) } else { (spotter, runner) }
         found.push_unique(Meeting { a: a.cell, b: b.cell, a_ticks: a.tick, b_ticks: b.tick })
       }
 
-      if not watchers.is_empty() { continue }
+      if not spotters.is_empty() { continue }
       for cell in cells(rows) {
         due.push(Visit {
           team: runner.team,
@@ -183,15 +183,15 @@ pub fn race(rows: [Text]) -> Race {
   Race { arrived, meetings: found }
 }
 
-fn best_watchers(rows: [Text], arrived: [Visit], runner: Visit) -> List<Visit> {
-  watchers =
+fn best_spotters(rows: [Text], arrived: [Visit], runner: Visit) -> List<Visit> {
+  spotters =
     arrived.filter(other => other.team != runner.team and sees(rows, other.cell, runner.cell))
-  best = watchers.map(watcher => drawbacks(rows, watcher, runner.cell)).min()
-  watchers.filter(watcher => drawbacks(rows, watcher, runner.cell) == best)
+  best = spotters.map(spotter => drawbacks(rows, spotter, runner.cell)).min()
+  spotters.filter(spotter => drawbacks(rows, spotter, runner.cell) == best)
 }
 
-fn drawbacks(rows: [Text], watcher: Visit, target: Cell) -> (Bool, Int, Int) {
-  (not has_cover(rows, watcher.cell, target), watcher.tick, length_squared(watcher.cell, target))
+fn drawbacks(rows: [Text], spotter: Visit, target: Cell) -> (Bool, Int, Int) {
+  (not has_cover(rows, spotter.cell, target), spotter.tick, length_squared(spotter.cell, target))
 }
 
 pub fn contacts(rows: [Text], spacing: Int) -> List<Meeting> {

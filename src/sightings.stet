@@ -66,14 +66,14 @@ Rank is Ordered
 
 pub data Sighting { rank: Rank, a: Cell, b: Cell }
 
-fn Sighting.new(runner: RaceRunner, watcher: RaceRunner) -> Sighting {
+fn Sighting.new(runner: RaceRunner, spotter: RaceRunner) -> Sighting {
   rank = Rank {
     tick: runner.ticks,
-    earlier_tick: watcher.ticks,
-    distance_squared: runner.cell.distance_squared(watcher.cell),
+    earlier_tick: spotter.ticks,
+    distance_squared: runner.cell.distance_squared(spotter.cell),
   }
 
-  (a, b) = if runner.team is :a { (runner, watcher) } else { (watcher, runner) }
+  (a, b) = if runner.team is :a { (runner, spotter) } else { (spotter, runner) }
   Sighting { rank, a: a.cell, b: b.cell }
 }
 
@@ -172,44 +172,45 @@ fn Sightings.move_next_runner(edit self) {
   spec paused = @race
   proof is_known_up_to(old @race, runner.ticks)
 
-  watchers = best_watchers(@race, @sight.value, runner)
-  proof are_all_watchers(@race, runner, watchers)
-  if watchers.is_empty() {
+  spotters = best_spotters(@race, @sight.value, runner)
+  proof are_all_spotters(@race, runner, spotters)
+  if spotters.is_empty() {
     @race.run_on(runner)
     proof running_on(paused, @race, runner)
   } else {
-    add_sightings(edit @pending, runner, watchers)
+    add_sightings(edit @pending, runner, spotters)
     prove has_one_by(@pending.items(), runner.ticks)
   }
 }
 
-fn add_sightings(edit pending: Heap<Sighting>, runner: RaceRunner, watchers: [RaceRunner]) {
+fn add_sightings(edit pending: Heap<Sighting>, runner: RaceRunner, spotters: [RaceRunner]) {
   proved require is_heap(pending.items(), Sighting.is_before)
 
   claim is_heap(pending.items(), Sighting.is_before)
   claim every sighting: Sighting {
     pending.items().has(sighting)
       == ((old pending).items().has(sighting)
-        or any watcher in watchers { sighting == Sighting(runner, watcher) })
+        or any spotter in spotters { sighting == Sighting(runner, spotter) })
   }
 
   claim every tick: Ticks {
-    if has_one_by((old pending).items(), tick) or (watchers.size > 0 and runner.ticks <= tick) {
+    if has_one_by((old pending).items(), tick) or (spotters.size > 0 and runner.ticks <= tick) {
       has_one_by(pending.items(), tick)
     }
   }
 
-  for watcher in watchers { pending.push(Sighting(runner, watcher), Sighting.is_before) }
+  for spotter in spotters { pending.push(Sighting(runner, spotter), Sighting.is_before) }
 }
 
-// Returns the best places from which an opponent can already be watching the runner's cell. Cover
-// counts most, then having been there longest, and then being nearest.
-fn best_watchers(race: Race, sight: Sight, runner: RaceRunner) -> List<RaceRunner> {
+// A spotter is an opponent who is already in a cell that sees the runner's. This returns the best
+// of them: cover counts most, then having been there longest, and then being nearest. That isn't
+// how exposure.stet chooses a watcher, whose own cover doesn't count.
+fn best_spotters(race: Race, sight: Sight, runner: RaceRunner) -> List<RaceRunner> {
   proved require identical(sight.grid, race.grid)
 
-  claim every watcher in result { watches(race, watcher, runner) }
+  claim every spotter in result { spots(race, spotter, runner) }
   claim if result.is_empty() {
-    every other: RaceRunner { not watches(race, other, runner) }
+    every other: RaceRunner { not spots(race, other, runner) }
   }
 
   team = runner.team.opponent()
@@ -218,7 +219,7 @@ fn best_watchers(race: Race, sight: Sight, runner: RaceRunner) -> List<RaceRunne
   for at, span in view {
     invariant best.is_empty() == (best_key is none)
     invariant every other: RaceRunner {
-      if watches(race, other, runner) and shows(view[..at], other.cell) { not best.is_empty() }
+      if spots(race, other, runner) and shows(view[..at], other.cell) { not best.is_empty() }
     }
 
     row = race.frontier.row(team, span.y) else continue
@@ -227,18 +228,18 @@ fn best_watchers(race: Race, sight: Sight, runner: RaceRunner) -> List<RaceRunne
       invariant next_x >= span.first
       invariant every other: RaceRunner {
         is_done = shows(view[..at], other.cell) or (span.has(other.cell) and other.cell.x < next_x)
-        if watches(race, other, runner) and is_done { not best.is_empty() }
+        if spots(race, other, runner) and is_done { not best.is_empty() }
       }
 
       next_x = x + 1
-      watcher = RaceRunner { team, cell: Cell(x, span.y), ticks: row.ticks(x) else continue }
-      if watcher.ticks > runner.ticks { continue }
-      is_exposed = not cover.protects(race.grid, watcher.cell, runner.cell)
-      key = (is_exposed, watcher.ticks, watcher.cell.distance_squared(runner.cell))
+      spotter = RaceRunner { team, cell: Cell(x, span.y), ticks: row.ticks(x) else continue }
+      if spotter.ticks > runner.ticks { continue }
+      lacks_cover = not cover.protects(race.grid, spotter.cell, runner.cell)
+      key = (lacks_cover, spotter.ticks, spotter.cell.distance_squared(runner.cell))
       if best_key is some(other) and other < key { continue }
       if best_key != key { best.clear() }
       best_key = key
-      best.push(watcher)
+      best.push(spotter)
     }
   }
 

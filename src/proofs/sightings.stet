@@ -30,11 +30,11 @@ spec fn has_every_arrival(race: Race, now: Int) -> Bool {
   }
 }
 
-spec fn watches(race: Race, watcher: RaceRunner, runner: RaceRunner) -> Bool {
-  race.frontier.has(watcher)
-    and watcher.team == runner.team.opponent()
-    and watcher.ticks <= runner.ticks
-    and can_see(race.grid, runner.cell, watcher.cell)
+spec fn spots(race: Race, spotter: RaceRunner, runner: RaceRunner) -> Bool {
+  race.frontier.has(spotter)
+    and spotter.team == runner.team.opponent()
+    and spotter.ticks <= runner.ticks
+    and can_see(race.grid, runner.cell, spotter.cell)
 }
 
 proof fn stays_seen(grid: Grid, team: Team, cell: Cell, tick: Int, later: Int) {
@@ -88,27 +88,27 @@ proof fn is_known_up_to(race: Race, now: Int) {
   }
 }
 
-proof fn are_all_watchers(race: Race, runner: RaceRunner, watchers: [RaceRunner]) {
+proof fn are_all_spotters(race: Race, runner: RaceRunner, spotters: [RaceRunner]) {
   require has_only_true_arrivals(race),
     has_every_arrival(race, runner.ticks),
     race.frontier.has(runner)
-  require every watcher in watchers { watches(race, watcher, runner) }
-  require if watchers.is_empty() {
-    every other: RaceRunner { not watches(race, other, runner) }
+  require every spotter in spotters { spots(race, spotter, runner) }
+  require if spotters.is_empty() {
+    every other: RaceRunner { not spots(race, other, runner) }
   }
 
-  claim is_seen(race.grid, runner.team, runner.cell, runner.ticks) == (watchers.size > 0)
-  claim every watcher in watchers { Sighting(runner, watcher).is_true_of(race) }
+  claim is_seen(race.grid, runner.team, runner.cell, runner.ticks) == (spotters.size > 0)
+  claim every spotter in spotters { Sighting(runner, spotter).is_true_of(race) }
 
   spec team = runner.team.opponent()
-  if watchers.is_empty() {
+  if spotters.is_empty() {
     prove every cell: Cell {
       if can_see(race.grid, runner.cell, cell) {
         not race.frontier.has_reached(team, cell, runner.ticks)
       }
     } by {
       if race.ticks(team, cell) is some(ticks) {
-        prove not watches(race, RaceRunner { team, cell, ticks }, runner)
+        prove not spots(race, RaceRunner { team, cell, ticks }, runner)
       }
     }
   }
