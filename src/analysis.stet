@@ -4,8 +4,7 @@ import ./approaches { Finding }
 import ./arena { Arena, Name }
 import ./arrivals
 import ./contacts
-import ./favor { Verdict }
-import ./movement { is_unreachable }
+import ./favor { Scores, Verdict }
 import ./progress { Progress }
 import ./protocol { ApproachesQuery, Body, ContactsQuery, Limit, SightlinesQuery, Summary, Target }
 import ./sightings { can_ever_meet, can_meet_by }
@@ -36,36 +35,31 @@ pub spec fn Query.allows(self, arena: Arena, body: Body) -> Bool {
     (:approaches(_), :spawn(spawn)) => spawn.is_true_of(arena.grid)
     (:approaches(query), :approach(approach)) => approach.is_true_of(arena, query.slack)
     (:arrivals(_), :done(summary)) => summary.count == arena.objectives.size
-      and owns_up_to(summary, unreachable_names(arena, arena.objectives.size))
-    (:contacts(_), :done(summary)) =>
-      (summary.count > 0 or not can_ever_meet(arena.grid)) and owns_up_to(summary, [])
+      and names_exactly(summary, arena.unreachable_names(arena.objectives.size))
+      and not is_falsely_even(summary)
+    (:contacts(_), :done(summary)) => (summary.count > 0 or not can_ever_meet(arena.grid))
+      and names_exactly(summary, [])
+      and not is_falsely_even(summary)
     (:sightlines(_), :done(_)) => true
     (:approaches(_), :done(summary)) => summary.count == arena.objectives.size + 1
-      and owns_up_to(summary, unreachable_names(arena, arena.objectives.size))
+      and names_exactly(summary, arena.unreachable_names(arena.objectives.size))
+      and not is_falsely_even(summary)
     else => false
   }
 }
 
-// Those of the first `count` objectives that neither team can reach, in order.
-spec fn unreachable_names(arena: Arena, count: Int) -> [Name] {
-  if count <= 0 { return [] }
-  earlier = unreachable_names(arena, count - 1)
-  if count <= arena.objectives.size
-      and is_unreachable(arena.grid, arena.objectives.value_at(count - 1)) {
-    earlier + [arena.objectives.key_at(count - 1)]
-  } else {
-    earlier
+// Whether a summary names just these objectives. If there are none, it has no list.
+spec fn names_exactly(summary: Summary, unreachable: [Name]) -> Bool {
+  match summary.unreachable {
+    some(names) => names == unreachable and not names.is_empty()
+    none => unreachable.is_empty()
   }
 }
 
-// Whether a summary names just these objectives, and is `even` only if there are none and it has
-// results.
-spec fn owns_up_to(summary: Summary, unreachable: [Name]) -> Bool {
-  is_even = summary.verdict?.favored is some(:even)
-  match summary.unreachable {
-    some(names) => names == unreachable and not names.is_empty() and not is_even
-    none => unreachable.is_empty() and if is_even { summary.count > 0 }
-  }
+// Whether a summary says `even` although it has no results, or names an unreachable objective.
+spec fn is_falsely_even(summary: Summary) -> Bool {
+  summary.verdict?.favored is some(:even)
+    and (summary.count == 0 or summary.unreachable is not none)
 }
 
 type Search =
@@ -90,22 +84,22 @@ fn body_of(take finding: Finding) -> Body {
   }
 }
 
-// Returns the objective of a result that neither team gets to.
-fn unreached_objective(body: Body) -> Name? {
-  match body {
-    :arrival(found) if found.a is none and found.b is none => found.objective
-    :approach(found) if found.a is none and found.b is none => found.objective
-    else => none
+// A sightline favors neither side.
+fn Search.scores(self) -> Scores? {
+  match self {
+    :arrivals(search) => search.scores
+    :contacts(search) => search.scores()
+    :sightlines(_) => none
+    :approaches(search) => search.scores
   }
 }
 
-// A sightline favors neither side.
-fn Search.verdict(self) -> Verdict? {
+// The objectives so far that neither team can reach.
+fn Search.unreachable(self) -> List<Name> {
   match self {
-    :arrivals(search) => search.verdict
-    :contacts(search) => search.verdict()
-    :sightlines(_) => none
-    :approaches(search) => search.verdict
+    :arrivals(search) => search.unreachable
+    :approaches(search) => search.unreachable
+    :contacts(_) | :sightlines(_) => []
   }
 }
 
@@ -115,7 +109,6 @@ pub type Analysis {
   search: Search,
   limit: Limit?,
   count: Size = 0,
-  unreachable: List<Name> = [],
 }
   claim match (@query, @search) {
     (:arrivals(_), :arrivals(search)) =>
@@ -128,11 +121,6 @@ pub type Analysis {
     (:approaches(query), :approaches(search)) =>
       search.is_on(@arena, query.slack) and search.found_count() == @count and @limit is none
     else => false
-  }
-  claim match @query {
-    :arrivals(_) => @unreachable == unreachable_names(@arena, @count)
-    :approaches(_) => @unreachable == unreachable_names(@arena, @count - 1)  // One is the spawn.
-    :contacts(_) | :sightlines(_) => @unreachable.is_empty()
   }
 
 // The sightlines that have been found so far.
@@ -186,7 +174,6 @@ pub fn Analysis.advance(edit self) -> Body? uses nothing {
     :found(_) if @count == @limit => :done(Summary { count: @count, has_more: true, verdict: none })
     :found(body) => {
       @count += 1
-      if unreached_objective(body) is some(name) { @unreachable.push(name) }
       body
     }
   }
@@ -194,8 +181,8 @@ pub fn Analysis.advance(edit self) -> Body? uses nothing {
 
 // Sums up a search that has finished.
 fn Analysis.summary(self) -> Summary {
-  unreachable = if @unreachable.is_empty() { none } else { some(@unreachable) }
-  can_be_even = @count > 0 and unreachable is none
-  verdict = @search.verdict().map(found => if can_be_even { found } else { found.without_even() })
+  names = @search.unreachable()
+  verdict = @search.scores().map(scores => Verdict(scores, @count, names.size))
+  unreachable = if names.is_empty() { none } else { some(names) }
   Summary { count: @count, has_more: false, unreachable, verdict }
 }

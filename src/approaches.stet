@@ -4,7 +4,7 @@ part proofs/approaches
 import format { Flat }
 import ./arena { Arena, Name }
 import ./exposure { Exposure, is_exposed, threatens }
-import ./favor { Edge, Verdict }
+import ./favor { Edge, Scores }
 import ./grid { Cell, Grid, Team }
 import ./movement { Route, path_ticks }
 import ./progress { Progress }
@@ -73,15 +73,21 @@ pub type Search {
   objectives: Map<Name, Cell>,
   slack: Slack,
   stage: Stage,
-  done_count: Size = 0,                        // of the objectives
-  pub readonly verdict: Verdict = Verdict {},  // on what has been found
+  done_count: Size = 0,  // of the objectives
+
+  // These are of what has been found so far.
+  pub readonly scores: Scores = Scores {},
+  pub readonly unreachable: List<Name> = [],
 }
 
 pub spec fn Search.is_on(self, arena: Arena, slack: Slack) -> Bool {
-  identical(@objectives, arena.objectives) and @slack == slack and match @stage {
-    :surveying(exposure) => identical(exposure.grid(), arena.grid) and @done_count == 0
-    :routing(a, b) => a.is_on(arena.grid, :a, slack) and b.is_on(arena.grid, :b, slack)
-  }
+  identical(@objectives, arena.objectives)
+    and @slack == slack
+    and @unreachable == arena.unreachable_names(@done_count)
+    and match @stage {
+      :surveying(exposure) => identical(exposure.grid(), arena.grid) and @done_count == 0
+      :routing(a, b) => a.is_on(arena.grid, :a, slack) and b.is_on(arena.grid, :b, slack)
+    }
 }
 
 // The spawn counts as one.
@@ -119,7 +125,7 @@ pub fn Search.advance(edit self) -> Progress<Finding> {
     :surveying(exposure) => {
       found = Spawn(exposure)
       @stage = :routing(Stealth(copy exposure, :a, @slack), Stealth(copy exposure, :b, @slack))
-      @verdict.add(found.edge.value)
+      @scores.add(found.edge.value)
       return :found(:spawn(found))
     }
     :routing(_, _) if @done_count == @objectives.size => return :finished
@@ -128,7 +134,8 @@ pub fn Search.advance(edit self) -> Progress<Finding> {
     :routing(a, b) => {
       found = Approach(@objectives.key_at(@done_count), @objectives.value_at(@done_count), a, b)
       @done_count += 1
-      @verdict.add(found.edge.value)
+      @scores.add(found.edge.value)
+      if found.a is none and found.b is none { @unreachable.push(found.objective) }
       return :found(:approach(found))
     }
   }

@@ -1,5 +1,6 @@
 // A map as a designer uploads it: a grid on which both teams can start, and its objectives.
 import ./grid { Cell, Grid, Team, Tile }
+import ./movement { is_unreachable }
 import ./refusal { Refusal }
 
 pub const max_objectives = 64
@@ -22,6 +23,17 @@ pub fn Arena.new(take grid: Grid, take objectives: Map<Name, Cell>) -> Arena fai
   for _, cell in objectives { grid.check_has(cell) }
 
   Arena { grid, objectives }
+}
+
+// Those of the first `count` objectives that neither team can reach, in order.
+pub spec fn Arena.unreachable_names(self, count: Int) -> [Name] {
+  if count <= 0 { return [] }
+  earlier = @unreachable_names(count - 1)
+  if count <= @objectives.size and is_unreachable(@grid, @objectives.value_at(count - 1)) {
+    earlier + [@objectives.key_at(count - 1)]
+  } else {
+    earlier
+  }
 }
 
 pub data Placement { at: Cell, tile: Tile }

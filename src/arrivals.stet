@@ -1,7 +1,7 @@
 // Each team's earliest arrival at each objective.
 import format { Flat }
 import ./arena { Arena, Name }
-import ./favor { Edge, Verdict }
+import ./favor { Edge, Scores }
 import ./grid { Cell, Grid, Team }
 import ./movement { Route, adds_only_smoke, is_fastest, smoke_slows_no_path }
 import ./progress { Progress }
@@ -64,12 +64,17 @@ pub type Search {
   race: Frozen<Race>,
   objectives: Map<Name, Cell>,
   pub readonly done_count: Size = 0,
-  pub readonly verdict: Verdict = Verdict {},  // on the objectives that are done
+
+  // These are of the objectives that are done.
+  pub readonly scores: Scores = Scores {},
+  pub readonly unreachable: List<Name> = [],
 }
   claim @race.is_unbeaten()
 
 pub spec fn Search.is_on(self, arena: Arena) -> Bool {
-  identical(@race.grid, arena.grid) and identical(@objectives, arena.objectives)
+  identical(@race.grid, arena.grid)
+    and identical(@objectives, arena.objectives)
+    and @unreachable == arena.unreachable_names(@done_count)
 }
 
 pub fn Search.new(arena: Arena) -> Search {
@@ -99,6 +104,7 @@ pub fn Search.advance(edit self) -> Progress<Arrival> {
   @done_count += 1
   (a, b) = (@race.route(:a, at), @race.route(:b, at))
   arrival = Arrival { objective, at, edge: Flat(favor.by_fewer_ticks(a?.ticks, b?.ticks)), a, b }
-  @verdict.add(arrival.edge.value)
+  @scores.add(arrival.edge.value)
+  if a is none and b is none { @unreachable.push(objective) }
   :found(arrival)
 }

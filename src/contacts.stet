@@ -1,7 +1,7 @@
 // Where the teams first see each other: the race's sightings, less those that show a place again.
 import format { Flat }
 import ./cover
-import ./favor { Edge, Verdict }
+import ./favor { Edge, Scores }
 import ./grid { Cell, Grid, Team }
 import ./movement { Route, Ticks }
 import ./places
@@ -97,8 +97,8 @@ pub fn Search.advance(edit self, steps: Int = steps_per_turn) -> Progress<Contac
   :working
 }
 
-// Returns the verdict of a search that has finished.
-pub fn Search.verdict(self) -> Verdict { places.verdict(@sightings.race, @sightings.taken) }
+// Returns the scores of a search that has finished.
+pub fn Search.scores(self) -> Scores { places.scores(@sightings.race, @sightings.taken) }
 
 fn player(race: Race, team: Team, at: Cell, opponent: Cell) -> Player {
   route = race.route(team, at) else panic("a runner has no route")

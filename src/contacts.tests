@@ -140,7 +140,7 @@ test "a map that's the same for both teams favors neither" (
       + source.map(symbol => opposites[symbols.find(symbol) else panic("not a tile")]).utf8_lossy()
   })
 
-  var verdict = Verdict {}
-  for contact in contacts_on(Grid.parse(rows), spacing) { verdict.add(contact.edge.value) }
-  expect verdict.favored is :even
+  var scores = Scores {}
+  for contact in contacts_on(Grid.parse(rows), spacing) { scores.add(contact.edge.value) }
+  expect scores.a == scores.b
 }

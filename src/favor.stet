@@ -46,20 +46,25 @@ pub fn by_fewer_ticks(a: Ticks?, b: Ticks?) -> Edge {
 pub data Score { results: Int = 0, outright: Int = 0, lead: Ticks = 0 }
 Score is Ordered
 
-// Unlike a single result, a verdict can be undecided.
-pub type Outcome = a | b | even | undecided
+// Both sides' scores from a call's results.
+pub data Scores { a: Score = Score {}, b: Score = Score {} }
 
-pub data Verdict { favored: Outcome = :even, a: Score = Score {}, b: Score = Score {} }
-
-pub fn Verdict.add(edit self, edge: Edge) {
+pub fn Scores.add(edit self, edge: Edge) {
   if edge.favored is :even { return }
   edit score = if edge.favored is :a { @a } else { @b }
   score.results += 1
   if edge.lead is some(lead) { score.lead += lead } else { score.outright += 1 }
-  @favored = if @b < @a { :a } else if @a < @b { :b } else { :even }
 }
 
-// The verdict of a call that had something missing, so that a tie doesn't show a fair map.
-pub fn Verdict.without_even(self) -> Verdict {
-  if @favored is :even { Verdict { ..self, favored: :undecided } } else { self }
+// Unlike a single result, a verdict can be undecided.
+pub type Outcome = a | b | even | undecided
+
+pub data Verdict { favored: Outcome, a: Score, b: Score }
+
+// The better score wins. A tie shows a fair map only if there were results to compare, and no
+// objective was out of both teams' reach.
+pub fn Verdict.new(scores: Scores, result_count: Size, unreachable_count: Size) -> Verdict {
+  Scores { a, b } = scores
+  tie: Outcome = if result_count > 0 and unreachable_count == 0 { :even } else { :undecided }
+  Verdict { favored: if a > b { :a } else if b > a { :b } else { tie }, a, b }
 }

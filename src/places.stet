@@ -1,8 +1,9 @@
-// The verdict on contacts, which counts each place where the teams meet once. It doesn't look at
-// the contacts that were listed, since those depend on the spacing that was asked for.
+// The scores for the verdict on contacts, which count each place where the teams meet once. They
+// don't come from the contacts that were listed, since those depend on the spacing that was asked
+// for.
 import bitset { BitSet }
 import graph { UnionFind }
-import ./favor { Verdict }
+import ./favor { Scores }
 import ./race { Race }
 import ./sightings { Sighting }
 import ./strip { Strip }
@@ -11,7 +12,7 @@ const spacing = 4
 
 // Takes all of a race's sightings, in order. No limit applies to them, so each one looks only at
 // those on its own strip, and no strip is kept.
-pub fn verdict(race: Race, sightings: [Sighting]) -> Verdict {
+pub fn scores(race: Race, sightings: [Sighting]) -> Scores {
   grid = race.grid
   edges = sightings.map(sighting => sighting.edge(race))
   var by_a_cell = List.filled(grid.cell_count(), List<Size>())
@@ -34,7 +35,7 @@ pub fn verdict(race: Race, sightings: [Sighting]) -> Verdict {
     }
   }
 
-  var total = Verdict {}
+  var total = Scores {}
   for at, edge in edges {
     if not hidden.has(at) and places.find(at) == at { total.add(edge) }
   }
