@@ -19,9 +19,9 @@ pub type Query =
 pub fn Query.target(self) -> Target {
   match self {
     :arrivals(target) => target
-    :contacts(query) => Target { map: query.map, version: query.version }
-    :sightlines(query) => Target { map: query.map, version: query.version }
-    :approaches(query) => Target { map: query.map, version: query.version }
+    :contacts(query) => query.target()
+    :sightlines(query) => query.target()
+    :approaches(query) => query.target()
   }
 }
 

@@ -43,13 +43,16 @@ fn open(client: ClientId, id: RequestId, query: Query) {
 
 fn upload(id: RequestId, request: Upload) -> Message {
   if not config.has_memory_for_growth() { fail Refusal(:full, "the server is low on memory") }
-  revision = shared_state.change(Shared, (state, tx) => state.upload(edit tx, request))
+  revision = shared_state.change(Shared, (state, tx) => {
+    state.upload(edit tx, request.target(), request.rows, request.objectives)
+  })
+
   Message(id, revision.version, :stored(Stored { changed: revision.changed }))
 }
 
 fn place(id: RequestId, request: Place) -> Message {
   revision = shared_state.change(Shared, (state, tx) => {
-    state.place(edit tx, request.map, request.version, request.tiles)
+    state.place(edit tx, request.target(), request.tiles)
   })
 
   Message(id, revision.version, :stored(Stored { changed: revision.changed }))
@@ -62,7 +65,7 @@ fn download(id: RequestId, target: Target) -> Message {
 }
 
 fn delete(id: RequestId, target: Target) -> Message {
-  shared_state.change(Shared, (state, tx) => state.delete(edit tx, target.map, target.version))
+  shared_state.change(Shared, (state, tx) => state.delete(edit tx, target))
   Message(id, none, :deleted)
 }
 
@@ -82,7 +85,7 @@ fn visible(id: RequestId, cursor: Cursor) -> Message {
       }
   }
 
-  map = snapshot(Target { map: cursor.map, version: cursor.version })
+  map = snapshot(cursor.target())
   grid = map.arena.grid
   grid.check_has(cursor.from)
   spans = Sight(grid).view(cursor.from).sorted_by(span => (span.y, span.first))
@@ -96,5 +99,5 @@ fn cancel(client: ClientId, id: RequestId, call: RequestId) -> Message {
 }
 
 fn snapshot(target: Target) -> Snapshot {
-  shared_state.read(Shared, state => state.snapshot(target.map, target.version))
+  shared_state.read(Shared, state => state.snapshot(target))
 }

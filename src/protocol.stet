@@ -42,8 +42,13 @@ pub type Command =
 
 pub Command is Json { tag = :member("op") }
 
-// A request that names a version is refused unless that's the current one.
+// A map, and the version that it's expected to be at. A request that names a version is refused
+// unless that's the current one.
 pub data Target { map: Name, version: Version? = none }
+
+// The requests below spell out a Target's fields, and other modules get them from `target()`. A
+// Flat<Target> would read the same JSON, but its fields are checked last, which would change the
+// error for a request with two mistakes.
 
 pub data Upload {
   map: Name,
@@ -54,7 +59,6 @@ pub data Upload {
 
 pub data Place { map: Name, version: Version? = none, tiles: List<Placement> }
 pub data Cursor { map: Name, version: Version? = none, from: Cell }
-pub data Cancel { call: RequestId }
 
 pub type Limit = Int where 1 <= it <= max_results
 
@@ -74,6 +78,21 @@ pub data SightlinesQuery {
 }
 
 pub data ApproachesQuery { map: Name, version: Version? = none, slack: Slack = default_slack }
+
+pub fn Upload.target(self) -> Target {
+  // State.upload's claims are about the target, so this carries them back to the request.
+  claim result.map == @map and result.version == @version
+
+  Target { map: @map, version: @version }
+}
+
+pub fn Place.target(self) -> Target { Target { map: @map, version: @version } }
+pub fn Cursor.target(self) -> Target { Target { map: @map, version: @version } }
+pub fn ContactsQuery.target(self) -> Target { Target { map: @map, version: @version } }
+pub fn SightlinesQuery.target(self) -> Target { Target { map: @map, version: @version } }
+pub fn ApproachesQuery.target(self) -> Target { Target { map: @map, version: @version } }
+
+pub data Cancel { call: RequestId }
 
 pub data Message is Json { id: RequestId? = none, version: Version? = none, body: Flat<Body> }
 

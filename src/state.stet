@@ -8,7 +8,7 @@ import ./analysis { Query }
 import ./arena { Arena, Name, Placement }
 import ./grid { Cell, Grid }
 import ./outboxes { ClientId, Outboxes }
-import ./protocol { Body, Message, Outdated, RequestId, Upload, Version }
+import ./protocol { Body, Message, Outdated, RequestId, Target, Version }
 import ./refusal { Refusal }
 import ./region { Region }
 
@@ -106,13 +106,13 @@ pub fn new() -> SharedState<State> { shared_state.new(State {}, State.visit_tabl
 
 pub fn State.map_names(self) -> List<Name> { @maps.keys().sorted() }
 
-// Returns a map's current version, which has to be the expected one if there's any.
-pub fn State.snapshot(self, name: Name, expected: Version?) -> Snapshot fails Refusal {
-  claim if succeeds { expected is none or expected == result.version }
-  claim if succeeds { identical(@maps.get(name), some(result)) }
+// Returns a map's current version, and fails if the target names another.
+pub fn State.snapshot(self, target: Target) -> Snapshot fails Refusal {
+  claim if succeeds { target.version is none or target.version == result.version }
+  claim if succeeds { identical(@maps.get(target.map), some(result)) }
 
-  current = @maps.get(name) else fail Refusal(:no_such_map, "no map is named {name}")
-  if expected is some(version) and version != current.version {
+  current = @maps.get(target.map) else fail Refusal(:no_such_map, "no map is named {target.map}")
+  if target.version is some(version) and version != current.version {
     fail Refusal(:stale_version, "the map is now at version {current.version}")
   }
 
@@ -194,43 +194,46 @@ pub fn State.store(edit self, edit tx: Tx, name: Name, arena: Frozen<Arena>) -> 
   Revision { version: @last_version, changed }
 }
 
-pub fn State.upload(edit self, edit tx: Tx, request: Upload) -> Revision fails Refusal {
+pub fn State.upload(
+  edit self,
+  edit tx: Tx,
+  target: Target,
+  rows: [Text],
+  objectives: Map<Name, Cell>,
+) -> Revision fails Refusal {
   // An upload that names a version replaces no other, and doesn't make a new map.
-  claim if request.version is not none
-      and (old self).maps.get(request.map)?.version != request.version {
+  claim if target.version is not none
+      and (old self).maps.get(target.map)?.version != target.version {
     fails
   }
 
   // One that's refused changes no map, and ends no call.
   claim if fails { identical(self, old self) }
 
-  if request.version is not none { _ = @snapshot(request.map, request.version) }
-  @store(edit tx, request.map, Frozen.of(Arena(Grid.parse(request.rows), request.objectives)))
+  // The old map isn't needed, but `snapshot` refuses a version that's stale or a map that's gone.
+  // That comes before any fault in the rows.
+  if target.version is not none { _ = @snapshot(target) }
+  @store(edit tx, target.map, Frozen.of(Arena(Grid.parse(rows), objectives)))
 }
 
-pub fn State.place(
-  edit self,
-  edit tx: Tx,
-  name: Name,
-  expected: Version?,
-  tiles: [Placement],
-) -> Revision fails Refusal {
-  @store(edit tx, name, Frozen.of(@snapshot(name, expected).arena.edited(tiles)))
+pub fn State.place(edit self, edit tx: Tx, target: Target, tiles: [Placement]) -> Revision
+    fails Refusal {
+  @store(edit tx, target.map, Frozen.of(@snapshot(target).arena.edited(tiles)))
 }
 
-pub fn State.delete(edit self, edit tx: Tx, name: Name, expected: Version?) fails Refusal {
+pub fn State.delete(edit self, edit tx: Tx, target: Target) fails Refusal {
   // Each of the map's calls is told that all of it has changed.
-  claim if (old self).maps.get(name) is some(map)
-      and (expected is none or expected == map.version) {
+  claim if (old self).maps.get(target.map) is some(map)
+      and (target.version is none or target.version == map.version) {
     spec notice = Outdated { new_version: none, changed: region.whole(map.arena.grid) }
-    succeeds and not @maps.has(name) and @has_outdated(old self, name, notice)
+    succeeds and not @maps.has(target.map) and @has_outdated(old self, target.map, notice)
   } else {
     fails and identical(self, old self)
   }
 
-  changed = region.whole(@snapshot(name, expected).arena.grid)
-  @outdate_calls(edit tx, name, Outdated { new_version: none, changed })
-  @maps.remove(name)
+  changed = region.whole(@snapshot(target).arena.grid)
+  @outdate_calls(edit tx, target.map, Outdated { new_version: none, changed })
+  @maps.remove(target.map)
 }
 
 // Ends every call on a map. One wall can change a route anywhere, so no call is spared.
@@ -320,7 +323,7 @@ pub fn State.open(edit self, edit tx: Tx, client: ClientId, id: RequestId, query
   }
 
   target = query.target()
-  snapshot = @snapshot(target.map, target.version)
+  snapshot = @snapshot(target)
   if @call_count(client) >= max_calls_per_client {
     fail Refusal(:too_many_calls, "a connection has at most {max_calls_per_client} open calls")
   }

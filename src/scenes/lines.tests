@@ -3,7 +3,7 @@ import json
 import server/scenarios { close, write_bytes }
 import ../grid { Cell }
 import ../main { with_server }
-import ./client { downloaded_rows, send, send_all, types_of, upload_long_map }
+import ./client { downloaded_rows, refusal_of, send, send_all, types_of, upload_long_map }
 import ./requests {
   approaches, arrivals, cancel, contacts, delete, download, list, place, request_line, sightlines,
   upload, visible,
@@ -34,6 +34,13 @@ test "a bad request is refused under its id, and the connection carries on" {
       [reply] = send("editor", request) else panic("expected one reply")
       expect reply.starts_with(`{"type":"error","id":1,"code":"bad_request",`)
     }
+  })
+}
+
+test "a bad map name is reported before a bad field that follows it" {
+  with_server(() => {
+    expect refusal_of(`{"id":1,"op":"visible","map":"","from":2}`)
+      == `bad_request: "map": must have 1 to 128 bytes`
   })
 }
 
