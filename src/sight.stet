@@ -21,7 +21,7 @@ pub spec fn is_clear(grid: Grid, from: Cell, to: Cell) -> Bool {
 }
 
 // Whether two players are in one cell, or in cells that share a side.
-pub fn is_at_arms_length(grid: Grid, from: Cell, to: Cell) -> Bool {
+pub spec fn is_at_arms_length(grid: Grid, from: Cell, to: Cell) -> Bool {
   (to.x - from.x).abs() + (to.y - from.y).abs() <= 1
     and not grid.is_wall(from)
     and not grid.is_wall(to)
@@ -214,6 +214,15 @@ pub proof fn smoke_hides_nothing_else(sight: Sight, from: Cell, to: Cell) {
   }
 }
 
+// Gaps and beams stop at smoke as they do at a wall, so they miss a cell at arm's length if it or
+// the viewer's has any. Given a cell that shares a side with the viewer's, this says whether it has
+// to be added for that reason.
+fn Sight.is_smoky_neighbor(self, viewer: Cell, beside: Cell) -> Bool {
+  (@grid.get(viewer) == :smoke or @grid.get(beside) == :smoke)
+    and not @grid.is_wall(viewer)
+    and not @grid.is_wall(beside)
+}
+
 // Returns what the viewer sees of their own row, or none from inside a wall.
 fn Sight.own_span(self, viewer: Cell) -> Span? {
   proved require @grid.has(viewer)
@@ -226,10 +235,14 @@ fn Sight.own_span(self, viewer: Cell) -> Span? {
 
   if @grid.is_wall(viewer) { return none }
   Cell { x, y } = viewer
-  first = if x > 0 and not @grid.is_wall(Cell(x - 1, y)) { x - 1 } else { x }
-  last = if x + 1 < @grid.width and not @grid.is_wall(Cell(x + 1, y)) { x + 1 } else { x }
-  gap = @gaps[y][x] else return Span { y, first, last }
-  Span { y, first: min(first, gap.first), last: max(last, gap.last) }
+  gap = @gaps[y][x] else Gap { first: u8(x), last: u8(x) }  // A cell of smoke is in no gap.
+  adds_west = x > 0 and @is_smoky_neighbor(viewer, Cell(x - 1, y))
+  adds_east = x + 1 < @grid.width and @is_smoky_neighbor(viewer, Cell(x + 1, y))
+  Span {
+    y,
+    first: if adds_west { x - 1 } else { gap.first },
+    last: if adds_east { x + 1 } else { gap.last },
+  }
 }
 
 type Heading = north | south
@@ -247,10 +260,7 @@ fn Sight.look(self, viewer: Cell, heading: Heading, max_depth: Size, edit spans:
   y = if heading is :north { viewer.y - 1 } else { viewer.y + 1 }
   if max_depth == 0 or not 0 <= y < @grid.height { return }
 
-  // No beam goes into or out of smoke, so the sweep leaves out a neighbor if either cell has any.
-  ahead = Cell(viewer.x, y)
-  is_smoky = @grid.get(viewer) == :smoke or @grid.get(ahead) == :smoke
-  if is_smoky and is_at_arms_length(@grid, viewer, ahead) {
+  if @is_smoky_neighbor(viewer, Cell(viewer.x, y)) {
     spans.push(Span { y, first: viewer.x, last: viewer.x })
   }
 
