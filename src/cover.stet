@@ -28,6 +28,15 @@ pub fn shelter_end(player: Cell, threat: Cell) -> Int {
 
   depth = (threat.y - player.y).abs()
   if depth <= 1 { return threat.x }  // In these rows, a threat may stand on the cover.
+
+  // The line to a threat that's `dx` columns east of the player touches these cells beside the
+  // player, where "ahead" is toward the threat's row:
+  //   west            if                dx <= -depth
+  //   ahead and west  if  -3 * depth <= dx <= -depth / 3
+  //   ahead           if      -depth <= dx <= depth
+  //   ahead and east  if   depth / 3 <= dx <= 3 * depth
+  //   east            if       depth <= dx
+  // `ends` has the upper bounds of the first four. The last wedge goes on to the edge of the map.
   ends = [-depth, (-depth).floor_div(3), depth, 3 * depth]
   player.x + (ends.first_where(end => player.x + end >= threat.x) else max_side)
 }

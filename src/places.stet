@@ -8,7 +8,9 @@ import ./race { Race }
 import ./sightings { Sighting }
 import ./strip { Strip }
 
-const spacing = 4
+// This is part of the rule for a verdict. It happens to equal protocol.stet's `default_spacing`,
+// but the two needn't agree, and a change to that default mustn't change any verdict.
+const verdict_spacing = 4
 
 // Takes all of a race's sightings, in order. No limit applies to them, so each one looks only at
 // those on its own strip, and no strip is kept.
@@ -21,7 +23,7 @@ pub fn scores(race: Race, sightings: [Sighting]) -> Scores {
   var hidden = BitSet(), places = UnionFind()
   for at, contact in sightings {
     if hidden.has(at) { continue }
-    strip = Strip.around(grid, contact.a, contact.b, spacing)
+    strip = Strip.around(grid, contact.a, contact.b, verdict_spacing)
     for a_cell in strip.cells.iter() {
       for other_at in by_a_cell[a_cell] {
         other = sightings[other_at]

@@ -16,8 +16,10 @@ import ./stealth { Slack }
 import ./strip { Spacing }
 
 const max_results = 2000
-const default_spacing = 4
 const default_slack = 100
+
+// This only decides what's listed. It needn't agree with places.stet's `verdict_spacing`.
+const default_spacing = 4
 
 // The client chooses a request's id, and every message that answers the request carries it.
 pub type RequestId = Int

@@ -80,7 +80,6 @@ proof fn is_matched(stealth: Stealth, path: [Cell], ticks: Int) {
 
   require stealth.is_finished(), path.size > 0, grid.get(path[0]) == course.team.start
   require path_ticks(grid, path) == ticks, course.is_in_time(path[path.size - 1], ticks)
-  require path.size <= 1 << 40, ticks <= 1 << 40
 
   claim any_matches(
     stealth.frontier.moved,
