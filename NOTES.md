@@ -39,9 +39,7 @@ None.
 ### Requests and connections
 - An unknown field is refused, and so is a field or an objective that's given twice. If that's the `id`, the error has the last one.
 - A last line with no newline is ignored.
-- The limit of 4 MiB is on every line, so a longer one gets `too_large` even if it's blank.
 - The error for an id that's in use has no `id`, so that it isn't taken for the end of the open call.
-- A client that closes its sending side still gets its results. A shutdown may wait up to 4 s for such a client's calls.
+- A shutdown may wait up to 4 s for the calls of a client that has closed its sending side.
 - The calls of a client that has left run on, and keep its connection's place, until there's something to send.
 - Before it sends a connection's `stopped`, the server discards its input until there's a pause of 0.1 s, or for 2 s at most. A client that sends more after that is reset, and may miss the error if it's far behind in its reading. No error follows an answer that was cut off partway.
-- A call pauses while its client isn't reading. A connection is closed after an hour with no request or blank line, or a minute of stalling partway through a request or an answer.
